@@ -1,0 +1,113 @@
+// Reads a snapshot from its text, which README.md describes.
+import ./snapshot { ByteCount, ObjectId, Reference, Snapshot, program }
+
+pub type Problem =
+  | not_utf8
+  | unknown_keyword(Text)
+  | incomplete(form: Text)
+  | bad_size(Text)
+  | too_large
+  | declared_twice(Text)
+  | undeclared(Text)
+
+pub data BadLine { number: Int, problem: Problem }
+
+BadLine is Shown {
+  fn text(self) -> LogLine {
+    reason: LogLine = match @problem {
+      :not_utf8 => "this isn't UTF-8 text"
+      :unknown_keyword(word) => "expected object, root, ref or weak, but found {word}"
+      :incomplete(form) => "expected {form}"
+      :bad_size(word) => "the size {word} isn't a whole number of bytes below 2^63"
+      :too_large => "the sizes add up to 2^63 bytes or more"
+      :declared_twice(name) => "the object {name} is declared twice"
+      :undeclared(name) => "no line declares the object {name}"
+    }
+
+    "line {@number}: {reason}"
+  }
+}
+
+type Line =
+  | blank
+  | object(name: Str, size: ByteCount, type_name: Str)
+  | root(target: Str, name: Str)
+  | reference(source: Str, target: Str, name: Str, is_weak: Bool)
+
+const spaces = ascii_set(" \t")
+const byte_order_mark = "\u{feff}"
+
+// A line may mention an object that's declared below it, so this reads the text twice.
+pub fn parse(text: [u8]) -> Snapshot {
+  var heap = Snapshot.new()
+  each_line(text, line => declare(edit heap, line))
+  each_line(text, line => link(edit heap, line))
+  heap
+}
+
+fn each_line(text: [u8], handle: fn(Line) fails Problem) {
+  var number = 0
+  for bytes in (text.strip_prefix(byte_order_mark) else text).split('\n') {
+    number += 1
+    handle(parse_line(bytes)) catch problem { fail BadLine { number, problem } }
+  }
+}
+
+fn parse_line(bytes: [u8]) -> Line {
+  text = bytes.utf8() else fail Problem.not_utf8
+  (keyword, fields) = first_word(text.trim())
+  if keyword.is_empty() or keyword.starts_with("#") { return :blank }
+
+  (first, after_first) = first_word(fields)
+  (second, rest) = first_word(after_first)
+  match keyword {
+    "object" => {
+      if rest.is_empty() { fail Problem.incomplete("object ID SIZE TYPE") }
+      :object(first, parse_size(second) else fail Problem.bad_size(second), rest)
+    }
+    "root" => {
+      if first.is_empty() { fail Problem.incomplete("root ID [NAME]") }
+      :root(first, after_first)
+    }
+    "ref" | "weak" => {
+      if second.is_empty() { fail Problem.incomplete("{keyword} FROM TO [NAME]") }
+      :reference(first, second, rest, keyword == "weak")
+    }
+    else => fail Problem.unknown_keyword(keyword.first_bytes(40))
+  }
+}
+
+// Returns the first word, and what follows the spaces after it.
+fn first_word(text: Str) -> (Str, Str) {
+  end = text.find_in(spaces) else text.size
+  (text[..end], text[end..].trim_start())
+}
+
+fn parse_size(word: Str) -> ByteCount? { ByteCount.of(try word.parse_digits(10)) }
+
+fn declare(edit heap: Snapshot, line: Line) {
+  :object(name, size, type_name) = line else return
+  heap.add_object(name, size, type_name) catch refusal {
+    match refusal {
+      :name_taken => fail Problem.declared_twice(name)
+      :too_large => fail Problem.too_large
+    }
+  }
+}
+
+fn link(edit heap: Snapshot, line: Line) {
+  match line {
+    :blank | :object(_, _, _) => {}
+    :root(target, name) => {
+      heap.add_reference(program, Reference { target: id_of(heap, target), name, is_weak: false })
+    }
+    :reference(source, target, name, is_weak) => {
+      source_id = id_of(heap, source)
+      heap.add_reference(source_id, Reference { target: id_of(heap, target), name, is_weak })
+    }
+  }
+}
+
+fn id_of(heap: Snapshot, name: Str) -> ObjectId {
+  heap.find(name) else fail Problem.undeclared(name)
+}
