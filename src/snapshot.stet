@@ -16,6 +16,9 @@ pub data Reference { target: ObjectId, name: Text, is_weak: Bool }
 
 pub data Object { name: Text, type_id: TypeId, size: ByteCount, references: List<Reference> = [] }
 
+// Names one reference: the one at `index` among those of `source`.
+pub data Link { source: ObjectId, index: Size, target: ObjectId }
+
 pub type Snapshot {
   pub readonly objects: List<Object>,
   pub readonly type_names: List<Text>,

@@ -1,0 +1,40 @@
+// What "alive" and "holds" mean, in the terms of SPEC.md. Only claims use these definitions, and
+// they call none of the code that they judge.
+import ./snapshot { Link, Snapshot, program }
+
+// Some objects in order, of any length.
+pub spec data Route { objects: List<Int> }
+
+pub spec fn refers_strongly(heap: Snapshot, source: Int, target: Int) -> Bool {
+  0 <= source < heap.objects.size and any reference in heap.objects[source].references {
+    reference.target == target and not reference.is_weak
+  }
+}
+
+// Whether the route goes from the program to `target`, by strong references alone.
+pub spec fn leads_to(heap: Snapshot, route: [Int], target: Int) -> Bool {
+  route.size > 0
+    and route[0] == program
+    and route[route.size - 1] == target
+    and every at in 1..route.size { refers_strongly(heap, route[at - 1], route[at]) }
+}
+
+pub spec fn is_alive(heap: Snapshot, id: Int) -> Bool {
+  any route: Route { leads_to(heap, route.objects, id) }
+}
+
+pub spec fn is_strong_link(heap: Snapshot, link: Link) -> Bool {
+  heap.objects.get(link.source) is some(source)
+    and source.references.get(link.index) is some(reference)
+    and reference.target == link.target
+    and not reference.is_weak
+}
+
+// Whether these are strong references of the snapshot, which join up from `start` to `end`.
+pub spec fn is_chain(heap: Snapshot, links: [Link], start: Int, end: Int) -> Bool {
+  if links.size == 0 { return start == end }
+  links[0].source == start
+    and links[links.size - 1].target == end
+    and (every link in links { is_strong_link(heap, link) })
+    and every at in 1..links.size { links[at - 1].target == links[at].source }
+}

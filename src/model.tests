@@ -1,0 +1,57 @@
+// A slow, plain version of SPEC.md's rules, and made-up snapshots to compare it on. It shares no
+// code with the program.
+import random
+
+pub data Thing { size: Int, kind: Int }
+pub data Arrow { from: Int, to: Int, is_weak: Bool }
+
+// Things are numbered from 1, and an arrow from 0 is a root.
+pub data Model { things: List<Thing>, arrows: List<Arrow> }
+
+// Mixes short arrows, which make deep trees, with long ones, which make sharing and cycles.
+pub fn Model.random(seed: u64) -> Model {
+  var rng = random.new(seed)
+  count = 1 + rng.below(24)
+  var things = List<Thing>(), arrows = List<Arrow>()
+  for _ in 0..count {
+    things.push(Thing { size: rng.below(1000), kind: rng.below(3) })
+  }
+
+  for to in 1..=count {
+    arrows.push(Arrow { from: max(to - 1 - rng.below(3), 0), to, is_weak: false })
+  }
+
+  for _ in 0..rng.below(count + 2) {
+    arrows.push(Arrow { from: rng.below(count + 1), to: 1 + rng.below(count), is_weak: false })
+  }
+
+  for edit arrow in arrows { arrow.is_weak = arrow.from != 0 and rng.below(8) == 0 }
+  rng.shuffle(edit arrows)
+  Model { things, arrows }
+}
+
+// The snapshot's text, in which thing 3 is named o3, and kind 1 is named T1.
+pub fn Model.text(self) -> Text {
+  var text = ""
+  for at, thing in @things { text.add("object o{at + 1} {thing.size} T{thing.kind}\n") }
+  for arrow in @arrows {
+    keyword = if arrow.is_weak { "weak" } else { "ref" }
+    text.add(if arrow.from == 0 { "root" } else { "{keyword} o{arrow.from}" })
+    text.add(" o{arrow.to}\n")
+  }
+
+  text
+}
+
+// The fewest strong arrows that lead to each thing that's alive, if `removed` isn't there.
+pub fn Model.distances(self, removed: Int? = none) -> Map<Int, Int> {
+  var found = Map.of_pairs([(0, 0)])
+  for distance in 0..@things.size {
+    for arrow in @arrows {
+      if arrow.is_weak or arrow.to == removed or found.has(arrow.to) { continue }
+      if found.get(arrow.from) == distance { found[arrow.to] = distance + 1 }
+    }
+  }
+
+  found
+}
