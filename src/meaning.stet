@@ -38,3 +38,10 @@ pub spec fn is_chain(heap: Snapshot, links: [Link], start: Int, end: Int) -> Boo
     and (every link in links { is_strong_link(heap, link) })
     and every at in 1..links.size { links[at - 1].target == links[at].source }
 }
+
+// Whether all routes to `id` cross `holder`. So an object holds itself.
+pub spec fn holds(heap: Snapshot, holder: Int, id: Int) -> Bool {
+  every route: Route {
+    if leads_to(heap, route.objects, id) { route.objects.has(holder) }
+  }
+}
