@@ -55,3 +55,9 @@ pub fn Model.distances(self, removed: Int? = none) -> Map<Int, Int> {
 
   found
 }
+
+// The things that are alive, and wouldn't be without this one.
+pub fn Model.freed_without(self, removed: Int) -> List<Int> {
+  survivors = @distances(removed)
+  @distances().keys().filter(thing => not survivors.has(thing))
+}
