@@ -133,7 +133,6 @@ fn push_references(edit stack: List<Pending>, heap: Snapshot, id: ObjectId, sour
 pub fn LiveGraph.node_of(self, id: ObjectId) -> Node? {
   proved require @is_complete()
   require id < @nodes.size
-  claim result == @nodes[id]
   claim (result is not none) == is_alive(@heap, id)
 
   proof numbers_what_is_alive(self, id)

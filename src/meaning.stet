@@ -45,3 +45,13 @@ pub spec fn holds(heap: Snapshot, holder: Int, id: Int) -> Bool {
     if leads_to(heap, route.objects, id) { route.objects.has(holder) }
   }
 }
+
+pub spec fn size_of(heap: Snapshot, id: Int) -> Int {
+  if heap.objects.get(id) is some(object) { object.size } else { 0 }
+}
+
+// The bytes that are reachable, and wouldn't be without `holder`.
+pub spec fn retained_size(heap: Snapshot, holder: Int) -> Int {
+  range_list(0, heap.objects.size)
+    .sum(id => if is_alive(heap, id) and holds(heap, holder, id) { size_of(heap, id) } else { 0 })
+}

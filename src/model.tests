@@ -61,3 +61,5 @@ pub fn Model.freed_without(self, removed: Int) -> List<Int> {
   survivors = @distances(removed)
   @distances().keys().filter(thing => not survivors.has(thing))
 }
+
+pub fn Model.size_of(self, things: [Int]) -> Int { things.sum(thing => @things[thing - 1].size) }

@@ -1,0 +1,110 @@
+// A snapshot, with what holds each object and how much memory each one retains.
+import ./chains { Chains }
+import ./dominators { is_dominator_tree }
+import ./live { LiveGraph, numbers_what_is_alive, routes_stay_inside }
+import ./meaning { Route, holds, is_alive, is_chain, leads_to, retained_size, size_of }
+import ./snapshot { Link, ObjectId, Snapshot, program }
+import ./totals { weight_under }
+import ./tree { Tree, is_ancestor }
+
+part proofs/analysis
+
+pub type Analysis {
+  pub readonly heap: Snapshot,
+  chains: Chains,
+  graph: LiveGraph,
+  dominator_tree: Tree,
+  // This is indexed by node.
+  retained_sizes: List<Int>,
+}
+  claim @chains.describes(@heap)
+  claim identical(@graph.heap, @heap) and @graph.is_complete()
+  claim is_dominator_tree(@graph, @dominator_tree.parents)
+  claim @retained_sizes.size == @graph.objects.size
+  claim every node, id in @graph.objects { @retained_sizes[node] == retained_size(@heap, id) }
+
+pub fn Analysis.of(take heap: Snapshot) -> Analysis {
+  claim identical(result.heap, old heap)
+
+  graph = LiveGraph.of(heap)
+  dominator_tree = dominators.tree_of(graph)
+  sizes: List<Int> = graph.objects.map(id => heap.objects[id].size)
+  retained_sizes = totals.of_subtrees(dominator_tree, sizes)
+  prove every node, id in graph.objects { retained_sizes[node] == retained_size(heap, id) } by {
+    subtree_is_retained(graph, dominator_tree.parents, sizes, node)
+  }
+
+  chains = Chains.of(heap)
+  Analysis { heap, chains, graph, dominator_tree, retained_sizes }
+}
+
+pub fn Analysis.is_reachable(self, id: ObjectId) -> Bool {
+  require id < @heap.objects.size
+  claim result == is_alive(@heap, id)
+
+  @graph.node_of(id) is not none
+}
+
+// Returns the bytes that would become unreachable without this object, including its own.
+pub fn Analysis.retained(self, id: ObjectId) -> Int {
+  require id < @heap.objects.size
+  claim result == retained_size(@heap, id)
+
+  node = @graph.node_of(id) else {
+    proof garbage_retains_nothing(@graph, id)
+    return 0
+  }
+
+  @retained_sizes[node]
+}
+
+// Returns the nearest other object that all paths to this one cross. That's `program` if there's no
+// real one, and none for what's unreachable and for the program itself.
+pub fn Analysis.holder(self, id: ObjectId) -> ObjectId? {
+  require id < @heap.objects.size
+  claim (result is not none) == (id != program and is_alive(@heap, id))
+  claim if result is some(nearest) {
+    nearest != id and holds(@heap, nearest, id) and every other in 0..@heap.objects.size {
+      if other != id and holds(@heap, other, id) { holds(@heap, other, nearest) }
+    }
+  }
+
+  node = try @graph.node_of(id)
+  if node == 0 { return none }
+  prove every other in 0..@heap.objects.size {
+    if holds(@heap, other, id) { @graph.nodes[other] is not none }
+  } by {
+    holders_are_alive(@graph, other, id)
+  }
+
+  parent = @dominator_tree.parents[node]
+
+  // These two steps make the proof quick.
+  prove parent < node and is_ancestor(@dominator_tree.parents, parent, node)
+  prove @graph.nodes[@graph.objects[parent]] == parent
+  @graph.objects[parent]
+}
+
+// Whether this object is alive, and wouldn't be without `holder`.
+pub fn Analysis.is_held_by(self, id: ObjectId, holder: ObjectId) -> Bool {
+  require id < @heap.objects.size, holder < @heap.objects.size
+  claim result == (is_alive(@heap, id) and holds(@heap, holder, id))
+
+  proof holders_are_alive(@graph, holder, id)
+  node = @graph.node_of(id) else return false
+  upper = @graph.node_of(holder) else return false
+  @dominator_tree.is_under(node, upper)
+}
+
+// Returns the links from the program to this object, or none if it's unreachable.
+pub fn Analysis.shortest_chain(self, id: ObjectId) -> List<Link>? {
+  require id < @heap.objects.size
+  claim (result is not none) == is_alive(@heap, id)
+  claim if result is some(links) {
+    is_chain(@heap, links, program, id) and every route: Route {
+      if leads_to(@heap, route.objects, id) { links.size <= route.objects.size - 1 }
+    }
+  }
+
+  @chains.shortest(proof_only(@heap), id)
+}

@@ -1,0 +1,58 @@
+import ./format
+import ./model { Model }
+
+// The sizes are powers of ten, so a total's digits show which objects it counts.
+fn four_objects(references: Str) -> Analysis {
+  objects = "object a 1 Node\nobject b 10 Node\nobject c 100 List\nobject d 1000 Node\n"
+  Analysis.of(format.parse(objects + references))
+}
+
+fn Analysis.all_retained(self) -> List<Int> { List.filled_by(4, at => @retained(at + 1)) }
+
+test "what two objects share belongs to the one above both" {
+  analysis = four_objects("root a\nref a b\nref a c\nref b d\nref c d")
+  expect analysis.all_retained() == [1111, 10, 100, 1000] and analysis.holder(4) == 1
+}
+
+test "what two roots share belongs to neither" {
+  analysis = four_objects("root a\nroot b\nref a c\nref b c\nref c d")
+  expect analysis.all_retained() == [1, 10, 1100, 1000] and analysis.holder(3) == program
+}
+
+test "a root isn't retained by another that refers to it" {
+  expect four_objects("root a\nroot b\nroot b\nref a b\nref b c").all_retained() == [1, 110, 100, 0]
+}
+
+test "a cycle is retained by its way in" {
+  analysis = four_objects("root a\nref a b\nref b c\nref c b\nref c c\nref c a")
+  expect analysis.all_retained() == [111, 110, 100, 0]
+}
+
+test "a weak reference neither keeps an object alive nor shares it" {
+  analysis = four_objects("root a\nref a b\nref b c\nweak a c\nweak a d")
+  expect analysis.all_retained() == [111, 110, 100, 0] and not analysis.is_reachable(4)
+}
+
+test "garbage shares nothing with what's alive" {
+  analysis = four_objects("root a\nref a b\nref c b\nref c d")
+  expect analysis.all_retained() == [11, 10, 0, 0] and analysis.holder(4) is none
+}
+
+test "retained sizes and holders are the model's" (seed: u64) {
+  model = Model.random(seed)
+  analysis = Analysis.of(format.parse(model.text()))
+  for id in 1..=model.things.size {
+    freed = model.freed_without(id)
+    expect analysis.retained(id) == model.size_of(freed)
+    for other in 1..=model.things.size { expect analysis.is_held_by(other, id) == freed.has(other) }
+  }
+}
+
+test "an object retains itself and all that's placed under it, and nothing else" (seed: u64) {
+  analysis = Analysis.of(format.parse(Model.random(seed).text()))
+  ids = List.filled_by(analysis.heap.objects.size, id => id)
+  for id in ids.filter(id => analysis.is_reachable(id)) {
+    below = ids.filter(other => analysis.holder(other) == id).sum(other => analysis.retained(other))
+    expect analysis.retained(id) == analysis.heap.objects[id].size + below
+  }
+}

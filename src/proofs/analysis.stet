@@ -1,0 +1,80 @@
+// Turns what's known of the tree's nodes into facts about the snapshot's objects.
+part of analysis
+
+proof fn holders_are_alive(graph: LiveGraph, holder: Int, id: Int) {
+  require graph.is_complete(), 0 <= holder < graph.nodes.size
+  claim if is_alive(graph.heap, id) and holds(graph.heap, holder, id) {
+    graph.nodes[holder] is not none
+  }
+
+  prove every route: Route {
+    if leads_to(graph.heap, route.objects, id) and route.objects.has(holder) {
+      graph.nodes[holder] is not none
+    }
+  } by {
+    if route.objects.find_where(other => other == holder) is some(at) {
+      routes_stay_inside(graph, route.objects[..at + 1], holder)
+    }
+  }
+}
+
+proof fn garbage_retains_nothing(graph: LiveGraph, holder: Int) {
+  require graph.is_complete(), 0 <= holder < graph.nodes.size, graph.nodes[holder] is none
+  claim retained_size(graph.heap, holder) == 0
+
+  prove every id in 0..graph.nodes.size {
+    not (is_alive(graph.heap, id) and holds(graph.heap, holder, id))
+  } by {
+    holders_are_alive(graph, holder, id)
+  }
+}
+
+spec fn is_among_first(graph: LiveGraph, count: Int, id: Int) -> Bool {
+  graph.nodes.get(id) is some(found) and found is some(node) and node < count
+}
+
+// Each live object has one node, so a sum over nodes is a sum over those objects.
+proof fn sum_over_nodes(graph: LiveGraph, by_node: [Int], by_object: [Int], count: Int) {
+  require graph.is_complete(),
+    by_node.size == graph.objects.size,
+    by_object.size == graph.nodes.size
+  require 0 <= count <= by_node.size,
+    every node, id in graph.objects { by_node[node] == by_object[id] }
+  decreases count
+  claim by_node[..count].sum()
+    == range_list(0, by_object.size)
+      .sum(id => if is_among_first(graph, count, id) { by_object[id] } else { 0 })
+
+  if count > 0 {
+    sum_over_nodes(graph, by_node, by_object, count - 1)
+    sum_differs_at(
+      range_list(0, by_object.size),
+      graph.objects[count - 1],
+      id => if is_among_first(graph, count, id) { by_object[id] } else { 0 },
+      id => if is_among_first(graph, count - 1, id) { by_object[id] } else { 0 },
+    )
+  }
+}
+
+proof fn subtree_is_retained(graph: LiveGraph, parents: [Size], sizes: [Int], upper: Int) {
+  require graph.is_complete(), is_dominator_tree(graph, parents), 0 <= upper < parents.size
+  require sizes.size == parents.size,
+    every node, id in graph.objects { sizes[node] == size_of(graph.heap, id) }
+  claim weight_under(parents, sizes, upper, sizes.size)
+    == retained_size(graph.heap, graph.objects[upper])
+
+  heap = graph.heap
+  holder = graph.objects[upper]
+  prove every id in 0..graph.nodes.size {
+    is_among_first(graph, sizes.size, id) == is_alive(heap, id)
+  } by {
+    numbers_what_is_alive(graph, id)
+  }
+
+  by_node = range_list(0, sizes.size)
+    .map(node => if is_ancestor(parents, upper, node) { sizes[node] } else { 0 })
+  by_object = range_list(0, graph.nodes.size)
+    .map(id => if holds(heap, holder, id) { size_of(heap, id) } else { 0 })
+  sum_over_nodes(graph, by_node, by_object, sizes.size)
+  prove by_node.sum() == weight_under(parents, sizes, upper, sizes.size)
+}
