@@ -1,9 +1,12 @@
 // A snapshot, with what holds each object and how much memory each one retains.
 import ./chains { Chains }
 import ./dominators { is_dominator_tree }
+import ./groups { is_covered, weight_covered }
 import ./live { LiveGraph, numbers_what_is_alive, routes_stay_inside }
-import ./meaning { Route, holds, is_alive, is_chain, leads_to, retained_size, size_of }
-import ./snapshot { Link, ObjectId, Snapshot, program }
+import ./meaning {
+  Route, holds, is_alive, is_chain, is_held_by_type, leads_to, retained_size, size_of, type_total,
+}
+import ./snapshot { Link, ObjectId, Snapshot, TypeId, program }
 import ./totals { weight_under }
 import ./tree { Tree, is_ancestor }
 
@@ -14,14 +17,18 @@ pub type Analysis {
   chains: Chains,
   graph: LiveGraph,
   dominator_tree: Tree,
-  // This is indexed by node.
+  // These two are indexed by node.
   retained_sizes: List<Int>,
+  is_nested: List<Bool>,
+  type_totals: List<Int>,
 }
   claim @chains.describes(@heap)
   claim identical(@graph.heap, @heap) and @graph.is_complete()
   claim is_dominator_tree(@graph, @dominator_tree.parents)
   claim @retained_sizes.size == @graph.objects.size
   claim every node, id in @graph.objects { @retained_sizes[node] == retained_size(@heap, id) }
+  claim @type_totals.size == @heap.type_names.size
+  claim every type_id, total in @type_totals { total == type_total(@heap, type_id) }
 
 pub fn Analysis.of(take heap: Snapshot) -> Analysis {
   claim identical(result.heap, old heap)
@@ -34,8 +41,23 @@ pub fn Analysis.of(take heap: Snapshot) -> Analysis {
     subtree_is_retained(graph, dominator_tree.parents, sizes, node)
   }
 
+  types = graph.objects.map(id => heap.objects[id].type_id)
+  type_count = heap.type_names.size
+  is_nested = groups.find_nested(dominator_tree, types, type_count)
+  type_totals = groups.add_up(
+    types,
+    type_count,
+    is_nested,
+    retained_sizes,
+    proof_only(dominator_tree.parents),
+    proof_only(sizes),
+  )
+  prove every type_id, total in type_totals { total == type_total(heap, type_id) } by {
+    covered_is_type_total(graph, dominator_tree.parents, types, sizes, type_id)
+  }
+
   chains = Chains.of(heap)
-  Analysis { heap, chains, graph, dominator_tree, retained_sizes }
+  Analysis { heap, chains, graph, dominator_tree, retained_sizes, is_nested, type_totals }
 }
 
 pub fn Analysis.is_reachable(self, id: ObjectId) -> Bool {
@@ -56,6 +78,21 @@ pub fn Analysis.retained(self, id: ObjectId) -> Int {
   }
 
   @retained_sizes[node]
+}
+
+// Returns the bytes that the objects of this type retain, with none counted twice.
+pub fn Analysis.retained_by_type(self, type_id: TypeId) -> Int {
+  require type_id < @heap.type_names.size
+  claim result == type_total(@heap, type_id)
+
+  @type_totals[type_id]
+}
+
+// Whether another object of the same type retains this one, which so adds nothing to their total.
+pub fn Analysis.is_inside_own_type(self, id: ObjectId) -> Bool {
+  require id < @heap.objects.size
+
+  @graph.node_of(id) is some(node) and @is_nested[node]
 }
 
 // Returns the nearest other object that all paths to this one cross. That's `program` if there's no

@@ -56,3 +56,34 @@ test "an object retains itself and all that's placed under it, and nothing else"
     expect analysis.retained(id) == analysis.heap.objects[id].size + below
   }
 }
+
+fn Analysis.node_total(self) -> Int { @retained_by_type(@heap.objects[1].type_id) }
+
+test "objects that hold one another count once, even through another type" {
+  analysis = four_objects("root a\nref a b\nref b a\nref b c\nref c d")
+  expect analysis.node_total() == 1111
+  expect [1, 2, 3, 4].map(id => analysis.is_inside_own_type(id)) == [false, true, false, true]
+}
+
+test "objects of a type that are side by side all count" {
+  expect four_objects("root c\nref c a\nref c b\nref c d\nref a b").node_total() == 1011
+}
+
+test "a type's total leaves out garbage, and what none of its objects retains alone" {
+  expect four_objects("root a\nroot b\nref a c\nref b c").node_total() == 11
+}
+
+test "type totals are the model's, and the outermost objects add up to them" (seed: u64) {
+  model = Model.random(seed)
+  analysis = Analysis.of(format.parse(model.text()))
+  var sums = List.filled(analysis.heap.type_names.size, 0)
+  for id, object in analysis.heap.objects {
+    if not analysis.is_inside_own_type(id) { sums[object.type_id] += analysis.retained(id) }
+  }
+
+  for at, thing in model.things {
+    type_id = analysis.heap.objects[at + 1].type_id
+    expect analysis.retained_by_type(type_id) == model.total_of(thing.kind)
+    expect analysis.retained_by_type(type_id) == sums[type_id]
+  }
+}

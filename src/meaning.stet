@@ -55,3 +55,44 @@ pub spec fn retained_size(heap: Snapshot, holder: Int) -> Int {
   range_list(0, heap.objects.size)
     .sum(id => if is_alive(heap, id) and holds(heap, holder, id) { size_of(heap, id) } else { 0 })
 }
+
+pub spec fn is_held_by_type(heap: Snapshot, type_id: Int, id: Int) -> Bool {
+  any holder, object in heap.objects { object.type_id == type_id and holds(heap, holder, id) }
+}
+
+// The bytes that at least one object of this type retains. Each object is counted once at most.
+pub spec fn type_total(heap: Snapshot, type_id: Int) -> Int {
+  range_list(0, heap.objects.size)
+    .sum(id => if is_alive(heap, id) and is_held_by_type(heap, type_id, id) {
+      size_of(heap, id)
+    } else {
+      0
+    })
+}
+
+pub spec fn reachable_size(heap: Snapshot) -> Int {
+  range_list(0, heap.objects.size).sum(id => if is_alive(heap, id) { size_of(heap, id) } else { 0 })
+}
+
+// ## The harm that these definitions must rule out
+
+pub proof fn no_total_exceeds_what_is_reachable(heap: Snapshot, holder: Int, type_id: Int) {
+  claim 0 <= retained_size(heap, holder) <= reachable_size(heap)
+  claim 0 <= type_total(heap, type_id) <= reachable_size(heap)
+}
+
+pub proof fn a_type_retains_as_much_as_any_of_its_objects(heap: Snapshot, id: Int) {
+  require 0 <= id < heap.objects.size
+  claim retained_size(heap, id) <= type_total(heap, heap.objects[id].type_id)
+}
+
+pub proof fn weak_references_alone_keep_nothing_alive(heap: Snapshot, id: Int) {
+  require id != program
+  require every object in heap.objects {
+    every reference in object.references {
+      if reference.target == id { reference.is_weak }
+    }
+  }
+
+  claim not is_alive(heap, id)
+}

@@ -63,3 +63,13 @@ pub fn Model.freed_without(self, removed: Int) -> List<Int> {
 }
 
 pub fn Model.size_of(self, things: [Int]) -> Int { things.sum(thing => @things[thing - 1].size) }
+
+// The bytes that some thing of this kind frees.
+pub fn Model.total_of(self, kind: Int) -> Int {
+  var freed = Set<Int>()
+  for at, thing in @things {
+    if thing.kind == kind { freed.extend(@freed_without(at + 1)) }
+  }
+
+  @size_of(freed.keys())
+}

@@ -82,6 +82,19 @@ pub fn Tree.is_under(self, node: Node, upper: Node) -> Bool {
   @climb(node, upper) == upper
 }
 
+// Returns each node's children.
+pub fn Tree.children(self) -> List<List<Node>> {
+  claim result.size == @parents.size
+  claim every node in 1..@parents.size { result[@parents[node]].has(node) }
+  claim every parent, children in result {
+    every child in children { 0 < child < @parents.size and @parents[child] == parent }
+  }
+
+  var lists = List.filled(@parents.size, List<Node>())
+  for node in 1..@parents.size { lists[@parents[node]].push(node) }
+  lists
+}
+
 // A node's ancestors lie on one line.
 pub proof fn ancestors_chain(parents: [Node], upper: Int, middle: Int, node: Int) {
   claim if is_ancestor(parents, middle, node) {

@@ -78,3 +78,71 @@ proof fn subtree_is_retained(graph: LiveGraph, parents: [Size], sizes: [Int], up
   sum_over_nodes(graph, by_node, by_object, sizes.size)
   prove by_node.sum() == weight_under(parents, sizes, upper, sizes.size)
 }
+
+proof fn covered_is_held_by_type(
+  graph: LiveGraph,
+  parents: [Size],
+  types: [Size],
+  type_id: Int,
+  node: Int,
+) {
+  require graph.is_complete(), is_dominator_tree(graph, parents), 0 <= node < parents.size
+  require types.size == parents.size,
+    every at, id in graph.objects { types[at] == graph.heap.objects[id].type_id }
+  claim is_covered(parents, types, type_id, node, types.size)
+    == is_held_by_type(graph.heap, type_id, graph.objects[node])
+
+  id = graph.objects[node]
+  numbers_what_is_alive(graph, id)
+  prove every holder in 0..graph.nodes.size {
+    if holds(graph.heap, holder, id) {
+      graph.nodes[holder] is some(upper)
+        and is_ancestor(parents, upper, node)
+        and types[upper] == graph.heap.objects[holder].type_id
+    }
+  } by {
+    holders_are_alive(graph, holder, id)
+  }
+}
+
+proof fn covered_is_type_total(
+  graph: LiveGraph,
+  parents: [Size],
+  types: [Size],
+  sizes: [Int],
+  type_id: Int,
+) {
+  require graph.is_complete(), is_dominator_tree(graph, parents)
+  require sizes.size == parents.size,
+    every node, id in graph.objects { sizes[node] == size_of(graph.heap, id) }
+  require types.size == parents.size,
+    every node, id in graph.objects { types[node] == graph.heap.objects[id].type_id }
+  claim weight_covered(parents, types, sizes, type_id, types.size)
+    == type_total(graph.heap, type_id)
+
+  heap = graph.heap
+  prove every id in 0..graph.nodes.size {
+    is_among_first(graph, sizes.size, id) == is_alive(heap, id)
+  } by {
+    numbers_what_is_alive(graph, id)
+  }
+
+  prove every node in 0..types.size {
+    is_covered(parents, types, type_id, node, types.size)
+      == is_held_by_type(heap, type_id, graph.objects[node])
+  } by {
+    covered_is_held_by_type(graph, parents, types, type_id, node)
+  }
+
+  by_node = range_list(0, sizes.size)
+    .map(node => if is_covered(parents, types, type_id, node, types.size) {
+      sizes[node]
+    } else {
+      0
+    })
+
+  by_object = range_list(0, graph.nodes.size)
+    .map(id => if is_held_by_type(heap, type_id, id) { size_of(heap, id) } else { 0 })
+  sum_over_nodes(graph, by_node, by_object, sizes.size)
+  prove by_node.sum() == weight_covered(parents, types, sizes, type_id, types.size)
+}
