@@ -17,8 +17,9 @@ pub type Analysis {
   chains: Chains,
   graph: LiveGraph,
   dominator_tree: Tree,
-  // These two are indexed by node.
+  // These three are indexed by node.
   retained_sizes: List<Int>,
+  retained_counts: List<Int>,
   is_nested: List<Bool>,
   type_totals: List<Int>,
 }
@@ -56,8 +57,19 @@ pub fn Analysis.of(take heap: Snapshot) -> Analysis {
     covered_is_type_total(graph, dominator_tree.parents, types, sizes, type_id)
   }
 
+  ones = graph.objects.map(id => if id == program { 0 } else { 1 })
+  retained_counts = totals.of_subtrees(dominator_tree, ones)
   chains = Chains.of(heap)
-  Analysis { heap, chains, graph, dominator_tree, retained_sizes, is_nested, type_totals }
+  Analysis {
+    heap,
+    chains,
+    graph,
+    dominator_tree,
+    retained_sizes,
+    retained_counts,
+    is_nested,
+    type_totals,
+  }
 }
 
 pub fn Analysis.is_reachable(self, id: ObjectId) -> Bool {
@@ -78,6 +90,14 @@ pub fn Analysis.retained(self, id: ObjectId) -> Int {
   }
 
   @retained_sizes[node]
+}
+
+// Returns how many objects would become unreachable without this one, including itself.
+pub fn Analysis.retained_count(self, id: ObjectId) -> Int {
+  require id < @heap.objects.size
+
+  node = @graph.node_of(id) else return 0
+  @retained_counts[node]
 }
 
 // Returns the bytes that the objects of this type retain, with none counted twice.

@@ -44,6 +44,7 @@ test "retained sizes and holders are the model's" (seed: u64) {
   for id in 1..=model.things.size {
     freed = model.freed_without(id)
     expect analysis.retained(id) == model.size_of(freed)
+    expect analysis.retained_count(id) == freed.size
     for other in 1..=model.things.size { expect analysis.is_held_by(other, id) == freed.has(other) }
   }
 }

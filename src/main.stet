@@ -6,9 +6,9 @@ import io
 import screen_io { ScreenIo }
 import terminal
 import extra/term_ui as ui
+import ./analysis { Analysis }
 import ./app { App }
 import ./format
-import ./snapshot { Snapshot }
 import ./view
 
 // Shows which objects in a memory snapshot keep others alive.
@@ -20,11 +20,11 @@ Options is cli.Cli { file as "SNAPSHOT" }
 const time_to_stop = 5s
 
 // Takes over the terminal, runs the view until it ends, and then puts the terminal back.
-fn explore(heap: Snapshot) -> ui.Ending {
-  var state = App {}
+fn explore(analysis: Analysis) -> ui.Ending {
+  var state = App.new(analysis)
   (ending, received) = terminal.full_screen(time_to_stop, screen => with ScreenIo = screen.io() {
     ui.run(edit state, (edit draft, edit provider) => with ui.View = edit provider {
-      view.show(edit draft, heap)
+      view.show(edit draft, analysis)
     })
   })
 
@@ -39,7 +39,7 @@ fn main() -> u8 {
     return io.report(1, "whatholds: {e}")
   }
 
-  ending = explore(heap) catch e {
+  ending = explore(Analysis.of(heap)) catch e {
     return io.report(1, "whatholds: can't use the terminal: {e}")
   }
 

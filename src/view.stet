@@ -1,31 +1,39 @@
 // What the screen shows, and what each key does.
+import printf
 import extra/term_ui as ui
+import extra/tui { Run, Style }
+import ./analysis { Analysis }
 import ./app { App }
-import ./snapshot { Snapshot }
-
-const columns = [
-  ui.TableColumn { title: "Own", width: :fit, align: :right },
-  ui.TableColumn { title: "Type" },
-  ui.TableColumn { title: "Object" },
-]
+import ./cells { bytes_text, muted, objects_text }
+import ./object_lists
+import ./snapshot { program }
 
 // This runs again after every key, so the state changes only inside a handler.
-pub fn show(edit state: App, heap: Snapshot) {
-  state.selected = ui.table_list(
-    "objects",
-    columns,
-    heap.object_count(),
-    state.selected,
-    (row, column) => {
-      object = heap.objects[row + 1]
-      match column {
-        0 => ui.label(object.size.with_commas(), align: :right)
-        1 => ui.label(heap.type_name_of(row + 1))
-        else => ui.label(object.name)
-      }
-    },
-  )
+pub fn show(edit state: App, analysis: Analysis) {
+  summary(analysis)
+  selected = match state.page.listing {
+    :holdings(holder, rows) => object_lists.holdings(analysis, holder, rows, state.page.selected)
+  }
 
-  if ui.is_pressed(:char('q'), help: "quit") { ui.quit() }
+  state.select(selected)
+  handle_keys(edit state, analysis)
   ui.key_help()
+}
+
+fn summary(analysis: Analysis) {
+  reachable = analysis.retained(program)
+  garbage = analysis.heap.total_size - reachable
+  totals = [
+    objects_text(analysis.heap.object_count()),
+    "{printf.format_size(reachable, :binary)} reachable",
+    "{printf.format_size(garbage, :binary)} unreachable",
+  ]
+  title = Run { text: " What Holds This Memory  ", style: Style { bold: true } }
+  ui.styled_text([title, Run { text: totals.join(" · "), style: muted }], wraps: false)
+}
+
+fn handle_keys(edit state: App, analysis: Analysis) {
+  if ui.is_pressed(:right, help: "descend") { state.descend(analysis) }
+  if ui.is_pressed(:left, help: "back") { state.ascend(analysis) }
+  if ui.is_pressed(:char('q'), help: "quit") { ui.quit() }
 }

@@ -1,9 +1,93 @@
 // A Session runs the view with no terminal.
+import extra/tui { Frame }
 import ./format
 
-test "the objects are listed" {
-  heap = format.parse("object tab 1200 Tab")
-  var state = App {}, session = ui.Session.new((40, 10))
-  frame = session.render((edit provider) => with ui.View = edit provider { show(edit state, heap) })
-  expect ui.highlighted_text(frame).words().list() == ["1,200", "Tab", "tab"]
+const closed_tab: [u8] = embed "../examples/closed-tab.txt"
+
+const down = "\x1b[B"
+const right = "\x1b[C"
+const left = "\x1b[D"
+
+fn render(edit session: ui.Session, edit state: App, analysis: Analysis) -> Frame {
+  session.render((edit provider) => with ui.View = edit provider { show(edit state, analysis) })
+}
+
+fn frame_after(keys: [Str], text: [u8] = closed_tab, size: (Int, Int) = (80, 24)) -> Frame {
+  analysis = Analysis.of(format.parse(text))
+  var state = App.new(analysis), session = ui.Session.new(size)
+  for key in keys {
+    session.send_keys(key)
+    _ = render(edit session, edit state, analysis)
+  }
+
+  render(edit session, edit state, analysis)
+}
+
+// A row's text without its bar, its border or its padding.
+fn tidy(line: Str) -> Text {
+  line.words().filter(word => word.bytes.any(byte => byte < 128) or word == "◆").join(" ")
+}
+
+fn screen_after(keys: [Str], text: [u8] = closed_tab) -> Text {
+  frame_after(keys, text).text().lines().map(line => tidy(line)).join("\n")
+}
+
+fn selected_after(keys: [Str], text: [u8] = closed_tab) -> Text {
+  tidy(ui.highlighted_text(frame_after(keys, text)))
+}
+
+test "it starts at the top of the tree, with the largest first" {
+  expect screen_after([]).contains("27 objects 16.1 MiB reachable 64.0 KiB unreachable")
+  expect screen_after([]).contains("""
+    Retained Share Own Holds Type ID
+    13,667,088 80% 512 14 EventBus events
+    2,078,720 12% 4,096 2 Compositor gpu
+    720,896 4% 720,896 Font font
+    431,664 2% 2,048 6 Browser browser
+
+    """)
+}
+
+test "descending by the largest leads to the closed tab's document" {
+  keys = [right, right, right, right, right]
+  expect frame_after(keys).text().contains("(roots) › EventBus › Vector<Listener> › Listener ›")
+  expect screen_after(keys).contains("It retains 13,666,096 bytes in 10 objects")
+  expect selected_after(keys) == "12,068,016 88% 320 6 Element news-body"
+}
+
+test "a trail that's too long keeps its end" {
+  screen = frame_after([right, right, right, right, right], size: (40, 24)).text()
+  expect screen.contains("│ … › Listener › Closure › Document")
+}
+
+test "going up selects the object that was left, and stops at the top" {
+  expect selected_after([down, right, down, left]).ends_with("Compositor gpu")
+  expect selected_after([down, left, left]).ends_with("Compositor gpu")
+}
+
+test "there's no descending into an object that holds nothing" {
+  expect selected_after([down, down, right]).ends_with("Font font")
+}
+
+test "objects that retain the same go by own size, and then by their order in the file" {
+  text = """
+    object a 1 A
+    object b 2 A
+    object c 2 A
+    object d 1 A
+    root c
+    root a
+    root b
+    ref a d
+    """
+  expect screen_after([], text).contains("2 33% 2 A b\n2 33% 2 A c\n2 33% 1 1 A a")
+}
+
+test "a snapshot may have no roots, or no objects" {
+  expect screen_after([right, left], each("", "object a 1 A")).contains("Nothing is reachable.")
+}
+
+test "a name can't send a control character to the terminal" {
+  text = "object a\x1b[2J 1 A\x1b[2J\nobject b 1 B\nroot a\x1b[2J\nref a\x1b[2J b"
+  expect not frame_after([each("", right)], text).text().contains("\x1b")
 }

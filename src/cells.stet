@@ -1,0 +1,52 @@
+// The small pieces that the tables and headings are made of.
+import extra/term_ui as ui
+import extra/tui { Run, Style }
+import ./snapshot { ObjectId, Snapshot }
+
+pub const muted = Style { dim: true }
+pub const id_style = Style { color: :cyan }
+
+const bar_cells = 6
+const partial_cells = ["", "▏", "▎", "▍", "▌", "▋", "▊", "▉"]
+
+// The bar, a space and "100%".
+pub const share_width = bar_cells + 5
+
+pub fn bytes_text(count: Int) -> Text { count.with_noun("byte", "bytes") }
+
+pub fn objects_text(count: Int) -> Text { count.with_noun("object", "objects") }
+
+pub fn object_text(heap: Snapshot, id: ObjectId) -> Text {
+  "{heap.type_name_of(id)} {heap.objects[id].name}"
+}
+
+pub fn number(value: Int, style: Style = Style {}) {
+  ui.label(value.with_commas(), style: style, align: :right)
+}
+
+// Shows how much of `whole` this part is, as a bar and a percentage.
+pub fn share(part: Int, whole: Int) {
+  bar = Run { text: bar_text(part, whole), style: Style { color: :yellow } }
+  ui.styled_text([bar, Run { text: percent_text(part, whole).pad_start(5) }], wraps: false)
+}
+
+// Rounds down, so only the whole gets a full scale.
+fn scaled(part: Int, whole: Int, scale: u8) -> Int {
+  require 0 <= part <= whole
+
+  if whole == 0 { 0 } else { Int(i128(part) * i128(scale) / i128(whole)) }
+}
+
+fn bar_text(part: Int, whole: Int) -> Text {
+  eighths = scaled(part, whole, bar_cells * 8)
+  ("█".repeat(eighths / 8) + partial_cells[eighths % 8]).pad_end(bar_cells)
+}
+
+fn percent_text(part: Int, whole: Int) -> Text {
+  percent = scaled(part, whole, 100)
+  if percent == 0 and part > 0 { "<1%" } else { "{percent}%" }
+}
+
+expect bar_text(1, 4) == "█▌    " and bar_text(Int.max_value(), Int.max_value()) == "██████"
+expect percent_text(999, 1000) == "99%" and percent_text(1, 1000) == "<1%"
+expect percent_text(0, 0) == "0%"
