@@ -79,6 +79,12 @@ pub fn Analysis.is_reachable(self, id: ObjectId) -> Bool {
   @graph.node_of(id) is not none
 }
 
+pub fn Analysis.is_root(self, id: ObjectId) -> Bool {
+  require id < @heap.objects.size
+
+  @chains.distance(id) == 1
+}
+
 // Returns the bytes that would become unreachable without this object, including its own.
 pub fn Analysis.retained(self, id: ObjectId) -> Int {
   require id < @heap.objects.size

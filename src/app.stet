@@ -1,12 +1,17 @@
 // Where the user is in the snapshot, and how she moves. This module knows nothing about the screen.
 import ./analysis { Analysis }
-import ./listing { Listing }
+import ./listing { Listing, Tab }
 import ./snapshot { ObjectId, program }
 
-// The listing is frozen because the state is copied at each key, and it may have millions of rows.
-pub data Page { listing: Frozen<Listing>, selected: Size = 0 }
+pub data Page {
+  // This is frozen because the state is copied at each key, and it may have millions of rows.
+  listing: Frozen<Listing>,
+  selected: Size = 0,
+  // Moving through the tree stays on one page, until the user steps back from this object.
+  top: ObjectId = program,
+}
 
-pub type App { pub readonly page: Page }
+pub type App { pub readonly page: Page, earlier: List<Page> = [] }
 
 pub fn App.new(analysis: Analysis) -> App {
   App { page: Page { listing: Frozen.of(listing.holdings(analysis, program)) } }
@@ -16,17 +21,29 @@ pub fn App.select(edit self, row: Size) { @page.selected = row }
 
 pub fn App.selected_object(self) -> ObjectId? { @page.listing.object_at(@page.selected) }
 
-// Lists what the selected object holds, if it holds anything.
-pub fn App.descend(edit self, analysis: Analysis) {
-  id = @selected_object() else return
+fn App.visit(edit self, take page: Page) { @earlier.push(replace(edit @page, page)) }
+
+// Returns to the page before, as it was left.
+pub fn App.close_page(edit self) { @page = @earlier.pop() else return }
+
+// Lists what this object holds, if it holds anything.
+pub fn App.descend(edit self, analysis: Analysis, id: ObjectId) {
   if analysis.retained_count(id) <= 1 { return }
-  @page = Page { listing: Frozen.of(listing.holdings(analysis, id)) }
+  below = Frozen.of(listing.holdings(analysis, id))
+  if @page.listing is :holdings(_, _) {
+    @page = Page { listing: below, top: @page.top }
+  } else {
+    @visit(Page { listing: below, top: id })
+  }
 }
 
-// Goes up a level in the tree, and selects the object that was left.
-pub fn App.ascend(edit self, analysis: Analysis) {
-  match @page.listing {
-    :holdings(holder, _) => @page = page_among_siblings(analysis, holder) else return
+// Goes up a level in the tree and selects the object that was left, or else closes the page.
+pub fn App.step_back(edit self, analysis: Analysis) {
+  if @page.listing is :holdings(holder, _) and holder != @page.top {
+    above = page_among_siblings(analysis, holder) else panic("only the program has no holder")
+    @page = Page { ..above, top: @page.top }
+  } else {
+    @close_page()
   }
 }
 
@@ -35,4 +52,21 @@ fn page_among_siblings(analysis: Analysis, id: ObjectId) -> Page? {
   siblings = listing.holdings(analysis, try analysis.holder(id))
   selected = siblings.row_of(id) else panic("an object is among its holder's holdings")
   Page { listing: Frozen.of(siblings), selected }
+}
+
+// Shows this object's shortest chain, unless that's on the screen already.
+pub fn App.open(edit self, analysis: Analysis, id: ObjectId) {
+  if @page.listing is :object(shown, :chain, _) and shown == id { return }
+  @visit(object_page(analysis, id, :chain))
+}
+
+pub fn App.next_tab(edit self, analysis: Analysis) {
+  if @page.listing is :object(id, tab, _) { @page = object_page(analysis, id, tab.next()) }
+}
+
+// A chain starts with its last row selected, so that the keys act on the object that was opened.
+fn object_page(analysis: Analysis, id: ObjectId, tab: Tab) -> Page {
+  links = listing.object(analysis, id, tab)
+  selected = if tab is :chain { max(links.row_count() - 1, 0) } else { 0 }
+  Page { listing: Frozen.of(links), selected }
 }

@@ -1,6 +1,7 @@
 // The small pieces that the tables and headings are made of.
 import extra/term_ui as ui
 import extra/tui { Run, Style }
+import ./analysis { Analysis }
 import ./snapshot { ObjectId, Snapshot }
 
 pub const muted = Style { dim: true }
@@ -18,6 +19,15 @@ pub fn objects_text(count: Int) -> Text { count.with_noun("object", "objects") }
 
 pub fn object_text(heap: Snapshot, id: ObjectId) -> Text {
   "{heap.type_name_of(id)} {heap.objects[id].name}"
+}
+
+pub fn retained_text(analysis: Analysis, id: ObjectId) -> Text {
+  "{bytes_text(analysis.retained(id))} in {objects_text(analysis.retained_count(id))}"
+}
+
+pub fn sizes_text(analysis: Analysis, id: ObjectId) -> Text {
+  own = analysis.heap.objects[id].size
+  "It retains {retained_text(analysis, id)}, and its own size is {own.with_commas()}."
 }
 
 pub fn number(value: Int, style: Style = Style {}) {

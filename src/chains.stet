@@ -112,6 +112,9 @@ fn Chains.follow(
   }
 }
 
+// Returns how many links the object's shortest chain has, or none if it's unreachable.
+pub fn Chains.distance(self, id: ObjectId) -> Size? { @distances[id] }
+
 // Returns the links from the program to this object, or none if it's unreachable.
 pub fn Chains.shortest(self, heap: ProofOnly<Snapshot>, id: ObjectId) -> List<Link>? {
   proved require @describes(heap)

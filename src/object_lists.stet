@@ -1,7 +1,7 @@
 // The pages that list objects by how much they retain. Each returns the row that's now selected.
 import extra/term_ui as ui
 import ./analysis { Analysis }
-import ./cells { bytes_text, id_style, muted, objects_text }
+import ./cells { id_style, muted }
 import ./snapshot { ObjectId, program }
 
 const columns = [
@@ -15,8 +15,6 @@ const columns = [
 
 pub fn holdings(analysis: Analysis, holder: ObjectId, rows: [ObjectId], selected: Size) -> Size {
   heap = analysis.heap
-  retained = analysis.retained(holder)
-  held = "{bytes_text(retained)} in {objects_text(analysis.retained_count(holder))}"
   title = if holder == program {
     "Held by the roots"
   } else {
@@ -27,17 +25,18 @@ pub fn holdings(analysis: Analysis, holder: ObjectId, rows: [ObjectId], selected
   ui.panel(title, height: :fill, padding: (1, 0), () => {
     if holder == program {
       ui.label("The roots, and what no single object retains", style: muted)
+      held = cells.retained_text(analysis, program)
       ui.label(if rows.is_empty() { "Nothing is reachable." } else { "They keep {held} alive." })
     } else {
       ui.with_size(
         height: :fixed(1),
         (width, _) => ui.label(trail(analysis, holder, width), style: muted),
       )
-      ui.label("It retains {held}, and its own size is {heap.objects[holder].size.with_commas()}.")
+      ui.label(cells.sizes_text(analysis, holder))
     }
 
     ui.separator()
-    row = object_table("held by {holder}", analysis, rows, selected, retained)
+    row = object_table("held by {holder}", analysis, rows, selected, analysis.retained(holder))
   })
 
   row

@@ -6,6 +6,7 @@ import ./analysis { Analysis }
 import ./app { App }
 import ./cells { bytes_text, muted, objects_text }
 import ./object_lists
+import ./object_page
 import ./snapshot { program }
 
 // This runs again after every key, so the state changes only inside a handler.
@@ -13,6 +14,7 @@ pub fn show(edit state: App, analysis: Analysis) {
   summary(analysis)
   selected = match state.page.listing {
     :holdings(holder, rows) => object_lists.holdings(analysis, holder, rows, state.page.selected)
+    :object(id, tab, rows) => object_page.show(analysis, id, tab, rows, state.page.selected)
   }
 
   state.select(selected)
@@ -33,7 +35,16 @@ fn summary(analysis: Analysis) {
 }
 
 fn handle_keys(edit state: App, analysis: Analysis) {
-  if ui.is_pressed(:right, help: "descend") { state.descend(analysis) }
-  if ui.is_pressed(:left, help: "back") { state.ascend(analysis) }
+  if state.page.listing is :object(_, _, _) and ui.is_pressed(:tab, help: "next") {
+    state.next_tab(analysis)
+  }
+
+  if state.selected_object() is some(id) {
+    if ui.is_pressed(:enter, help: "open") { state.open(analysis, id) }
+    if ui.is_pressed(:right, help: "descend") { state.descend(analysis, id) }
+  }
+
+  if ui.is_pressed(:left, help: "back") or ui.is_pressed(:backspace) { state.step_back(analysis) }
+  if ui.is_pressed(:escape) { state.close_page() }
   if ui.is_pressed(:char('q'), help: "quit") { ui.quit() }
 }

@@ -7,6 +7,10 @@ const closed_tab: [u8] = embed "../examples/closed-tab.txt"
 const down = "\x1b[B"
 const right = "\x1b[C"
 const left = "\x1b[D"
+const home = "\x1b[H"
+const enter = "\r"
+const tab = "\t"
+const escape = "\x1b"
 
 fn render(edit session: ui.Session, edit state: App, analysis: Analysis) -> Frame {
   session.render((edit provider) => with ui.View = edit provider { show(edit state, analysis) })
@@ -90,4 +94,58 @@ test "a snapshot may have no roots, or no objects" {
 test "a name can't send a control character to the terminal" {
   text = "object a\x1b[2J 1 A\x1b[2J\nobject b 1 B\nroot a\x1b[2J\nref a\x1b[2J b"
   expect not frame_after([each("", right)], text).text().contains("\x1b")
+}
+
+// These keys select the closed tab's document.
+const to_document = right.repeat(4)
+
+test "opening an object shows its chain from a root, and which objects on it hold it" {
+  expect screen_after([to_document, enter]).contains("Its nearest holder is Closure relayout.")
+  expect screen_after([to_document, enter]).contains("""
+    ◆ root g_event_bus EventBus events 13,667,088
+    ◆ listeners Vector<Listener> listeners 13,666,576
+    ◆ [0] Listener on-resize 13,666,256
+    ◆ callback Closure relayout 13,666,192
+    captured document Document news-doc 13,666,096
+
+    """)
+}
+
+test "the chain to a shared object marks nothing as its holder" {
+  screen = screen_after([down, down, enter])
+  expect screen.contains("Several roots keep it alive") and screen.count("◆") == 1
+  expect screen.contains("\nroot g_browser Browser") and screen.contains("\nfont Font font")
+}
+
+test "a root says so" { expect screen_after([enter]).contains("It's a root.") }
+
+test "a weak reference isn't in the chain, and is marked among the referrers" {
+  to_tab = "{to_document}{right}{down}{down}"
+  expect selected_after([to_tab]).ends_with("Tab news-tab")
+  expect not screen_after([to_tab, enter]).contains("RecentlyClosed")
+  expect screen_after([to_tab, enter, tab]).contains("""
+    ◆ tab Document news-doc 13,666,096
+    weak [0] RecentlyClosed recent 96
+    """)
+}
+
+test "an unreachable object has no chain, and its references are marked as dead" {
+  text = "object a 1 A\nobject b 20 B\nroot a\nweak a b cached\nref b a owner"
+  expect screen_after([enter, tab], text).contains("root (roots)\ndead owner B b 0")
+  screen = screen_after([enter, tab, tab, enter], text)
+  expect screen.contains("It retains 0 bytes in 0 objects, and its own size is 20.")
+  expect screen.contains("It's unreachable") and screen.contains("No chain of strong references")
+}
+
+test "the row for the roots can't be opened" {
+  expect screen_after([enter, tab, enter, right]) == screen_after([enter, tab])
+}
+
+test "going back undoes each step, and returns to the row that was selected" {
+  start = [to_document, enter, home]
+  expect screen_after(start + [enter]).contains("It's a root.")
+  expect selected_after(start + [enter, left]) == selected_after(start)
+  expect selected_after(start + [right, right, left, left]) == selected_after(start)
+  expect selected_after(start + [right, right, escape]) == selected_after(start)
+  expect screen_after([to_document, enter, enter, tab, left]) == screen_after([to_document])
 }

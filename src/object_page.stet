@@ -1,0 +1,101 @@
+// The page for one object: its shortest chain from a root, and the references to and from it.
+import extra/term_ui as ui
+import extra/tui { Run, Style }
+import ./analysis { Analysis }
+import ./cells { id_style, muted }
+import ./listing { Tab }
+import ./snapshot { Link, ObjectId, program }
+
+const columns = [
+  ui.TableColumn { title: "", width: :fixed(1) },
+  ui.TableColumn { title: "Reference" },
+  ui.TableColumn { title: "Type" },
+  ui.TableColumn { title: "ID", width: :at_most(18) },
+  ui.TableColumn { title: "Retained", width: :fit, align: :right },
+]
+
+const holder_mark = "◆"
+const holder_style = Style { color: :red }
+
+// Returns the row that's now selected.
+pub fn show(analysis: Analysis, id: ObjectId, tab: Tab, rows: [Link], selected: Size) -> Size {
+  var row = selected
+  ui.panel(cells.object_text(analysis.heap, id), height: :fill, padding: (1, 0), () => {
+    ui.label(cells.sizes_text(analysis, id))
+    ui.label(holder_text(analysis, id))
+    ui.separator()
+    tab_titles(tab)
+    if rows.is_empty() { return ui.text(empty_text(tab)) }
+    row = link_table(analysis, id, tab, rows, selected)
+    legend = Run { text: " Every path to this object crosses that one.", style: muted }
+    ui.styled_text([Run { text: holder_mark, style: holder_style }, legend], wraps: false)
+  })
+
+  row
+}
+
+fn holder_text(analysis: Analysis, id: ObjectId) -> Text {
+  holder = analysis.holder(id) else return "It's unreachable, so it can be freed."
+  if holder != program {
+    return "Its nearest holder is {cells.object_text(analysis.heap, holder)}."
+  }
+
+  if analysis.is_root(id) {
+    "It's a root."
+  } else {
+    "Several roots keep it alive, so no single object holds it."
+  }
+}
+
+table empty_text(tab: Tab) -> Str {
+  :chain    => "No chain of strong references leads here from a root."
+  :incoming => "Nothing refers to it."
+  :outgoing => "It refers to nothing."
+}
+
+fn tab_titles(current: Tab) {
+  ui.row(
+    gap: 3,
+    () => for tab in Tab.all {
+      ui.label(
+        tab.title,
+        style: if tab == current { Style { bold: true, underline: true } } else { muted },
+      )
+    },
+  )
+}
+
+fn link_table(analysis: Analysis, id: ObjectId, tab: Tab, rows: [Link], selected: Size) -> Size {
+  heap = analysis.heap
+  ui.table_list("{tab} of {id}", columns, rows.size, selected, (row, column) => {
+    link = rows[row]
+    other = tab.end_of(link)
+    is_holder = other != id and other != program and analysis.is_held_by(id, other)
+    match column {
+      0 => ui.label(if is_holder { holder_mark } else { "" }, style: holder_style)
+      1 => reference_cell(analysis, link)
+      2 => ui.label(heap.type_name_of(other))
+      3 => ui.label(heap.objects[other].name, style: id_style)
+      else => if other != program { cells.number(analysis.retained(other)) }
+    }
+  })
+}
+
+// Shows a reference's name, after a word for one that's a root or keeps nothing alive.
+fn reference_cell(analysis: Analysis, link: Link) {
+  reference = analysis.heap.objects[link.source].references[link.index]
+  kind = if link.source == program {
+    "root "
+  } else if reference.is_weak {
+    "weak "
+  } else if not analysis.is_reachable(link.source) {
+    "dead "
+  } else {
+    "→ "
+  }
+
+  ui.styled_text(
+    [Run { text: kind, style: Style { color: :magenta } }, Run { text: reference.name }],
+    wraps: false,
+  )
+}
