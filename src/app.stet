@@ -1,7 +1,7 @@
 // Where the user is in the snapshot, and how she moves. This module knows nothing about the screen.
 import ./analysis { Analysis }
 import ./listing { Listing, Tab }
-import ./snapshot { ObjectId, program }
+import ./snapshot { ObjectId, TypeId, program }
 
 pub data Page {
   // This is frozen because the state is copied at each key, and it may have millions of rows.
@@ -9,6 +9,8 @@ pub data Page {
   selected: Size = 0,
   // Moving through the tree stays on one page, until the user steps back from this object.
   top: ObjectId = program,
+  // What the user has typed, on a page of types that's being searched.
+  search: Text? = none,
 }
 
 pub type App { pub readonly page: Page, earlier: List<Page> = [] }
@@ -20,6 +22,8 @@ pub fn App.new(analysis: Analysis) -> App {
 pub fn App.select(edit self, row: Size) { @page.selected = row }
 
 pub fn App.selected_object(self) -> ObjectId? { @page.listing.object_at(@page.selected) }
+
+pub fn App.selected_type(self) -> TypeId? { @page.listing.type_at(@page.selected) }
 
 fn App.visit(edit self, take page: Page) { @earlier.push(replace(edit @page, page)) }
 
@@ -69,4 +73,27 @@ fn object_page(analysis: Analysis, id: ObjectId, tab: Tab) -> Page {
   links = listing.object(analysis, id, tab)
   selected = if tab is :chain { max(links.row_count() - 1, 0) } else { 0 }
   Page { listing: Frozen.of(links), selected }
+}
+
+pub fn App.list_types(edit self, analysis: Analysis) {
+  if @page.listing is :types(_) { return }
+  @visit(Page { listing: Frozen.of(listing.types(analysis, "")) })
+}
+
+// Lists the types that match, in place of any list of types that's on the screen.
+pub fn App.search_types(edit self, analysis: Analysis, search: Str) {
+  page = Page { listing: Frozen.of(listing.types(analysis, search)), search }
+  if @page.listing is :types(_) { @page = page } else { @visit(page) }
+}
+
+pub fn App.filter_by(edit self, analysis: Analysis, type_id: TypeId) {
+  @visit(Page { listing: Frozen.of(listing.instances(analysis, type_id)) })
+}
+
+// Lists the objects of this one's type, and selects it among them.
+pub fn App.filter_like(edit self, analysis: Analysis, id: ObjectId) {
+  require id < analysis.heap.objects.size, analysis.is_reachable(id)
+
+  @filter_by(analysis, analysis.heap.objects[id].type_id)
+  @page.selected = @page.listing.row_of(id) else panic("a reachable object is listed with its type")
 }

@@ -1,12 +1,19 @@
 // The lists that the user can look at, each in the order that it's shown in.
+import unicode
 import ./analysis { Analysis }
-import ./snapshot { Link, ObjectId, Snapshot, program }
+import ./snapshot { Link, ObjectId, Snapshot, TypeId, program }
 
 pub type Listing =
   // The objects that are directly under `holder` in the dominator tree.
   | holdings(holder: ObjectId, rows: List<ObjectId>)
+  // The reachable objects of one type.
+  | instances(type_id: TypeId, rows: List<ObjectId>)
+  | types(rows: List<TypeRow>)
   // One object, and the references on one of its tabs.
   | object(id: ObjectId, tab: Tab, rows: List<Link>)
+
+// The count and the own size are those of the type's reachable objects.
+pub data TypeRow { type_id: TypeId, count: Int = 0, own_size: Int = 0 }
 
 pub table Tab | title: Str {
   chain       | "Shortest chain"
@@ -26,6 +33,33 @@ pub fn Tab.end_of(self, link: Link) -> ObjectId {
 
 pub fn holdings(analysis: Analysis, holder: ObjectId) -> Listing {
   :holdings(holder, ranked(analysis, id => analysis.holder(id) == holder))
+}
+
+pub fn instances(analysis: Analysis, type_id: TypeId) -> Listing {
+  objects = analysis.heap.objects
+  :instances(
+    type_id,
+    ranked(analysis, id => objects[id].type_id == type_id and analysis.is_reachable(id)),
+  )
+}
+
+// Lists the types that have a reachable object, and whose names contain `search` in any case. Those
+// that retain most come first.
+pub fn types(analysis: Analysis, search: Str) -> Listing {
+  heap = analysis.heap
+  var rows = List.filled_by(heap.type_names.size, type_id => TypeRow { type_id })
+  for id, found in heap.objects {
+    if id == program or not analysis.is_reachable(id) { continue }
+    rows[found.type_id].count += 1
+    rows[found.type_id].own_size += found.size
+  }
+
+  wanted = unicode.fold_simple(search)
+  rows.retain(
+    row => row.count > 0 and unicode.fold_simple(heap.type_names[row.type_id]).contains(wanted)
+  )
+  rows.sort_by_int(row => -analysis.retained_by_type(row.type_id))
+  :types(rows)
 }
 
 pub fn object(analysis: Analysis, id: ObjectId, tab: Tab) -> Listing {
@@ -76,7 +110,8 @@ fn ranked(analysis: Analysis, is_wanted: fn(ObjectId) -> Bool) -> List<ObjectId>
 
 pub fn Listing.row_count(self) -> Size {
   match self {
-    :holdings(_, rows) => rows.size
+    :holdings(_, rows) | :instances(_, rows) => rows.size
+    :types(rows) => rows.size
     :object(_, _, rows) => rows.size
   }
 }
@@ -84,12 +119,17 @@ pub fn Listing.row_count(self) -> Size {
 // Returns the object that a row stands for. The program isn't one.
 pub fn Listing.object_at(self, row: Size) -> ObjectId? {
   match self {
-    :holdings(_, rows) => try rows.get(row)
+    :holdings(_, rows) | :instances(_, rows) => try rows.get(row)
+    :types(_) => none
     :object(_, tab, rows) => {
       id = tab.end_of(try rows.get(row))
       if id == program { none } else { id }
     }
   }
+}
+
+pub fn Listing.type_at(self, row: Size) -> TypeId? {
+  if self is :types(rows) { rows.get(row)?.type_id } else { none }
 }
 
 pub fn Listing.row_of(self, id: ObjectId) -> Size? {

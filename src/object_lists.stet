@@ -1,8 +1,9 @@
-// The pages that list objects by how much they retain. Each returns the row that's now selected.
+// The pages that list objects by how much they retain.
 import extra/term_ui as ui
 import ./analysis { Analysis }
+import ./app { App }
 import ./cells { id_style, muted }
-import ./snapshot { ObjectId, program }
+import ./snapshot { ObjectId, TypeId, program }
 
 const columns = [
   ui.TableColumn { title: "Retained", width: :fit, align: :right },
@@ -13,7 +14,7 @@ const columns = [
   ui.TableColumn { title: "ID", width: :at_most(18) },
 ]
 
-pub fn holdings(analysis: Analysis, holder: ObjectId, rows: [ObjectId], selected: Size) -> Size {
+pub fn holdings(edit state: App, analysis: Analysis, holder: ObjectId, rows: [ObjectId]) {
   heap = analysis.heap
   title = if holder == program {
     "Held by the roots"
@@ -21,7 +22,6 @@ pub fn holdings(analysis: Analysis, holder: ObjectId, rows: [ObjectId], selected
     "Held by {cells.object_text(heap, holder)}"
   }
 
-  var row = selected
   ui.panel(title, height: :fill, padding: (1, 0), () => {
     if holder == program {
       ui.label("The roots, and what no single object retains", style: muted)
@@ -36,10 +36,23 @@ pub fn holdings(analysis: Analysis, holder: ObjectId, rows: [ObjectId], selected
     }
 
     ui.separator()
-    row = object_table("held by {holder}", analysis, rows, selected, analysis.retained(holder))
+    object_table(edit state, "held by {holder}", analysis, rows, analysis.retained(holder))
   })
+}
 
-  row
+pub fn instances(edit state: App, analysis: Analysis, type_id: TypeId, rows: [ObjectId]) {
+  total = analysis.retained_by_type(type_id)
+  ui.panel("Type {analysis.heap.type_names[type_id]}", height: :fill, padding: (1, 0), () => {
+    ui.label(
+      "It has {cells.objects_text(rows.size)}, and a total of {cells.bytes_text(total)} retained."
+    )
+    ui.label(
+      "An object marked ↳ is held by another of this type, and is counted with it.",
+      style: muted,
+    )
+    ui.separator()
+    object_table(edit state, "type {type_id}", analysis, rows, total, marks_nested: true)
+  })
 }
 
 // The types from the top of the tree down to this object, or as many of the last as fit.
@@ -57,13 +70,14 @@ fn trail(analysis: Analysis, id: ObjectId, width: Size) -> Text {
 
 // Each share is of `whole`.
 fn object_table(
+  edit state: App,
   name: Str,
   analysis: Analysis,
   rows: [ObjectId],
-  selected: Size,
   whole: Int,
-) -> Size {
-  ui.table_list(name, columns, rows.size, selected, (row, column) => {
+  marks_nested: Bool = false,
+) {
+  selected = ui.table_list(name, columns, rows.size, state.page.selected, (row, column) => {
     id = rows[row]
     others = analysis.retained_count(id) - 1
     match column {
@@ -71,8 +85,13 @@ fn object_table(
       1 => cells.share(analysis.retained(id), whole)
       2 => cells.number(analysis.heap.objects[id].size, muted)
       3 => ui.label(if others > 0 { "{others.with_commas()} ▸" } else { "" }, align: :right)
+      4 if marks_nested and analysis.is_inside_own_type(id) => {
+        ui.label("↳ {analysis.heap.type_name_of(id)}", style: muted)
+      }
       4 => ui.label(analysis.heap.type_name_of(id))
       else => ui.label(analysis.heap.objects[id].name, style: id_style)
     }
   })
+
+  state.select(selected)
 }

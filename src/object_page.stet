@@ -2,6 +2,7 @@
 import extra/term_ui as ui
 import extra/tui { Run, Style }
 import ./analysis { Analysis }
+import ./app { App }
 import ./cells { id_style, muted }
 import ./listing { Tab }
 import ./snapshot { Link, ObjectId, program }
@@ -17,21 +18,17 @@ const columns = [
 const holder_mark = "◆"
 const holder_style = Style { color: :red }
 
-// Returns the row that's now selected.
-pub fn show(analysis: Analysis, id: ObjectId, tab: Tab, rows: [Link], selected: Size) -> Size {
-  var row = selected
+pub fn show(edit state: App, analysis: Analysis, id: ObjectId, tab: Tab, rows: [Link]) {
   ui.panel(cells.object_text(analysis.heap, id), height: :fill, padding: (1, 0), () => {
     ui.label(cells.sizes_text(analysis, id))
     ui.label(holder_text(analysis, id))
     ui.separator()
     tab_titles(tab)
     if rows.is_empty() { return ui.text(empty_text(tab)) }
-    row = link_table(analysis, id, tab, rows, selected)
+    state.select(link_table(analysis, id, tab, rows, state.page.selected))
     legend = Run { text: " Every path to this object crosses that one.", style: muted }
     ui.styled_text([Run { text: holder_mark, style: holder_style }, legend], wraps: false)
   })
-
-  row
 }
 
 fn holder_text(analysis: Analysis, id: ObjectId) -> Text {

@@ -8,17 +8,25 @@ import ./cells { bytes_text, muted, objects_text }
 import ./object_lists
 import ./object_page
 import ./snapshot { program }
+import ./type_list
 
 // This runs again after every key, so the state changes only inside a handler.
 pub fn show(edit state: App, analysis: Analysis) {
   summary(analysis)
-  selected = match state.page.listing {
-    :holdings(holder, rows) => object_lists.holdings(analysis, holder, rows, state.page.selected)
-    :object(id, tab, rows) => object_page.show(analysis, id, tab, rows, state.page.selected)
+  shown = state.page.listing
+  match shown {
+    :holdings(holder, rows) => object_lists.holdings(edit state, analysis, holder, rows)
+    :instances(type_id, rows) => object_lists.instances(edit state, analysis, type_id, rows)
+    :types(rows) => type_list.show(edit state, analysis, rows)
+    :object(id, tab, rows) => object_page.show(edit state, analysis, id, tab, rows)
   }
 
-  state.select(selected)
-  handle_keys(edit state, analysis)
+  if state.page.search is none {
+    handle_keys(edit state, analysis)
+  } else if ui.is_pressed(:escape, help: "back") {
+    state.close_page()
+  }
+
   ui.key_help()
 }
 
@@ -42,9 +50,18 @@ fn handle_keys(edit state: App, analysis: Analysis) {
   if state.selected_object() is some(id) {
     if ui.is_pressed(:enter, help: "open") { state.open(analysis, id) }
     if ui.is_pressed(:right, help: "descend") { state.descend(analysis, id) }
+    if analysis.is_reachable(id) and ui.is_pressed(:char('f')) { state.filter_like(analysis, id) }
+  }
+
+  if state.selected_type() is some(type_id) {
+    if ui.is_pressed(:enter, help: "list its objects") or ui.is_pressed(:right) {
+      state.filter_by(analysis, type_id)
+    }
   }
 
   if ui.is_pressed(:left, help: "back") or ui.is_pressed(:backspace) { state.step_back(analysis) }
   if ui.is_pressed(:escape) { state.close_page() }
+  if ui.is_pressed(:char('t'), help: "types") { state.list_types(analysis) }
+  if ui.is_pressed(:char('/'), help: "search") { state.search_types(analysis, "") }
   if ui.is_pressed(:char('q'), help: "quit") { ui.quit() }
 }

@@ -149,3 +149,40 @@ test "going back undoes each step, and returns to the row that was selected" {
   expect selected_after(start + [right, right, escape]) == selected_after(start)
   expect screen_after([to_document, enter, enter, tab, left]) == screen_after([to_document])
 }
+
+test "types are listed by their totals, which count nested objects once" {
+  expect screen_after(["t"])
+    .contains("14,094,848 83% 43,008 2 Document\n14,054,400 83% 14,054,400 3 Bitmap")
+  expect screen_after(["t"]).contains("12,478,336 73% 1,536 5 Element")
+  expect not screen_after(["t"]).contains("(roots)")
+}
+
+test "filtering by a type lists its objects, and marks those that are counted already" {
+  expect screen_after(["/elem", enter])
+    .contains("It has 5 objects, and a total of 12,478,336 bytes")
+  rows = frame_after(["/elem", enter]).text().lines().filter(line => line.contains("% "))
+  expect rows.map(row => row.contains("↳")) == [false, true, true, true, false]
+}
+
+test "from a type, the user descends into an object and comes back" {
+  expect screen_after(["t", enter, right]).contains("Held by Document news-doc")
+  expect screen_after(["t", right, right, right, left, left]) == screen_after(["t", enter])
+  expect screen_after(["t", "t", enter, left, left]) == screen_after([])
+}
+
+test "a search ignores case, and takes the letters that are otherwise commands" {
+  expect selected_after(["/", "TEXT", down]).ends_with("Text")
+  expect screen_after(["/", "TEXT", down, enter]).contains("Type Text\n")
+  expect screen_after(["/qft", enter]).contains("There's no such type")
+  expect screen_after(["/fonx\x7ft", enter]).contains("Type Font")
+  expect screen_after([each("", "t"), "/qft", escape]) == screen_after([])
+}
+
+test "a search is still there after a look at one of its types" {
+  expect screen_after(["/TEXT", down, enter, left]) == screen_after(["/TEXT", down])
+}
+
+test "f filters by the selected object's type, and keeps it selected" {
+  expect screen_after([down, right, "f"]).contains("It has 3 objects")
+  expect selected_after([down, right, "f"]).ends_with("Bitmap screen")
+}
