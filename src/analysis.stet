@@ -98,6 +98,8 @@ pub fn Analysis.retained(self, id: ObjectId) -> Int {
   @retained_sizes[node]
 }
 
+pub fn Analysis.unreachable_size(self) -> Int { @heap.total_size - @retained(program) }
+
 // Returns how many objects would become unreachable without this one, including itself.
 pub fn Analysis.retained_count(self, id: ObjectId) -> Int {
   require id < @heap.objects.size

@@ -13,7 +13,9 @@ pub data Page {
   search: Text? = none,
 }
 
-pub type App { pub readonly page: Page, earlier: List<Page> = [] }
+pub type Dialog = keys | go_to(typed: Text, is_unknown: Bool)
+
+pub type App { pub readonly page: Page, pub dialog: Dialog? = none, earlier: List<Page> = [] }
 
 pub fn App.new(analysis: Analysis) -> App {
   App { page: Page { listing: Frozen.of(listing.holdings(analysis, program)) } }
@@ -51,6 +53,11 @@ pub fn App.step_back(edit self, analysis: Analysis) {
   }
 }
 
+// Shows the level of the tree that has this object, from which the user can step up to the roots.
+pub fn App.show_in_tree(edit self, analysis: Analysis, id: ObjectId) {
+  @visit(page_among_siblings(analysis, id) else return)
+}
+
 // Returns the level of the tree that has this object, or none if it isn't in the tree.
 fn page_among_siblings(analysis: Analysis, id: ObjectId) -> Page? {
   siblings = listing.holdings(analysis, try analysis.holder(id))
@@ -62,6 +69,16 @@ fn page_among_siblings(analysis: Analysis, id: ObjectId) -> Page? {
 pub fn App.open(edit self, analysis: Analysis, id: ObjectId) {
   if @page.listing is :object(shown, :chain, _) and shown == id { return }
   @visit(object_page(analysis, id, :chain))
+}
+
+// Opens the object that has this ID, or else says in the dialog that there's none.
+pub fn App.go_to(edit self, analysis: Analysis, typed: Str) {
+  if analysis.heap.find(typed.trim()) is some(id) {
+    @dialog = none
+    @open(analysis, id)
+  } else {
+    @dialog = :go_to(typed, true)
+  }
 }
 
 pub fn App.next_tab(edit self, analysis: Analysis) {
@@ -96,4 +113,9 @@ pub fn App.filter_like(edit self, analysis: Analysis, id: ObjectId) {
 
   @filter_by(analysis, analysis.heap.objects[id].type_id)
   @page.selected = @page.listing.row_of(id) else panic("a reachable object is listed with its type")
+}
+
+pub fn App.list_unreachable(edit self, analysis: Analysis) {
+  if @page.listing is :unreachable(_) { return }
+  @visit(Page { listing: Frozen.of(listing.unreachable(analysis)) })
 }

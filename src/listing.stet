@@ -8,6 +8,7 @@ pub type Listing =
   | holdings(holder: ObjectId, rows: List<ObjectId>)
   // The reachable objects of one type.
   | instances(type_id: TypeId, rows: List<ObjectId>)
+  | unreachable(rows: List<ObjectId>)
   | types(rows: List<TypeRow>)
   // One object, and the references on one of its tabs.
   | object(id: ObjectId, tab: Tab, rows: List<Link>)
@@ -41,6 +42,10 @@ pub fn instances(analysis: Analysis, type_id: TypeId) -> Listing {
     type_id,
     ranked(analysis, id => objects[id].type_id == type_id and analysis.is_reachable(id)),
   )
+}
+
+pub fn unreachable(analysis: Analysis) -> Listing {
+  :unreachable(ranked(analysis, id => not analysis.is_reachable(id)))
 }
 
 // Lists the types that have a reachable object, and whose names contain `search` in any case. Those
@@ -110,7 +115,7 @@ fn ranked(analysis: Analysis, is_wanted: fn(ObjectId) -> Bool) -> List<ObjectId>
 
 pub fn Listing.row_count(self) -> Size {
   match self {
-    :holdings(_, rows) | :instances(_, rows) => rows.size
+    :holdings(_, rows) | :instances(_, rows) | :unreachable(rows) => rows.size
     :types(rows) => rows.size
     :object(_, _, rows) => rows.size
   }
@@ -119,7 +124,7 @@ pub fn Listing.row_count(self) -> Size {
 // Returns the object that a row stands for. The program isn't one.
 pub fn Listing.object_at(self, row: Size) -> ObjectId? {
   match self {
-    :holdings(_, rows) | :instances(_, rows) => try rows.get(row)
+    :holdings(_, rows) | :instances(_, rows) | :unreachable(rows) => try rows.get(row)
     :types(_) => none
     :object(_, tab, rows) => {
       id = tab.end_of(try rows.get(row))

@@ -1,4 +1,4 @@
-// The pages that list objects by how much they retain.
+// The pages that list objects, with the largest first.
 import extra/term_ui as ui
 import ./analysis { Analysis }
 import ./app { App }
@@ -10,6 +10,13 @@ const columns = [
   ui.TableColumn { title: "Share", width: :fixed(cells.share_width), align: :right },
   ui.TableColumn { title: "Own", width: :fit, align: :right },
   ui.TableColumn { title: "Holds", width: :fit, align: :right },
+  ui.TableColumn { title: "Type" },
+  ui.TableColumn { title: "ID", width: :at_most(18) },
+]
+
+const unreachable_columns = [
+  ui.TableColumn { title: "Own", width: :fit, align: :right },
+  ui.TableColumn { title: "Share", width: :fixed(cells.share_width), align: :right },
   ui.TableColumn { title: "Type" },
   ui.TableColumn { title: "ID", width: :at_most(18) },
 ]
@@ -52,6 +59,33 @@ pub fn instances(edit state: App, analysis: Analysis, type_id: TypeId, rows: [Ob
     )
     ui.separator()
     object_table(edit state, "type {type_id}", analysis, rows, total, marks_nested: true)
+  })
+}
+
+pub fn unreachable(edit state: App, analysis: Analysis, rows: [ObjectId]) {
+  heap = analysis.heap
+  total = analysis.unreachable_size()
+  ui.panel("Unreachable", height: :fill, padding: (1, 0), () => {
+    ui.label(
+      "No root keeps these alive: {cells.bytes_text(total)} in {cells.objects_text(rows.size)}."
+    )
+    ui.separator()
+    selected = ui.table_list(
+      "unreachable",
+      unreachable_columns,
+      rows.size,
+      state.page.selected,
+      (row, column) => {
+        id = rows[row]
+        match column {
+          0 => cells.number(heap.objects[id].size)
+          1 => cells.share(heap.objects[id].size, total)
+          2 => ui.label(heap.type_name_of(id))
+          else => ui.label(heap.objects[id].name, style: id_style)
+        }
+      },
+    )
+    state.select(selected)
   })
 }
 

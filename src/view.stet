@@ -4,7 +4,8 @@ import extra/term_ui as ui
 import extra/tui { Run, Style }
 import ./analysis { Analysis }
 import ./app { App }
-import ./cells { bytes_text, muted, objects_text }
+import ./cells { muted, objects_text }
+import ./dialogs
 import ./object_lists
 import ./object_page
 import ./snapshot { program }
@@ -17,6 +18,7 @@ pub fn show(edit state: App, analysis: Analysis) {
   match shown {
     :holdings(holder, rows) => object_lists.holdings(edit state, analysis, holder, rows)
     :instances(type_id, rows) => object_lists.instances(edit state, analysis, type_id, rows)
+    :unreachable(rows) => object_lists.unreachable(edit state, analysis, rows)
     :types(rows) => type_list.show(edit state, analysis, rows)
     :object(id, tab, rows) => object_page.show(edit state, analysis, id, tab, rows)
   }
@@ -28,15 +30,14 @@ pub fn show(edit state: App, analysis: Analysis) {
   }
 
   ui.key_help()
+  dialogs.show(edit state, analysis)
 }
 
 fn summary(analysis: Analysis) {
-  reachable = analysis.retained(program)
-  garbage = analysis.heap.total_size - reachable
   totals = [
     objects_text(analysis.heap.object_count()),
-    "{printf.format_size(reachable, :binary)} reachable",
-    "{printf.format_size(garbage, :binary)} unreachable",
+    "{printf.format_size(analysis.retained(program), :binary)} reachable",
+    "{printf.format_size(analysis.unreachable_size(), :binary)} unreachable",
   ]
   title = Run { text: " What Holds This Memory  ", style: Style { bold: true } }
   ui.styled_text([title, Run { text: totals.join(" · "), style: muted }], wraps: false)
@@ -51,6 +52,7 @@ fn handle_keys(edit state: App, analysis: Analysis) {
     if ui.is_pressed(:enter, help: "open") { state.open(analysis, id) }
     if ui.is_pressed(:right, help: "descend") { state.descend(analysis, id) }
     if analysis.is_reachable(id) and ui.is_pressed(:char('f')) { state.filter_like(analysis, id) }
+    if ui.is_pressed(:char('s')) { state.show_in_tree(analysis, id) }
   }
 
   if state.selected_type() is some(type_id) {
@@ -62,6 +64,10 @@ fn handle_keys(edit state: App, analysis: Analysis) {
   if ui.is_pressed(:left, help: "back") or ui.is_pressed(:backspace) { state.step_back(analysis) }
   if ui.is_pressed(:escape) { state.close_page() }
   if ui.is_pressed(:char('t'), help: "types") { state.list_types(analysis) }
-  if ui.is_pressed(:char('/'), help: "search") { state.search_types(analysis, "") }
+  search_help = if state.page.listing is :types(_) { "search" } else { "" }
+  if ui.is_pressed(:char('/'), help: search_help) { state.search_types(analysis, "") }
+  if ui.is_pressed(:char('u')) { state.list_unreachable(analysis) }
+  if ui.is_pressed(:char('g')) { state.dialog = :go_to("", false) }
+  if ui.is_pressed(:char('?'), help: "all keys") { state.dialog = :keys }
   if ui.is_pressed(:char('q'), help: "quit") { ui.quit() }
 }

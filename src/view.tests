@@ -1,6 +1,7 @@
 // A Session runs the view with no terminal.
 import extra/tui { Frame }
 import ./format
+import ./model { Model }
 
 const closed_tab: [u8] = embed "../examples/closed-tab.txt"
 
@@ -185,4 +186,47 @@ test "a search is still there after a look at one of its types" {
 test "f filters by the selected object's type, and keeps it selected" {
   expect screen_after([down, right, "f"]).contains("It has 3 objects")
   expect selected_after([down, right, "f"]).ends_with("Bitmap screen")
+}
+
+test "u lists what's unreachable, which can be opened but isn't in the tree" {
+  expect selected_after(["u"]) == "65,536 100% Bitmap old-logo"
+  expect screen_after(["u", enter, tab]).contains("weak [logo.png] TextureCache textures")
+  expect screen_after(["u", "u", "s", "f", right]) == screen_after(["u"])
+  expect screen_after(["u", "u", left]) == screen_after([])
+}
+
+test "g opens any object by its ID" {
+  expect screen_after(["g", " news-doc", enter]) == screen_after([to_document, enter])
+  expect screen_after(["g", "news", enter]).contains("No object has that ID.")
+  expect not screen_after(["g", "news", enter, "-"]).contains("No object has that ID.")
+  expect screen_after(["g", "news", enter, "-tab", enter]).contains("Tab news-tab")
+  expect screen_after(["g", "quit", escape]) == screen_after([])
+}
+
+test "s shows an object in the tree, from where the way back is through its holders" {
+  expect screen_after(["gnews-doc", enter, "s"]) == screen_after([to_document])
+  expect screen_after(["gnews-doc", enter, "s", left.repeat(4)]) == screen_after([])
+  expect screen_after(["gnews-doc", enter, "s", left.repeat(5)]).contains("Shortest chain")
+}
+
+test "? lists the keys, until it's closed" {
+  expect screen_after(["?"]).contains("Go to an object by its ID")
+  expect screen_after(["?", each(escape, "?", "q")]) == screen_after([])
+}
+
+test "no keys or clicks move the selection off the list" (seed: u64, choices: List<u8>) {
+  analysis = Analysis.of(format.parse(Model.random(seed).text()))
+  var state = App.new(analysis), session = ui.Session.new((80, 16))
+  _ = render(edit session, edit state, analysis)
+  for choice in choices {
+    events = session.active_events()
+    session.send_event(events[choice % events.size])
+    _ = render(edit session, edit state, analysis)
+    expect state.page.selected < max(state.page.listing.row_count(), 1)
+  }
+}
+
+test "each page can be drawn at any size" (columns: u8, rows: u8, page: u8) {
+  keys = ["", right, enter, "\r\t", "t", "/e", "f", "u", "g", "?"]
+  _ = frame_after([keys[page % keys.size]], size: (Int(columns), Int(rows)))
 }
