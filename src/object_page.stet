@@ -20,7 +20,7 @@ const holder_style = Style { color: :red }
 
 pub fn show(edit state: App, analysis: Analysis, id: ObjectId, tab: Tab, rows: [Link]) {
   ui.panel(cells.object_text(analysis.heap, id), height: :fill, padding: (1, 0), () => {
-    ui.label(cells.sizes_text(analysis, id))
+    ui.text(cells.sizes_text(analysis, id))
     ui.label(holder_text(analysis, id))
     ui.separator()
     tab_titles(tab)

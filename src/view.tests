@@ -230,3 +230,15 @@ test "each page can be drawn at any size" (columns: u8, rows: u8, page: u8) {
   keys = ["", right, enter, "\r\t", "t", "/e", "f", "u", "g", "?"]
   _ = frame_after([keys[page % keys.size]], size: (Int(columns), Int(rows)))
 }
+
+test "a narrow screen keeps the type, and cuts no size short" {
+  screen = frame_after([right], size: (50, 24)).text()
+  expect screen.lines().any(line => tidy(line) == "13,666,576 13 Vector<Listener> listeners")
+  expect screen.contains("its own size is 512.")
+}
+
+test "the largest sizes are shown exactly" {
+  text = "object a 9223372036854775806 A\nobject b 1 B\nroot a\nref a b"
+  expect screen_after([each("", right, enter, "t", "f")], text)
+    .contains("9,223,372,036,854,775,807")
+}
