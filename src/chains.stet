@@ -48,19 +48,9 @@ pub fn Chains.of(heap: Snapshot) -> Chains {
   chains.distances[program] = 0
   var frontier: List<ObjectId> = [program], distance = 0
   while not frontier.is_empty() {
-    invariant chains.links_lead_back(heap) and distance >= 0
-    invariant every id in frontier { id < count and chains.distances[id] == distance }
-    invariant every id in 0..count {
-      if chains.distances[id] is some(found) {
-        found <= distance and (frontier.has(id) or chains.has_followed(heap, id))
-      }
-    }
-
     var next = List<ObjectId>()
     for done, source in frontier {
-      invariant chains.links_lead_back(heap)
       invariant every id in frontier { id < count and chains.distances[id] == distance }
-      invariant every id in next { id < count and chains.distances[id] == distance + 1 }
       invariant every id in 0..count {
         if chains.distances[id] is some(found) {
           found <= distance + 1
@@ -154,7 +144,6 @@ proof fn no_route_is_shorter(chains: Chains, heap: Snapshot, route: [Int], id: I
 
   if route.size > 1 {
     no_route_is_shorter(chains, heap, route[..route.size - 1], route[route.size - 2])
-    prove chains.has_followed(heap, route[route.size - 2])
   }
 }
 

@@ -27,6 +27,8 @@ pub fn tree_of(graph: LiveGraph) -> Tree {
   var dominators = Tree.new()
   for node in 1..graph.objects.size {
     invariant dominators.parents.size == node
+
+    // A node inherits its search parent's ancestors, as far down as its semidominator.
     invariant follows_semidominators(graph.parents, semis, dominators.parents)
 
     parent = dominators.climb(graph.parents[node], semis[node])
@@ -38,7 +40,8 @@ pub fn tree_of(graph: LiveGraph) -> Tree {
   dominators
 }
 
-// A node's semidominator is the lowest node that reaches it through higher nodes alone.
+// A node's semidominator is the lowest-numbered node that reaches it through higher-numbered ones
+// alone.
 fn semidominators(graph: LiveGraph) -> List<Node> {
   proved require graph.is_complete()
   claim are_semidominators(graph, result, 1)
@@ -46,7 +49,6 @@ fn semidominators(graph: LiveGraph) -> List<Node> {
   var semis = copy graph.parents
   var shortcuts = graph.parents.map(parent => Shortcut { to: parent, lowest: parent })
   for node in reverse 1..graph.objects.size {
-    invariant are_semidominators(graph, semis, node)
     invariant are_shortcuts(graph, semis, shortcuts, node - 1)
 
     var lowest = graph.parents[node]
@@ -70,7 +72,6 @@ fn semidominators(graph: LiveGraph) -> List<Node> {
       )
     }
 
-    proof finish_node(graph, semis, shortcuts, node, lowest)
     semis[node] = lowest
     shortcuts[node] = Shortcut { to: graph.parents[node], lowest }
   }
@@ -83,7 +84,7 @@ fn semidominators(graph: LiveGraph) -> List<Node> {
 data Shortcut { to: Node, lowest: Node }
 
 // Returns the least of `start` and the semidominators of its ancestors in the search's tree that
-// are higher than `limit`. It halves the number of shortcuts on the way, for the next call.
+// come after `limit`. It halves the number of shortcuts on the way, for the next call.
 fn lowest_above(
   edit shortcuts: List<Shortcut>,
   start: Node,
@@ -117,7 +118,6 @@ fn lowest_above(
       shortcuts[at] = Shortcut { to: second.to, lowest: min(first.lowest, second.lowest) }
     }
 
-    proof shortcuts_join(graph, semis, start, Shortcut { to: at, lowest }, shortcuts[at], limit)
     lowest = min(lowest, shortcuts[at].lowest)
     at = shortcuts[at].to
   }

@@ -37,7 +37,6 @@ pub fn find_nested(tree: Tree, groups: [Size], group_count: Size) -> List<Bool> 
   var is_nested = List.filled(groups.size, false), at: Node = 0
   highest[groups[at]] = at
   while at > 0 or not unvisited[at].is_empty() {
-    invariant at < groups.size and is_nested.size == groups.size and unvisited.size == groups.size
     invariant are_highest(tree.parents, groups, highest, at)
     invariant every parent, children in unvisited {
       every child in children { 0 < child < groups.size and tree.parents[child] == parent }
@@ -114,7 +113,6 @@ pub fn add_up(
 
   var sums = List.filled(group_count, 0)
   for node, own_group in groups {
-    invariant sums.size == group_count
     invariant every group, total in sums {
       total == weight_covered(parents, groups, weights, group, node)
     }
@@ -150,18 +148,5 @@ proof fn one_more_node(parents: [Node], groups: [Size], weights: [Int], group: I
     }
   } by {
     ancestors_chain(parents, upper, next, node)
-  }
-
-  prove every node in 0..weights.size {
-    if is_ancestor(parents, next, node) {
-      is_covered(parents, groups, group, node, next)
-        == is_covered(parents, groups, group, next, next)
-    }
-  }
-
-  prove every node in 0..weights.size {
-    is_covered(parents, groups, group, node, next + 1)
-      == (is_covered(parents, groups, group, node, next)
-        or (is_outermost and is_ancestor(parents, next, node)))
   }
 }

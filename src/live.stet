@@ -143,17 +143,7 @@ pub proof fn numbers_what_is_alive(graph: LiveGraph, id: Int) {
   require graph.is_complete(), 0 <= id < graph.nodes.size
   claim (graph.nodes[id] is not none) == is_alive(graph.heap, id)
 
-  prove every route: Route {
-    if leads_to(graph.heap, route.objects, id) { graph.nodes[id] is not none }
-  } by {
-    routes_stay_inside(graph, route.objects, id)
-  }
-
-  if graph.nodes[id] is some(node) {
-    route = Route { objects: graph.search_route(node) }
-    search_route_leads(graph, node)
-    prove leads_to(graph.heap, route.objects, id)
-  }
+  if graph.nodes[id] is some(node) { search_route_leads(graph, node) }
 }
 
 pub proof fn routes_stay_inside(graph: LiveGraph, route: [Int], id: Int) {

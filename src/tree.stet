@@ -56,19 +56,13 @@ pub fn Tree.climb(self, node: Node, limit: Node) -> Node {
 
   var at = node
   while at > limit {
-    invariant is_ancestor(@parents, at, node)
+    // No jump has passed an ancestor that's within the limit.
     invariant every upper in 0..=limit {
       is_ancestor(@parents, upper, node) == is_ancestor(@parents, upper, at)
     }
 
     next = if @jumps[at].to > limit { @jumps[at].to } else { @parents[at] }
     proof ancestors_chain(@parents, next, at, node)
-    prove every upper in 0..=limit {
-      is_ancestor(@parents, upper, at) == is_ancestor(@parents, upper, next)
-    } by {
-      ancestors_chain(@parents, upper, next, at)
-    }
-
     at = next
   }
 

@@ -76,7 +76,6 @@ proof fn subtree_is_retained(graph: LiveGraph, parents: [Size], sizes: [Int], up
   by_object = range_list(0, graph.nodes.size)
     .map(id => if holds(heap, holder, id) { size_of(heap, id) } else { 0 })
   sum_over_nodes(graph, by_node, by_object, sizes.size)
-  prove by_node.sum() == weight_under(parents, sizes, upper, sizes.size)
 }
 
 proof fn covered_is_held_by_type(
@@ -144,5 +143,4 @@ proof fn covered_is_type_total(
   by_object = range_list(0, graph.nodes.size)
     .map(id => if is_held_by_type(heap, type_id, id) { size_of(heap, id) } else { 0 })
   sum_over_nodes(graph, by_node, by_object, sizes.size)
-  prove by_node.sum() == weight_covered(parents, types, sizes, type_id, types.size)
 }

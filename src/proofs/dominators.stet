@@ -8,14 +8,14 @@ spec fn node_holds(graph: LiveGraph, upper: Int, node: Int) -> Bool {
     and holds(graph.heap, holder, id)
 }
 
-// High enough: `lowest` isn't below any of the node's holders up to `limit`.
+// High enough: `lowest` isn't less than any of the node's holders up to `limit`.
 spec fn skips_no_holder(graph: LiveGraph, node: Int, limit: Int, lowest: Int) -> Bool {
   every upper in 0..=limit {
     if node_holds(graph, upper, node) { upper <= lowest }
   }
 }
 
-// Low enough: `lowest` isn't above `start`, or the semidominator of an ancestor beyond `limit`.
+// Low enough: `lowest` isn't more than `start`, or the semidominator of an ancestor beyond `limit`.
 spec fn is_lower_bound(
   searched: [Node],
   semis: [Node],
@@ -70,7 +70,7 @@ spec fn are_shortcuts(graph: LiveGraph, semis: [Node], shortcuts: [Shortcut], li
 }
 
 // Whether a node's ancestors in `parents` are itself, and those of its parent in the search that
-// aren't above its semidominator.
+// don't come after its semidominator.
 spec fn follows_semidominators(searched: [Node], semis: [Node], parents: [Node]) -> Bool {
   parents.size <= searched.size and parents.size <= semis.size and every node in 1..parents.size {
     every upper in 0..node {
@@ -144,36 +144,6 @@ proof fn shortcuts_join(
   )
 
   ancestors_chain(graph.parents, second.to, first.to, node)
-  prove every upper in 0..=first.to {
-    is_ancestor(graph.parents, upper, node) == is_ancestor(graph.parents, upper, first.to)
-  } by {
-    ancestors_chain(graph.parents, upper, first.to, node)
-  }
-}
-
-proof fn finish_node(
-  graph: LiveGraph,
-  semis: [Node],
-  shortcuts: [Shortcut],
-  node: Node,
-  lowest: Node,
-) {
-  require graph.is_complete(), 0 < node < graph.objects.size
-  require are_semidominators(graph, semis, node + 1), are_shortcuts(graph, semis, shortcuts, node)
-  require skips_no_holder(graph, node, node - 1, lowest)
-  require every referrer in graph.referrers[node] {
-    is_lower_bound(graph.parents, semis, referrer, node, lowest)
-  }
-
-  claim are_semidominators(graph, semis.with_item_at(node, lowest), node)
-  claim are_shortcuts(
-    graph,
-    semis.with_item_at(node, lowest),
-    shortcuts.with_item_at(node, Shortcut { to: graph.parents[node], lowest }),
-    node - 1,
-  )
-
-  holders_hold_referrers(graph, node)
 }
 
 // ## From semidominators to the tree
@@ -264,8 +234,6 @@ proof fn ancestor_covers_referrer(
   if start <= node {
     ancestor_covers_search(graph.parents, semis, parents, upper, start, node)
   } else {
-    prove is_ancestor(graph.parents, start, start) and semis[start] <= graph.parents[start]
-    prove stays_below(graph.parents, graph.parents[start], start)
     ancestor_covers_referrer(graph, semis, parents, upper, node, graph.parents[start])
   }
 }
