@@ -5,7 +5,8 @@
   that at least one object of the type retains. Memory that two such objects share, and that neither
   retains alone, is left out, so removing all of a type's objects can free more than its total.
 - **What is a "plain snapshot"?** The spec gives no format, so README.md defines one, in lines of
-  text. No browser's own format is read.
+  text. No browser's own format is read. It has no end marker, so a file that was cut short is
+  noticed only if what's left is malformed or mentions a missing object.
 
 ## Rules that must always hold
 1. An object's retained size is exactly the bytes that would become unreachable without it.
@@ -13,4 +14,19 @@
 3. The chain that I'm shown is real, starts at a root, and no chain to that object is shorter.
 4. A weak reference never keeps anything alive, and never appears in a chain.
 5. A type's total never counts the same bytes twice, even when its objects hold one another.
-6. A snapshot with a mistake in it is refused, with the line, and never shown with wrong numbers.
+6. A malformed snapshot is refused, with the line, and no part of it is skipped or guessed at.
+
+## Other rules
+- The top of the tree has the roots, and also each object that several roots share with no single
+  holder. A root is never placed under another object.
+- An unreachable object retains 0 bytes. It isn't in the tree, or in any type's list, count or total.
+- Objects that retain the same are ordered by own size, largest first, and then as in the file. Types
+  with the same total are in the order that they first appear.
+- Of several shortest chains, the one that's shown goes by the order of the `root` and `ref` lines.
+- Among an object's referrers, those that keep it alive come first. The others are marked `weak`, or
+  `dead` if the referrer is itself unreachable.
+- A share is rounded down. It's of the holder's retained size, the type's total or the unreachable
+  bytes, and in the list of types, of all that's reachable.
+- A search for a type matches any part of its name, in any case. An ID has to match exactly.
+- A root or a reference may be repeated. A `#` after the start of a line is ordinary text.
+- The lists of reachable objects leave out the Share and Own columns on a narrow screen.
