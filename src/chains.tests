@@ -15,6 +15,12 @@ test "the shortest chain is chosen, from whichever root" {
   expect chain_to("d", "root a\nref a b\nref b d\nroot c\nref c d") == "c d"
 }
 
+test "of equally short chains, the one whose first different line comes earlier is chosen" {
+  expect chain_to("d", "root a\nroot b\nref b d\nref a d") == "a d"
+  expect chain_to("d", "root b\nroot a\nref a d\nref b d") == "b d"
+  expect chain_to("d", "root a\nref b d\nref c d\nref a c\nref a b") == "a c d"
+}
+
 test "a weak reference is no shortcut" {
   expect chain_to("c", "root a\nweak a c\nref a b\nref b c") == "a b c"
 }

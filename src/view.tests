@@ -118,6 +118,24 @@ test "the chain to a shared object marks nothing as its holder" {
   expect screen.contains("\nroot g_browser Browser") and screen.contains("\nfont Font font")
 }
 
+test "one side of a diamond isn't marked, however much it retains" {
+  text = """
+    object top 1 A
+    object left 1000 A
+    object right 100 A
+    object bottom 10 A
+    root top
+    ref top left l
+    ref top right r
+    ref left bottom via-left
+    ref right bottom via-right
+    """
+  expect screen_after(["gbottom", enter], text)
+    .contains("\n◆ root A top 1,111\nl A left 1,000\nvia-left A bottom 10\n")
+  expect screen_after(["gbottom", enter, tab], text)
+    .contains("\nvia-left A left 1,000\nvia-right A right 100\n")
+}
+
 test "a root says so" { expect screen_after([enter]).contains("It's a root.") }
 
 test "a weak reference isn't in the chain, and is marked among the referrers" {
@@ -138,6 +156,22 @@ test "an unreachable object has no chain, and its references are marked as dead"
   expect screen.contains("It's unreachable") and screen.contains("No chain of strong references")
 }
 
+test "a referrer that keeps the object alive comes before a dead or a weak one" {
+  text = """
+    object garbage 1 A
+    object cache 2 A
+    object owner 4 A
+    object it 8 A
+    root cache
+    root owner
+    ref garbage it x
+    weak cache it y
+    ref owner it z
+    """
+  expect screen_after(["git", enter, tab], text)
+    .contains("\n◆ z A owner 12\ndead x A garbage 0\nweak y A cache 2\n")
+}
+
 test "the row for the roots can't be opened" {
   expect screen_after([enter, tab, enter, right]) == screen_after([enter, tab])
 }
@@ -156,6 +190,16 @@ test "types are listed by their totals, which count nested objects once" {
     .contains("14,094,848 83% 43,008 2 Document\n14,054,400 83% 14,054,400 3 Bitmap")
   expect screen_after(["t"]).contains("12,478,336 73% 1,536 5 Element")
   expect not screen_after(["t"]).contains("(roots)")
+}
+
+test "types with the same total are in the order that they first appear" {
+  text = "object b 1 B\nobject c 1 C\nobject a 1 A\nobject d 2 D\nroot a\nroot b\nroot c\nroot d"
+  expect screen_after(["t"], text).contains("1 D\n1 20% 1 1 B\n1 20% 1 1 C\n1 20% 1 1 A\n")
+}
+
+test "on a type's page, each share is of that type's total" {
+  text = "object a 30 A\nobject b 10 A\nobject c 960 C\nroot a\nroot b\nroot c"
+  expect screen_after(["/a", enter], text).contains("\n30 75% 30 A a\n10 25% 10 A b\n")
 }
 
 test "filtering by a type lists its objects, and marks those that are counted already" {
