@@ -35,7 +35,7 @@ test "of a weak and a strong reference to one object, the chain names the strong
   expect links?.last() == Link { source: 1, index: 1, target: 2 }
 }
 
-test "chains are as short as the model's, and follow its strong arrows" (seed: u64) {
+test "chains are the model's, and follow its strong arrows" (seed: u64) {
   model = Model.random(seed)
   heap = format.parse(model.text())
   chains = Chains.of(heap)
@@ -46,5 +46,8 @@ test "chains are as short as the model's, and follow its strong arrows" (seed: u
     for link in links else [] {
       expect model.arrows.has(Arrow { from: link.source, to: link.target, is_weak: false })
     }
+
+    names = (links else []).map(link => heap.objects[link.source].references[link.index].name)
+    expect names == model.chain_to(id).map(at => "r{at}")
   }
 }

@@ -8,13 +8,14 @@ pub data Arrow { from: Int, to: Int, is_weak: Bool }
 // Things are numbered from 1, and an arrow from 0 is a root.
 pub data Model { things: List<Thing>, arrows: List<Arrow> }
 
-// Mixes short arrows, which make deep trees, with long ones, which make sharing and cycles.
-pub fn Model.random(seed: u64) -> Model {
+// Mixes short arrows, which make deep trees, with long ones, which make sharing and cycles. A low
+// `size_limit` makes ties.
+pub fn Model.random(seed: u64, max_things: Int = 24, size_limit: Int = 1000) -> Model {
   var rng = random.new(seed)
-  count = 1 + rng.below(24)
+  count = 1 + rng.below(max_things)
   var things = List<Thing>(), arrows = List<Arrow>()
   for _ in 0..count {
-    things.push(Thing { size: rng.below(1000), kind: rng.below(3) })
+    things.push(Thing { size: rng.below(size_limit), kind: rng.below(3) })
   }
 
   for to in 1..=count {
@@ -30,14 +31,14 @@ pub fn Model.random(seed: u64) -> Model {
   Model { things, arrows }
 }
 
-// The snapshot's text, in which thing 3 is named o3, and kind 1 is named T1.
+// The snapshot's text, in which thing 3 is named o3, kind 1 is named T1, and the arrow at 2 is r2.
 pub fn Model.text(self) -> Text {
   var text = ""
   for at, thing in @things { text.add("object o{at + 1} {thing.size} T{thing.kind}\n") }
-  for arrow in @arrows {
+  for at, arrow in @arrows {
     keyword = if arrow.is_weak { "weak" } else { "ref" }
     text.add(if arrow.from == 0 { "root" } else { "{keyword} o{arrow.from}" })
-    text.add(" o{arrow.to}\n")
+    text.add(" o{arrow.to} r{at}\n")
   }
 
   text
@@ -72,4 +73,19 @@ pub fn Model.total_of(self, kind: Int) -> Int {
   }
 
   @size_of(freed.keys())
+}
+
+// The positions of the arrows that lead to this thing. Of all the shortest ways, it's the one whose
+// first different arrow comes earliest.
+pub fn Model.chain_to(self, thing: Int) -> List<Int> {
+  distances = @distances()
+  distance = distances.get(thing) else return []
+  var ways = List<List<Int>>()
+  for at, arrow in @arrows {
+    if arrow.to == thing and not arrow.is_weak and distances.get(arrow.from) == distance - 1 {
+      ways.push(@chain_to(arrow.from) + [at])
+    }
+  }
+
+  ways.sorted().first() else []
 }

@@ -1,0 +1,63 @@
+// Compares whole screens with the model's pages, on made-up snapshots.
+import extra/term_ui as ui
+import extra/tui { Frame }
+import ./analysis { Analysis }
+import ./app { App }
+import ./format
+import ./model { Model }
+import ./model_pages { Pages, Place, Side }
+import ./view
+
+// The screen is large enough for every row and every trail of this many things.
+const max_things = 12
+const screen_size = (90, 36)
+
+type Sizes = zero | often_tied | varied
+
+table size_limit(sizes: Sizes) -> Int {
+  :zero       => 1
+  :often_tied => 3
+  :varied     => 1000
+}
+
+type Explorer { analysis: Analysis, state: App, session: ui.Session }
+
+fn Explorer.new(model: Model) -> Explorer {
+  analysis = Analysis.of(format.parse(model.text()))
+  Explorer { state: App.new(analysis), analysis, session: ui.Session.new(screen_size) }
+}
+
+fn Explorer.press(edit self, keys: Str) -> Frame {
+  @session.send_keys(keys)
+  @session.render((edit provider) => with ui.View = edit provider {
+    view.show(edit @state, @analysis)
+  })
+}
+
+// Drops the padding, and the words that are borders or bars.
+fn tidy(line: Str) -> Text {
+  line.words().filter(word => not word.char_list().all(c => c is '─'..='▟')).join(" ")
+}
+
+// The lines between the summary and the help.
+fn page_lines(frame: Frame) -> List<Text> {
+  lines = frame.text().lines().map(line => tidy(line))
+  lines[1..lines.size - 1].filter(line => not line.is_empty())
+}
+
+test "every page is the model's" (seed: u64, sizes: Sizes) {
+  pages = Pages.of(Model.random(seed, max_things, size_limit(sizes)))
+  var explorer = Explorer.new(pages.model)
+  expect page_lines(explorer.press("")) == pages.lines(:level(0))
+  expect page_lines(explorer.press("u")) == pages.lines(:garbage)
+  expect page_lines(explorer.press("t")) == pages.lines(:kinds(none))
+  for thing in pages.things() {
+    expect page_lines(explorer.press("go{thing}\r")) == pages.lines(:thing(thing, :chain))
+    expect page_lines(explorer.press("\t")) == pages.lines(:thing(thing, :referrers))
+    expect page_lines(explorer.press("\t")) == pages.lines(:thing(thing, :references))
+    if pages.holder(thing) is some(holder) {
+      expect page_lines(explorer.press("\ts")) == pages.lines(:level(holder))
+      expect page_lines(explorer.press("f")) == pages.lines(:kind(pages.kind_of(thing)))
+    }
+  }
+}
