@@ -1,5 +1,6 @@
 // What each page should show for a made-up snapshot, going by README.md and NOTES.md. It shares no
 // code with the program. A line here has no bar or padding, and one space between its cells.
+import printf
 import ./model { Model }
 
 pub type Side = chain | referrers | references
@@ -137,10 +138,20 @@ pub fn Pages.rows(self, place: Place) -> List<Row> {
   }
 }
 
+// The line that's above every page.
+fn Pages.summary(self) -> Text {
+  alive = printf.format_size(@retained(0), :binary)
+  dead = printf.format_size(@model.size_of(@garbage()), :binary)
+  totals = "{counted(@model.things.size, "object")} · {alive} reachable · {dead} unreachable"
+  "What Holds This Memory {totals}"
+}
+
 const thing_headings = "Retained Share Own Holds Type ID"
 
-// All the lines of a page, from its title down.
-pub fn Pages.lines(self, place: Place) -> List<Text> {
+// All the lines of a screen but the last, which is the help.
+pub fn Pages.lines(self, place: Place) -> List<Text> { [@summary()] + @panel(place) }
+
+fn Pages.panel(self, place: Place) -> List<Text> {
   rows = @rows(place).map(row => row.line)
   var lines = List<Text>()
   match place {

@@ -1,11 +1,13 @@
 // Compares whole screens with the model's pages, on made-up snapshots.
+import random
 import extra/term_ui as ui
 import extra/tui { Frame }
 import ./analysis { Analysis }
 import ./app { App }
 import ./format
 import ./model { Model }
-import ./model_pages { Pages, Place, Side }
+import ./model_keys { Key, Walk }
+import ./model_pages { Pages }
 import ./view
 
 // The screen is large enough for every row and every trail of this many things.
@@ -39,10 +41,10 @@ fn tidy(line: Str) -> Text {
   line.words().filter(word => not word.char_list().all(c => c is '─'..='▟')).join(" ")
 }
 
-// The lines between the summary and the help.
+// The lines above the help.
 fn page_lines(frame: Frame) -> List<Text> {
   lines = frame.text().lines().map(line => tidy(line))
-  lines[1..lines.size - 1].filter(line => not line.is_empty())
+  lines[..lines.size - 1].filter(line => not line.is_empty())
 }
 
 test "every page is the model's" (seed: u64, sizes: Sizes) {
@@ -59,5 +61,37 @@ test "every page is the model's" (seed: u64, sizes: Sizes) {
       expect page_lines(explorer.press("\ts")) == pages.lines(:level(holder))
       expect page_lines(explorer.press("f")) == pages.lines(:kind(pages.kind_of(thing)))
     }
+  }
+}
+
+test "a search lists the model's types" (seed: u64, sizes: Sizes) {
+  pages = Pages.of(Model.random(seed, max_things, size_limit(sizes)))
+  var explorer = Explorer.new(pages.model)
+  for search in ["", "t", "T1", "t2", "0", "1t"] {
+    expect page_lines(explorer.press("/{search}")) == pages.lines(:kinds(search))
+    expect page_lines(explorer.press("\x1b")) == pages.lines(:level(0))
+  }
+}
+
+// The keys come from the seed, since a generated list is usually too short to get deep in the tree.
+test "after any keys, the page and the selected row are the model's" (seed: u64, sizes: Sizes) {
+  var walk = Walk.new(Pages.of(Model.random(seed, max_things, size_limit(sizes))))
+  var explorer = Explorer.new(walk.pages.model), rng = random.new(~seed)
+  keys = Key.all[..] + [Key.right, :right, :left, :left]
+  for _ in 0..80 {
+    var typed = ""
+    if rng.below(16) == 0 {
+      thing = 1 + rng.below(walk.pages.things().size)
+      walk.open(thing)
+      typed = "go{thing}\r"
+    } else {
+      key = keys[rng.below(keys.size)]
+      walk.press(key)
+      typed = key.bytes
+    }
+
+    frame = explorer.press(typed)
+    expect page_lines(frame) == walk.pages.lines(walk.place())
+    expect tidy(ui.highlighted_text(frame)) == (walk.selected_row()?.line else "")
   }
 }

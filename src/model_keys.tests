@@ -1,0 +1,99 @@
+// Where each key should take the user, going by README.md. It shares no code with the program.
+import ./model_pages { Pages, Place, Row }
+
+pub table Key | bytes: Str {
+  down        | "\x1b[B"
+  up          | "\x1b[A"
+  home        | "\x1b[H"
+  end         | "\x1b[F"
+  right       | "\x1b[C"
+  left        | "\x1b[D"
+  backspace   | "\x7f"
+  escape      | "\x1b"
+  enter       | "\r"
+  tab         | "\t"
+  types       | "t"
+  filter      | "f"
+  in_tree     | "s"
+  garbage     | "u"
+}
+
+// Going up the tree leaves this page at `top`, the object that the user came in by.
+data Visit { place: Place, selected: Int = 0, top: Int = 0 }
+
+pub type Walk { pub readonly pages: Pages, now: Visit, earlier: List<Visit> = [] }
+
+pub fn Walk.new(take pages: Pages) -> Walk { Walk { pages, now: Visit { place: :level(0) } } }
+
+pub fn Walk.place(self) -> Place { @now.place }
+
+pub fn Walk.selected_row(self) -> Row? { try @pages.rows(@now.place).get(@now.selected) }
+
+fn Walk.selected_thing(self) -> Int? {
+  thing = try @selected_row()?.subject
+  if @now.place is :kinds(_) or thing == 0 { none } else { thing }
+}
+
+fn Walk.visit(edit self, take next: Visit) { @earlier.push(replace(edit @now, next)) }
+
+fn Walk.back(edit self) { @now = @earlier.pop() else return }
+
+fn Walk.selecting(self, place: Place, thing: Int) -> Visit {
+  Visit { place, selected: @pages.rows(place).find_where(row => row.subject == thing) else 0 }
+}
+
+pub fn Walk.open(edit self, thing: Int) {
+  if @now.place != :thing(thing, :chain) { @visit(@selecting(:thing(thing, :chain), thing)) }
+}
+
+pub fn Walk.press(edit self, key: Key) {
+  last = max(@pages.rows(@now.place).size - 1, 0)
+  match key {
+    :down => @now.selected = min(@now.selected + 1, last)
+    :up => @now.selected = max(@now.selected - 1, 0)
+    :home => @now.selected = 0
+    :end => @now.selected = last
+    :right | :enter if @now.place is :kinds(_) => {
+      if @selected_row() is some(row) { @visit(Visit { place: :kind(row.subject) }) }
+    }
+    :right => @descend(@selected_thing() else return)
+    :enter => @open(@selected_thing() else return)
+    :left | :backspace => @go_up()
+    :escape => @back()
+    :tab => @next_side()
+    :types => if @now.place is not :kinds(_) { @visit(Visit { place: :kinds(none) }) }
+    :garbage => if @now.place is not :garbage { @visit(Visit { place: :garbage }) }
+    :filter => if @selected_thing() is some(thing) and @pages.is_alive(thing) {
+      @visit(@selecting(:kind(@pages.kind_of(thing)), thing))
+    }
+    :in_tree => if @selected_thing() is some(thing) and @pages.holder(thing) is some(holder) {
+      @visit(@selecting(:level(holder), thing))
+    }
+  }
+}
+
+fn Walk.descend(edit self, thing: Int) {
+  if @pages.held_count(thing) == 0 { return }
+  if @now.place is :level(_) {
+    @now = Visit { place: :level(thing), top: @now.top }
+  } else {
+    @visit(Visit { place: :level(thing), top: thing })
+  }
+}
+
+fn Walk.go_up(edit self) {
+  if @now.place is :level(thing) and thing != @now.top and @pages.holder(thing) is some(holder) {
+    @now = Visit { ..@selecting(:level(holder), thing), top: @now.top }
+  } else {
+    @back()
+  }
+}
+
+fn Walk.next_side(edit self) {
+  :thing(thing, side) = @now.place else return
+  @now = match side {
+    :chain => Visit { place: :thing(thing, :referrers) }
+    :referrers => Visit { place: :thing(thing, :references) }
+    :references => @selecting(:thing(thing, :chain), thing)
+  }
+}
