@@ -4,7 +4,8 @@ import ./dominators { is_dominator_tree }
 import ./groups { is_covered, weight_covered }
 import ./live { LiveGraph, numbers_what_is_alive, routes_stay_inside }
 import ./meaning {
-  Route, holds, is_alive, is_chain, is_held_by_type, leads_to, retained_size, size_of, type_total,
+  Route, holds, is_alive, is_chain, is_held_by_type, is_inside_own_type, leads_to, retained_count,
+  retained_size, size_of, type_total,
 }
 import ./snapshot { Link, ObjectId, Snapshot, TypeId, program }
 import ./totals { weight_under }
@@ -28,6 +29,10 @@ pub type Analysis {
   claim is_dominator_tree(@graph, @dominator_tree.parents)
   claim @retained_sizes.size == @graph.objects.size
   claim every node, id in @graph.objects { @retained_sizes[node] == retained_size(@heap, id) }
+  claim @retained_counts.size == @graph.objects.size
+  claim every node, id in @graph.objects { @retained_counts[node] == retained_count(@heap, id) }
+  claim @is_nested.size == @graph.objects.size
+  claim every node, id in @graph.objects { @is_nested[node] == is_inside_own_type(@heap, id) }
   claim @type_totals.size == @heap.type_names.size
   claim every type_id, total in @type_totals { total == type_total(@heap, type_id) }
 
@@ -45,6 +50,10 @@ pub fn Analysis.of(take heap: Snapshot) -> Analysis {
   types = graph.objects.map(id => heap.objects[id].type_id)
   type_count = heap.type_names.size
   is_nested = groups.find_nested(dominator_tree, types, type_count)
+  prove every node, id in graph.objects { is_nested[node] == is_inside_own_type(heap, id) } by {
+    nested_is_inside_own_type(graph, dominator_tree.parents, types, node)
+  }
+
   type_totals = groups.add_up(
     types,
     type_count,
@@ -59,6 +68,10 @@ pub fn Analysis.of(take heap: Snapshot) -> Analysis {
 
   ones = graph.objects.map(id => if id == program { 0 } else { 1 })
   retained_counts = totals.of_subtrees(dominator_tree, ones)
+  prove every node, id in graph.objects { retained_counts[node] == retained_count(heap, id) } by {
+    subtree_is_counted(graph, dominator_tree.parents, ones, node)
+  }
+
   chains = Chains.of(heap)
   Analysis {
     heap,
@@ -81,8 +94,9 @@ pub fn Analysis.is_reachable(self, id: ObjectId) -> Bool {
 
 pub fn Analysis.is_root(self, id: ObjectId) -> Bool {
   require id < @heap.objects.size
+  claim result == meaning.is_root(@heap, id)
 
-  @chains.distance(id) == 1
+  @chains.is_root(proof_only(@heap), id)
 }
 
 // Returns the bytes that would become unreachable without this object, including its own.
@@ -98,13 +112,23 @@ pub fn Analysis.retained(self, id: ObjectId) -> Int {
   @retained_sizes[node]
 }
 
-pub fn Analysis.unreachable_size(self) -> Int { @heap.total_size - @retained(program) }
+pub fn Analysis.unreachable_size(self) -> Int {
+  claim result == meaning.unreachable_size(@heap)
+
+  proof meaning.every_byte_is_reachable_or_unreachable(@heap)
+  @heap.total_size - @retained(program)
+}
 
 // Returns how many objects would become unreachable without this one, including itself.
 pub fn Analysis.retained_count(self, id: ObjectId) -> Int {
   require id < @heap.objects.size
+  claim result == retained_count(@heap, id)
 
-  node = @graph.node_of(id) else return 0
+  node = @graph.node_of(id) else {
+    proof garbage_retains_nothing(@graph, id)
+    return 0
+  }
+
   @retained_counts[node]
 }
 
@@ -119,6 +143,7 @@ pub fn Analysis.retained_by_type(self, type_id: TypeId) -> Int {
 // Whether another object of the same type retains this one, which so adds nothing to their total.
 pub fn Analysis.is_inside_own_type(self, id: ObjectId) -> Bool {
   require id < @heap.objects.size
+  claim result == is_inside_own_type(@heap, id)
 
   @graph.node_of(id) is some(node) and @is_nested[node]
 }

@@ -102,8 +102,13 @@ fn Chains.follow(
   }
 }
 
-// Returns how many links the object's shortest chain has, or none if it's unreachable.
-pub fn Chains.distance(self, id: ObjectId) -> Size? { @distances[id] }
+pub fn Chains.is_root(self, heap: ProofOnly<Snapshot>, id: ObjectId) -> Bool {
+  proved require @describes(heap)
+  require id < @distances.size
+  claim result == meaning.is_root(heap, id)
+
+  @distances[id] == 1
+}
 
 // Returns the links from the program to this object, or none if it's unreachable.
 pub fn Chains.shortest(self, heap: ProofOnly<Snapshot>, id: ObjectId) -> List<Link>? {

@@ -23,6 +23,10 @@ pub spec fn is_alive(heap: Snapshot, id: Int) -> Bool {
   any route: Route { leads_to(heap, route.objects, id) }
 }
 
+pub spec fn is_root(heap: Snapshot, id: Int) -> Bool {
+  id != program and refers_strongly(heap, program, id)
+}
+
 pub spec fn is_strong_link(heap: Snapshot, link: Link) -> Bool {
   heap.objects.get(link.source) is some(source)
     and source.references.get(link.index) is some(reference)
@@ -56,6 +60,19 @@ pub spec fn retained_size(heap: Snapshot, holder: Int) -> Int {
     .sum(id => if is_alive(heap, id) and holds(heap, holder, id) { size_of(heap, id) } else { 0 })
 }
 
+// How many objects are reachable, and wouldn't be without `holder`. The program isn't one.
+pub spec fn retained_count(heap: Snapshot, holder: Int) -> Int {
+  range_list(0, heap.objects.size)
+    .count(id => id != program and is_alive(heap, id) and holds(heap, holder, id))
+}
+
+// Whether this object is alive, and another of its type holds it.
+pub spec fn is_inside_own_type(heap: Snapshot, id: Int) -> Bool {
+  heap.objects.get(id) is some(inner) and is_alive(heap, id) and any holder, outer in heap.objects {
+    holder != id and outer.type_id == inner.type_id and holds(heap, holder, id)
+  }
+}
+
 pub spec fn is_held_by_type(heap: Snapshot, type_id: Int, id: Int) -> Bool {
   any holder, object in heap.objects { object.type_id == type_id and holds(heap, holder, id) }
 }
@@ -74,11 +91,24 @@ pub spec fn reachable_size(heap: Snapshot) -> Int {
   range_list(0, heap.objects.size).sum(id => if is_alive(heap, id) { size_of(heap, id) } else { 0 })
 }
 
+pub spec fn unreachable_size(heap: Snapshot) -> Int {
+  range_list(0, heap.objects.size).sum(id => if is_alive(heap, id) { 0 } else { size_of(heap, id) })
+}
+
 // ## The harm that these definitions must rule out
 
 pub proof fn no_total_exceeds_what_is_reachable(heap: Snapshot, holder: Int, type_id: Int) {
   claim 0 <= retained_size(heap, holder) <= reachable_size(heap)
   claim 0 <= type_total(heap, type_id) <= reachable_size(heap)
+}
+
+pub proof fn every_byte_is_reachable_or_unreachable(heap: Snapshot) {
+  claim retained_size(heap, program) == reachable_size(heap)
+  claim reachable_size(heap) + unreachable_size(heap) == heap.total_size
+
+  prove every id in 0..heap.objects.size { holds(heap, program, id) }
+  prove range_list(0, heap.objects.size).map(id => size_of(heap, id))
+    == heap.objects.map(object => object.size)
 }
 
 pub proof fn a_type_retains_as_much_as_any_of_its_objects(heap: Snapshot, id: Int) {

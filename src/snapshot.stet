@@ -27,6 +27,7 @@ pub type Snapshot {
   type_ids: Map<Text, TypeId>,
 }
   claim @objects.size > 0
+  claim @total_size == @objects.sum(object => object.size)
   claim every object in @objects {
     every reference in object.references { reference.target < @objects.size }
   }

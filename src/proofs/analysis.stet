@@ -20,7 +20,7 @@ proof fn holders_are_alive(graph: LiveGraph, holder: Int, id: Int) {
 
 proof fn garbage_retains_nothing(graph: LiveGraph, holder: Int) {
   require graph.is_complete(), 0 <= holder < graph.nodes.size, graph.nodes[holder] is none
-  claim retained_size(graph.heap, holder) == 0
+  claim retained_size(graph.heap, holder) == 0 and retained_count(graph.heap, holder) == 0
 
   prove every id in 0..graph.nodes.size {
     not (is_alive(graph.heap, id) and holds(graph.heap, holder, id))
@@ -76,6 +76,52 @@ proof fn subtree_is_retained(graph: LiveGraph, parents: [Size], sizes: [Int], up
   by_object = range_list(0, graph.nodes.size)
     .map(id => if holds(heap, holder, id) { size_of(heap, id) } else { 0 })
   sum_over_nodes(graph, by_node, by_object, sizes.size)
+}
+
+proof fn subtree_is_counted(graph: LiveGraph, parents: [Size], ones: [Int], upper: Int) {
+  require graph.is_complete(), is_dominator_tree(graph, parents), 0 <= upper < parents.size
+  require ones.size == parents.size,
+    every node, id in graph.objects {
+      ones[node] == if id == program { 0 } else { 1 }
+    }
+
+  claim weight_under(parents, ones, upper, ones.size)
+    == retained_count(graph.heap, graph.objects[upper])
+
+  heap = graph.heap
+  holder = graph.objects[upper]
+  prove every id in 0..graph.nodes.size {
+    is_among_first(graph, ones.size, id) == is_alive(heap, id)
+  } by {
+    numbers_what_is_alive(graph, id)
+  }
+
+  by_node = range_list(0, ones.size)
+    .map(node => if is_ancestor(parents, upper, node) { ones[node] } else { 0 })
+  by_object = range_list(0, graph.nodes.size)
+    .map(id => if id != program and holds(heap, holder, id) { 1 } else { 0 })
+  sum_over_nodes(graph, by_node, by_object, ones.size)
+}
+
+proof fn nested_is_inside_own_type(graph: LiveGraph, parents: [Size], types: [Size], node: Int) {
+  require graph.is_complete(), is_dominator_tree(graph, parents), 0 <= node < parents.size
+  require types.size == parents.size,
+    every at, id in graph.objects { types[at] == graph.heap.objects[id].type_id }
+  claim is_covered(parents, types, types[node], node, node)
+    == is_inside_own_type(graph.heap, graph.objects[node])
+
+  id = graph.objects[node]
+  numbers_what_is_alive(graph, id)
+  prove every holder in 0..graph.nodes.size {
+    if holder != id and holds(graph.heap, holder, id) {
+      graph.nodes[holder] is some(upper)
+        and upper < node
+        and is_ancestor(parents, upper, node)
+        and types[upper] == graph.heap.objects[holder].type_id
+    }
+  } by {
+    holders_are_alive(graph, holder, id)
+  }
 }
 
 proof fn covered_is_held_by_type(
