@@ -4,8 +4,8 @@ import ./dominators { is_dominator_tree }
 import ./groups { is_covered, weight_covered }
 import ./live { LiveGraph, numbers_what_is_alive, routes_stay_inside }
 import ./meaning {
-  Route, holds, is_alive, is_chain, is_held_by_type, is_inside_own_type, leads_to, retained_count,
-  retained_size, size_of, type_total,
+  Route, holds, is_alive, is_chain, is_held_by_type, is_inside_own_type, is_nearest_holder,
+  leads_to, retained_count, retained_size, size_of, type_total,
 }
 import ./snapshot { Link, ObjectId, Snapshot, TypeId, program }
 import ./totals { weight_under }
@@ -104,6 +104,10 @@ pub fn Analysis.retained(self, id: ObjectId) -> Int {
   require id < @heap.objects.size
   claim result == retained_size(@heap, id)
 
+  // A sort relies on these two, when this is its key.
+  claim result >= 0
+  claim never panics
+
   node = @graph.node_of(id) else {
     proof garbage_retains_nothing(@graph, id)
     return 0
@@ -157,6 +161,11 @@ pub fn Analysis.holder(self, id: ObjectId) -> ObjectId? {
     nearest != id and holds(@heap, nearest, id) and every other in 0..@heap.objects.size {
       if other != id and holds(@heap, other, id) { holds(@heap, other, nearest) }
     }
+  }
+
+  // No other object could be called the nearest.
+  claim every other in 0..@heap.objects.size {
+    (result == other) == is_nearest_holder(@heap, other, id)
   }
 
   node = try @graph.node_of(id)

@@ -1,6 +1,7 @@
 // The lists that the user can look at, each in the order that it's shown in.
 import unicode
 import ./analysis { Analysis }
+import ./meaning { is_alive, is_nearest_holder, is_ranked, retained_size, size_of }
 import ./snapshot { Link, ObjectId, Snapshot, TypeId, program }
 
 pub type Listing =
@@ -33,10 +34,26 @@ pub fn Tab.end_of(self, link: Link) -> ObjectId {
 }
 
 pub fn holdings(analysis: Analysis, holder: ObjectId) -> Listing {
+  require holder < analysis.heap.objects.size
+
+  spec heap = analysis.heap
+  claim result is :holdings(shown, rows)
+    and shown == holder
+    and is_ranked(heap, rows)
+    and every id in 1..heap.objects.size { rows.has(id) == is_nearest_holder(heap, holder, id) }
+
   :holdings(holder, ranked(analysis, id => analysis.holder(id) == holder))
 }
 
 pub fn instances(analysis: Analysis, type_id: TypeId) -> Listing {
+  spec heap = analysis.heap
+  claim result is :instances(shown, rows)
+    and shown == type_id
+    and is_ranked(heap, rows)
+    and every id in 1..heap.objects.size {
+      rows.has(id) == (heap.objects[id].type_id == type_id and is_alive(heap, id))
+    }
+
   objects = analysis.heap.objects
   :instances(
     type_id,
@@ -45,6 +62,11 @@ pub fn instances(analysis: Analysis, type_id: TypeId) -> Listing {
 }
 
 pub fn unreachable(analysis: Analysis) -> Listing {
+  spec heap = analysis.heap
+  claim result is :unreachable(rows)
+    and is_ranked(heap, rows)
+    and every id in 1..heap.objects.size { rows.has(id) == not is_alive(heap, id) }
+
   :unreachable(ranked(analysis, id => not analysis.is_reachable(id)))
 }
 
@@ -102,14 +124,47 @@ fn links_from(heap: Snapshot, source: ObjectId) -> List<Link> {
 // Returns the objects that are wanted, with those that retain most first. Ties go by own size, and
 // then by their order in the file.
 fn ranked(analysis: Analysis, is_wanted: fn(ObjectId) -> Bool) -> List<ObjectId> {
+  claim is_ranked(analysis.heap, result)
+  claim every id in 1..analysis.heap.objects.size { result.has(id) == is_wanted(id) }
+
   objects = analysis.heap.objects
   var ids = List<ObjectId>()
   for id in 1..objects.size {
+    invariant every listed in ids { 0 < listed < id }
+    invariant every later in 0..ids.size {
+      every at in 0..later { ids[at] < ids[later] }
+    }
+
+    invariant every done in 1..id { ids.has(done) == is_wanted(done) }
+
     if is_wanted(id) { ids.push(id) }
   }
 
+  spec heap = analysis.heap
   ids.sort_by_int(id => -objects[id].size)
+  prove every id in ids { 0 < id < objects.size }
+  prove every id in 1..objects.size { ids.has(id) == is_wanted(id) }
+  prove every later in 0..ids.size {
+    every at in 0..later {
+      size_of(heap, ids[at]) > size_of(heap, ids[later])
+        or (size_of(heap, ids[at]) == size_of(heap, ids[later]) and ids[at] < ids[later])
+    }
+  }
+
   ids.sort_by_int(id => -analysis.retained(id))
+  prove every id in ids { 0 < id < objects.size }
+  prove every id in ids { analysis.retained(id) == retained_size(heap, id) }
+  prove every later in 0..ids.size {
+    every at in 0..later { analysis.retained(ids[at]) >= analysis.retained(ids[later]) }
+  }
+
+  prove every id in ids { 0 < id < objects.size }
+  prove every later in 0..ids.size {
+    every at in 0..later {
+      retained_size(heap, ids[at]) >= retained_size(heap, ids[later])
+    }
+  }
+
   ids
 }
 

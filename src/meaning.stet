@@ -1,6 +1,6 @@
 // What "alive" and "holds" mean, in the terms of SPEC.md. Only claims use these definitions, and
 // they call none of the code that they judge.
-import ./snapshot { Link, Snapshot, program }
+import ./snapshot { Link, ObjectId, Snapshot, program }
 
 // Some objects in order, of any length.
 pub spec data Route { objects: List<Int> }
@@ -50,6 +50,17 @@ pub spec fn holds(heap: Snapshot, holder: Int, id: Int) -> Bool {
   }
 }
 
+// Whether `holder` is another object that holds this live one, and all other such objects hold it.
+pub spec fn is_nearest_holder(heap: Snapshot, holder: Int, id: Int) -> Bool {
+  id != program
+    and is_alive(heap, id)
+    and holder != id
+    and holds(heap, holder, id)
+    and every other in 0..heap.objects.size {
+      if other != id and holds(heap, other, id) { holds(heap, other, holder) }
+    }
+}
+
 pub spec fn size_of(heap: Snapshot, id: Int) -> Int {
   if heap.objects.get(id) is some(object) { object.size } else { 0 }
 }
@@ -93,6 +104,27 @@ pub spec fn reachable_size(heap: Snapshot) -> Int {
 
 pub spec fn unreachable_size(heap: Snapshot) -> Int {
   range_list(0, heap.objects.size).sum(id => if is_alive(heap, id) { 0 } else { size_of(heap, id) })
+}
+
+// ## The order of the lists
+
+// The one that retains more comes first, then the larger, and then the one that's declared first.
+pub spec fn ranks_before(heap: Snapshot, first: Int, second: Int) -> Bool {
+  if retained_size(heap, first) != retained_size(heap, second) {
+    retained_size(heap, first) > retained_size(heap, second)
+  } else if size_of(heap, first) != size_of(heap, second) {
+    size_of(heap, first) > size_of(heap, second)
+  } else {
+    first < second
+  }
+}
+
+// Whether these are the snapshot's objects, in order. None ranks before itself, so none is
+// repeated.
+pub spec fn is_ranked(heap: Snapshot, ids: [ObjectId]) -> Bool {
+  (every id in ids { program < id < heap.objects.size }) and every later in 0..ids.size {
+    every at in 0..later { ranks_before(heap, ids[at], ids[later]) }
+  }
 }
 
 // ## The harm that these definitions must rule out
