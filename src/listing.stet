@@ -1,7 +1,10 @@
 // The lists that the user can look at, each in the order that it's shown in.
 import unicode
 import ./analysis { Analysis }
-import ./meaning { is_alive, is_nearest_holder, is_ranked, retained_size, size_of }
+import ./meaning {
+  Route, are_links_from, are_links_to, holds, is_alive, is_chain, is_link, is_strong_link,
+  keeps_alive, leads_to, is_nearest_holder, is_ranked, retained_size, size_of,
+}
 import ./snapshot { Link, ObjectId, Snapshot, TypeId, program }
 
 pub type Listing =
@@ -23,6 +26,14 @@ pub table Tab | title: Str {
   outgoing    | "Refers to"
 }
 
+// A dead reference is a strong one from an unreachable object.
+pub table Strength | sign: Str {
+  root             | "root"
+  strong           | "→"
+  weak             | "weak"
+  dead             | "dead"
+}
+
 pub fn Tab.next(self) -> Tab { Tab.all[(Int(self) + 1) % Tab.all.size] }
 
 // Returns the object that a row of this tab stands for.
@@ -30,6 +41,36 @@ pub fn Tab.end_of(self, link: Link) -> ObjectId {
   match self {
     :chain | :outgoing => link.target
     :incoming => link.source
+  }
+}
+
+// Whether a row for `other` gets the mark that says that all paths to `id` cross it.
+pub fn is_marked(analysis: Analysis, id: ObjectId, other: ObjectId) -> Bool {
+  require id < analysis.heap.objects.size, other < analysis.heap.objects.size
+
+  spec heap = analysis.heap
+  claim result
+    == (other != id and other != program and is_alive(heap, id) and holds(heap, other, id))
+
+  other != id and other != program and analysis.is_held_by(id, other)
+}
+
+pub fn strength_of(analysis: Analysis, link: Link) -> Strength {
+  spec heap = analysis.heap
+  claim (result is :root) == (link.source == program)
+  claim if is_link(heap, link) and link.source != program {
+    (result is :strong) == keeps_alive(heap, link)
+      and (result is :weak) == not is_strong_link(heap, link)
+  }
+
+  if link.source == program {
+    :root
+  } else if analysis.heap.objects[link.source].references[link.index].is_weak {
+    :weak
+  } else if not analysis.is_reachable(link.source) {
+    :dead
+  } else {
+    :strong
   }
 }
 
@@ -90,6 +131,21 @@ pub fn types(analysis: Analysis, search: Str) -> Listing {
 }
 
 pub fn object(analysis: Analysis, id: ObjectId, tab: Tab) -> Listing {
+  require id < analysis.heap.objects.size
+
+  spec heap = analysis.heap
+  claim result is :object(shown, shown_tab, rows)
+    and shown == id
+    and shown_tab == tab
+    and match tab {
+      :chain if is_alive(heap, id) => is_chain(heap, rows, program, id) and every route: Route {
+        if leads_to(heap, route.objects, id) { rows.size <= route.objects.size - 1 }
+      }
+      :chain => rows.is_empty()
+      :incoming => are_links_to(heap, rows, id)
+      :outgoing => are_links_from(heap, rows, id)
+    }
+
   :object(id, tab, match tab {
     :chain => analysis.shortest_chain(id) else []
     :incoming => links_to(analysis, id)
@@ -99,9 +155,18 @@ pub fn object(analysis: Analysis, id: ObjectId, tab: Tab) -> Listing {
 
 // Those that keep the object alive come first.
 fn links_to(analysis: Analysis, target: ObjectId) -> List<Link> {
+  spec heap = analysis.heap
+  claim are_links_to(heap, result, target)
+
   var holding = List<Link>(), others = List<Link>()
   for source, referrer in analysis.heap.objects {
+    invariant are_found(heap, holding, target, true, source, 0)
+    invariant are_found(heap, others, target, false, source, 0)
+
     for index, reference in referrer.references {
+      invariant are_found(heap, holding, target, true, source, index)
+      invariant are_found(heap, others, target, false, source, index)
+
       if reference.target != target { continue }
       edit links = if not reference.is_weak and analysis.is_reachable(source) {
         holding
@@ -116,7 +181,35 @@ fn links_to(analysis: Analysis, target: ObjectId) -> List<Link> {
   holding + others
 }
 
+spec fn comes_before(link: Link, source: Int, index: Int) -> Bool {
+  link.source < source or (link.source == source and link.index < index)
+}
+
+// Whether these are, in order, the links to `target` that come before this source and index, and
+// that do or don't keep it alive.
+spec fn are_found(
+  heap: Snapshot,
+  links: [Link],
+  target: Int,
+  is_holding: Bool,
+  source: Int,
+  index: Int,
+) -> Bool {
+  (every link: Link {
+    links.has(link)
+      == (is_link(heap, link)
+        and link.target == target
+        and keeps_alive(heap, link) == is_holding
+        and comes_before(link, source, index))
+  })
+    and every later, link in links {
+      every at in 0..later { comes_before(links[at], link.source, link.index) }
+    }
+}
+
 fn links_from(heap: Snapshot, source: ObjectId) -> List<Link> {
+  claim are_links_from(heap, result, source)
+
   references = heap.objects[source].references
   List.filled_by(references.size, index => Link { source, index, target: references[index].target })
 }

@@ -27,11 +27,21 @@ pub spec fn is_root(heap: Snapshot, id: Int) -> Bool {
   id != program and refers_strongly(heap, program, id)
 }
 
+pub spec fn is_link(heap: Snapshot, link: Link) -> Bool {
+  heap.objects.get(link.source) is some(source)
+    and source.references.get(link.index) is some(reference)
+    and reference.target == link.target
+}
+
 pub spec fn is_strong_link(heap: Snapshot, link: Link) -> Bool {
   heap.objects.get(link.source) is some(source)
     and source.references.get(link.index) is some(reference)
     and reference.target == link.target
     and not reference.is_weak
+}
+
+pub spec fn keeps_alive(heap: Snapshot, link: Link) -> Bool {
+  is_strong_link(heap, link) and is_alive(heap, link.source)
 }
 
 // Whether these are strong references of the snapshot, which join up from `start` to `end`.
@@ -125,6 +135,34 @@ pub spec fn is_ranked(heap: Snapshot, ids: [ObjectId]) -> Bool {
   (every id in ids { program < id < heap.objects.size }) and every later in 0..ids.size {
     every at in 0..later { ranks_before(heap, ids[at], ids[later]) }
   }
+}
+
+// One that keeps its target alive comes first, and otherwise they go by their sources' order.
+pub spec fn link_ranks_before(heap: Snapshot, first: Link, second: Link) -> Bool {
+  if keeps_alive(heap, first) != keeps_alive(heap, second) {
+    keeps_alive(heap, first)
+  } else {
+    first.source < second.source or (first.source == second.source and first.index < second.index)
+  }
+}
+
+// Whether these are all the references to `target`, once each and in order.
+pub spec fn are_links_to(heap: Snapshot, links: [Link], target: Int) -> Bool {
+  (every link: Link {
+    links.has(link) == (is_link(heap, link) and link.target == target)
+  })
+    and every later in 0..links.size {
+      every at in 0..later { link_ranks_before(heap, links[at], links[later]) }
+    }
+}
+
+// Whether these are all the references of `source`, once each and in order.
+pub spec fn are_links_from(heap: Snapshot, links: [Link], source: Int) -> Bool {
+  heap.objects.get(source) is some(object)
+    and links.size == object.references.size
+    and every at, link in links {
+      is_link(heap, link) and link.source == source and link.index == at
+    }
 }
 
 // ## The harm that these definitions must rule out

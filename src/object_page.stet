@@ -67,7 +67,7 @@ fn link_table(analysis: Analysis, id: ObjectId, tab: Tab, rows: [Link], selected
   ui.table_list("{tab} of {id}", columns, rows.size, selected, (row, column) => {
     link = rows[row]
     other = tab.end_of(link)
-    is_holder = other != id and other != program and analysis.is_held_by(id, other)
+    is_holder = listing.is_marked(analysis, id, other)
     match column {
       0 => ui.label(if is_holder { holder_mark } else { "" }, style: holder_style)
       1 => reference_cell(analysis, link)
@@ -81,16 +81,7 @@ fn link_table(analysis: Analysis, id: ObjectId, tab: Tab, rows: [Link], selected
 // Shows a reference's name, after a word for one that's a root or keeps nothing alive.
 fn reference_cell(analysis: Analysis, link: Link) {
   reference = analysis.heap.objects[link.source].references[link.index]
-  kind = if link.source == program {
-    "root "
-  } else if reference.is_weak {
-    "weak "
-  } else if not analysis.is_reachable(link.source) {
-    "dead "
-  } else {
-    "→ "
-  }
-
+  kind = "{listing.strength_of(analysis, link).sign} "
   ui.styled_text(
     [Run { text: kind, style: Style { color: :magenta } }, Run { text: reference.name }],
     wraps: false,
