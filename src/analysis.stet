@@ -141,6 +141,10 @@ pub fn Analysis.retained_by_type(self, type_id: TypeId) -> Int {
   require type_id < @heap.type_names.size
   claim result == type_total(@heap, type_id)
 
+  // A sort relies on these two, when this is its key.
+  claim result >= 0
+  claim never panics
+
   @type_totals[type_id]
 }
 

@@ -43,6 +43,7 @@ pub fn share(part: Int, whole: Int) {
 // Rounds down, so only the whole gets a full scale.
 fn scaled(part: Int, whole: Int, scale: u8) -> Int {
   require 0 <= part <= whole
+  claim if whole == 0 { result == 0 } else { result * whole <= part * scale < (result + 1) * whole }
 
   if whole == 0 { 0 } else { Int(i128(part) * i128(scale) / i128(whole)) }
 }

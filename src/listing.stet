@@ -2,8 +2,9 @@
 import unicode
 import ./analysis { Analysis }
 import ./meaning {
-  Route, are_links_from, are_links_to, holds, is_alive, is_chain, is_link, is_strong_link,
-  keeps_alive, leads_to, is_nearest_holder, is_ranked, retained_size, size_of,
+  Route, are_links_from, are_links_to, holds, instance_count, instance_size, type_ranks_before,
+  type_total, is_alive, is_chain, is_link, is_strong_link, keeps_alive, leads_to, is_nearest_holder,
+  is_ranked, retained_size, size_of,
 }
 import ./snapshot { Link, ObjectId, Snapshot, TypeId, program }
 
@@ -114,20 +115,77 @@ pub fn unreachable(analysis: Analysis) -> Listing {
 // Lists the types that have a reachable object, and whose names contain `search` in any case. Those
 // that retain most come first.
 pub fn types(analysis: Analysis, search: Str) -> Listing {
+  claim result is :types(rows)
+    and (every row in rows { is_type_row(analysis.heap, row) })
+    and (every type_id, name in analysis.heap.type_names {
+      (any row in rows { row.type_id == type_id })
+        == (instance_count(analysis.heap, type_id, analysis.heap.objects.size) > 0
+          and unicode.folded(name).contains(unicode.folded(search)))
+    })
+    and every later, row in rows {
+      every at in 0..later {
+        type_ranks_before(analysis.heap, rows[at].type_id, row.type_id)
+      }
+    }
+
+  heap = analysis.heap
+  var rows = count_types(analysis)
+  wanted = unicode.fold_simple(search)
+  rows.retain(
+    row => row.count > 0 and unicode.fold_simple(heap.type_names[row.type_id]).contains(wanted)
+  )
+  prove every row in rows { is_type_row(heap, row) }
+  prove every later, row in rows {
+    every at in 0..later { rows[at].type_id < row.type_id }
+  }
+
+  prove every type_id, name in heap.type_names {
+    (any row in rows { row.type_id == type_id })
+      == (instance_count(heap, type_id, heap.objects.size) > 0
+        and unicode.folded(name).contains(unicode.folded(search)))
+  }
+
+  rows.sort_by_int(row => -analysis.retained_by_type(row.type_id))
+  prove every row in rows { is_type_row(heap, row) }
+  prove every row in rows {
+    analysis.retained_by_type(row.type_id) == type_total(heap, row.type_id)
+  }
+
+  prove every later, row in rows {
+    every at in 0..later {
+      analysis.retained_by_type(rows[at].type_id) >= analysis.retained_by_type(row.type_id)
+    }
+  }
+
+  :types(rows)
+}
+
+spec fn is_type_row(heap: Snapshot, row: TypeRow) -> Bool {
+  row.type_id < heap.type_names.size
+    and row.count == instance_count(heap, row.type_id, heap.objects.size)
+    and row.own_size == instance_size(heap, row.type_id, heap.objects.size)
+}
+
+// Returns a row for every type, even one that has no reachable object.
+fn count_types(analysis: Analysis) -> List<TypeRow> {
+  claim result.size == analysis.heap.type_names.size
+  claim every type_id, row in result { row.type_id == type_id and is_type_row(analysis.heap, row) }
+
   heap = analysis.heap
   var rows = List.filled_by(heap.type_names.size, type_id => TypeRow { type_id })
   for id, found in heap.objects {
+    invariant every type_id, row in rows {
+      row.type_id == type_id
+        and row.count == instance_count(heap, type_id, id)
+        and row.own_size == instance_size(heap, type_id, id)
+    }
+
     if id == program or not analysis.is_reachable(id) { continue }
     rows[found.type_id].count += 1
     rows[found.type_id].own_size += found.size
   }
 
-  wanted = unicode.fold_simple(search)
-  rows.retain(
-    row => row.count > 0 and unicode.fold_simple(heap.type_names[row.type_id]).contains(wanted)
-  )
-  rows.sort_by_int(row => -analysis.retained_by_type(row.type_id))
-  :types(rows)
+  rows
 }
 
 pub fn object(analysis: Analysis, id: ObjectId, tab: Tab) -> Listing {

@@ -108,6 +108,21 @@ pub spec fn type_total(heap: Snapshot, type_id: Int) -> Int {
     })
 }
 
+pub spec fn is_live_instance(heap: Snapshot, type_id: Int, id: Int) -> Bool {
+  id != program and heap.objects.get(id)?.type_id == type_id and is_alive(heap, id)
+}
+
+// How many live objects have this type, among those before `end`.
+pub spec fn instance_count(heap: Snapshot, type_id: Int, end: Int) -> Int {
+  range_list(0, end).count(id => is_live_instance(heap, type_id, id))
+}
+
+// The own sizes of those objects.
+pub spec fn instance_size(heap: Snapshot, type_id: Int, end: Int) -> Int {
+  range_list(0, end)
+    .sum(id => if is_live_instance(heap, type_id, id) { size_of(heap, id) } else { 0 })
+}
+
 pub spec fn reachable_size(heap: Snapshot) -> Int {
   range_list(0, heap.objects.size).sum(id => if is_alive(heap, id) { size_of(heap, id) } else { 0 })
 }
@@ -135,6 +150,12 @@ pub spec fn is_ranked(heap: Snapshot, ids: [ObjectId]) -> Bool {
   (every id in ids { program < id < heap.objects.size }) and every later in 0..ids.size {
     every at in 0..later { ranks_before(heap, ids[at], ids[later]) }
   }
+}
+
+// The type with the larger total comes first, and then the one that's declared first.
+pub spec fn type_ranks_before(heap: Snapshot, first: Int, second: Int) -> Bool {
+  type_total(heap, first) > type_total(heap, second)
+    or (type_total(heap, first) == type_total(heap, second) and first < second)
 }
 
 // One that keeps its target alive comes first, and otherwise they go by their sources' order.
