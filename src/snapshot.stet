@@ -31,10 +31,61 @@ pub type Snapshot {
   claim every object in @objects {
     every reference in object.references { reference.target < @objects.size }
   }
+  claim are_indexed(@objects, @object_ids) and are_typed(@objects, @type_names, @type_ids)
+
+// Whether each object but the program is found by its name. So no two have the same name.
+spec fn are_indexed(objects: [Object], ids: Map<Text, ObjectId>) -> Bool {
+  opaque
+
+  (every name, id in ids { program < id < objects.size and objects[id].name == name })
+    and every id in 1..objects.size { ids.get(objects[id].name) == id }
+}
+
+// Whether each type but the program's is found by its name, and they're numbered as they first
+// appear.
+spec fn are_typed(objects: [Object], names: [Text], ids: Map<Text, TypeId>) -> Bool {
+  opaque
+
+  names.size > 0
+    and (every name, type_id in ids { 0 < type_id < names.size and names[type_id] == name })
+    and (every type_id in 1..names.size { ids.get(names[type_id]) == type_id })
+    and (every type_id in 1..names.size { has_type_before(objects, type_id, objects.size) })
+    and (every id, object in objects {
+      object.type_id < names.size and (object.type_id == 0) == (id == program)
+    })
+    and every id, object in objects {
+      every type_id in 1..object.type_id { has_type_before(objects, type_id, id) }
+    }
+}
+
+pub spec fn has_type_before(objects: [Object], type_id: Int, end: Int) -> Bool {
+  any id, object in objects { id < end and object.type_id == type_id }
+}
+
+// Two objects have the same type exactly when its name is the same, and the type with the lower
+// number is the one that appears first.
+pub proof fn types_go_by_name(heap: Snapshot, first: Int, second: Int) {
+  require program < first < heap.objects.size, program < second < heap.objects.size
+
+  spec one = heap.objects[first].type_id
+  spec other = heap.objects[second].type_id
+  claim 0 < one < heap.type_names.size and 0 < other < heap.type_names.size
+  claim (one == other) == (heap.type_names[one] == heap.type_names[other])
+  claim if one < other { has_type_before(heap.objects, one, second) }
+}
+
+pub proof fn names_are_distinct(heap: Snapshot) {
+  claim every later in 1..heap.objects.size {
+    every id in 1..later { heap.objects[id].name != heap.objects[later].name }
+  }
+}
 
 pub type Refusal = name_taken | too_large
 
 pub fn Snapshot.new() -> Snapshot {
+  claim result.objects.size == 1 and result.total_size == 0
+  claim result.objects[program].size == 0 and result.objects[program].references.is_empty()
+
   Snapshot {
     objects: [Object { name: "", type_id: 0, size: 0 }],
     type_names: ["(roots)"],
@@ -47,12 +98,31 @@ pub fn Snapshot.new() -> Snapshot {
 // Leaves out `program`.
 pub fn Snapshot.object_count(self) -> Size { @objects.size - 1 }
 
-pub fn Snapshot.find(self, name: Str) -> ObjectId? { try @object_ids.get(name) }
+pub fn Snapshot.find(self, name: Str) -> ObjectId? {
+  claim if result is some(id) { program < id < @objects.size }
+  claim every id in 1..@objects.size { (result == id) == (@objects[id].name == name) }
+
+  try @object_ids.get(name)
+}
 
 pub fn Snapshot.type_name_of(self, id: ObjectId) -> Str { @type_names[@objects[id].type_id] }
 
 // The sizes have to add up to an Int, so that no total of some of them can overflow.
 pub fn Snapshot.add_object(edit self, name: Str, size: ByteCount, type_name: Str) {
+  spec is_taken = any id in 1..(old @objects).size { (old @objects)[id].name == name }
+  claim fails == (is_taken or old @total_size + size > Int.max_value())
+  claim if succeeds {
+    @objects.size == (old @objects).size + 1
+      and (old @objects).is_prefix_of(@objects)
+      and (old @type_names).is_prefix_of(@type_names)
+      and @total_size == old @total_size + size
+      and @objects.last() is some(added)
+      and added.name == name
+      and added.size == size
+      and @type_names.get(added.type_id) == type_name
+      and added.references.is_empty()
+  }
+
   if @object_ids.has(name) { fail Refusal.name_taken }
   @total_size = @total_size.checked_add(size) else fail Refusal.too_large
 
@@ -67,6 +137,14 @@ pub fn Snapshot.add_object(edit self, name: Str, size: ByteCount, type_name: Str
 
 pub fn Snapshot.add_reference(edit self, source: ObjectId, take reference: Reference) {
   require source < @objects.size, reference.target < @objects.size
+  claim @objects.size == (old @objects).size and @type_names == old @type_names
+  claim every id, object in @objects {
+    spec before = (old @objects)[id]
+    object.name == before.name
+      and object.size == before.size
+      and object.type_id == before.type_id
+      and object.references == before.references + if id == source { [old reference] } else { [] }
+  }
 
   @objects[source].references.push(reference)
 }
