@@ -1,4 +1,5 @@
 // Reads a snapshot from its text, which README.md describes.
+import ./grammar { Statement, after_words, statement, word_size }
 import ./snapshot { ByteCount, ObjectId, Reference, Snapshot, program }
 
 pub type Problem =
@@ -53,7 +54,29 @@ fn each_line(text: [u8], handle: fn(Line) fails Problem) {
   }
 }
 
+spec fn Line.says(self, said: Statement) -> Bool {
+  match self {
+    :blank => said is :nothing
+    :object(name, size, type_name) =>
+      said is :declaration(it) and it.name == name and it.size == size and it.type_name == type_name
+    :root(target, name) => said is :arrow(it)
+      and it.source is none
+      and it.target == target
+      and it.name == name
+      and not it.is_weak
+    :reference(source, target, name, is_weak) => said is :arrow(it)
+      and it.source is some(from)
+      and from == source
+      and it.target == target
+      and it.name == name
+      and it.is_weak == is_weak
+  }
+}
+
 fn parse_line(bytes: [u8]) -> Line {
+  claim fails == (statement(bytes) is :malformed)
+  claim if succeeds { result.says(statement(bytes)) }
+
   text = bytes.utf8() else fail Problem.not_utf8
   (keyword, fields) = first_word(text.trim())
   if keyword.is_empty() or keyword.starts_with("#") { return :blank }
@@ -79,6 +102,8 @@ fn parse_line(bytes: [u8]) -> Line {
 
 // Returns the first word, and what follows the spaces after it.
 fn first_word(text: Str) -> (Str, Str) {
+  claim result.0 == text.bytes[..word_size(text)] and result.1 == after_words(text, 1)
+
   end = text.find_in(spaces) else text.size
   (text[..end], text[end..].trim_start())
 }

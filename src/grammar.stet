@@ -1,0 +1,137 @@
+// What a snapshot's text says, in the terms of README.md. Only claims use these definitions, and
+// they call none of the code that they judge.
+
+pub spec data Declaration { name: List<u8>, size: Int, type_name: List<u8> }
+
+// A root has no source.
+pub spec data Arrow { source: List<u8>?, target: List<u8>, name: List<u8>, is_weak: Bool }
+
+pub spec type Statement = nothing | malformed | declaration(Declaration) | arrow(Arrow)
+
+spec fn is_space(byte: u8) -> Bool { byte is ' ' | '\t' | '\n' | '\r' | 12 }
+
+spec fn without_indent(text: [u8]) -> [u8] {
+  text[(text.find_where(byte => not is_space(byte)) else text.size)..]
+}
+
+pub spec fn word_size(text: [u8]) -> Int {
+  claim 0 <= result <= text.size
+
+  text.find_where(byte => byte == ' ' or byte == '\t') else text.size
+}
+
+// The text that's left after this many words, and the spaces that follow them.
+pub spec fn after_words(text: [u8], count: Int) -> [u8] {
+  if count <= 0 { return text }
+  before = after_words(text, count - 1)
+  without_indent(before[word_size(before)..])
+}
+
+// Words are counted from 0. One that's missing is empty.
+pub spec fn word(text: [u8], at: Int) -> [u8] {
+  after_words(text, at)[..word_size(after_words(text, at))]
+}
+
+pub spec fn statement(line: [u8]) -> Statement {
+  if not is_utf8(line) { return :malformed }
+  text = line.trim()
+  keyword = word(text, 0)
+  if text.size == 0 or text[0] == '#' {
+    :nothing
+  } else if keyword == "object"
+      and word(text, 2).parse_digits(10) is some(size)
+      and after_words(text, 3).size > 0 {
+    :declaration(Declaration { name: word(text, 1), size, type_name: after_words(text, 3) })
+  } else if keyword == "root" and word(text, 1).size > 0 {
+    :arrow(Arrow {
+      source: none,
+      target: word(text, 1),
+      name: after_words(text, 2),
+      is_weak: false,
+    })
+  } else if (keyword == "ref" or keyword == "weak") and word(text, 2).size > 0 {
+    :arrow(Arrow {
+      source: word(text, 1),
+      target: word(text, 2),
+      name: after_words(text, 3),
+      is_weak: keyword == "weak",
+    })
+  } else {
+    :malformed
+  }
+}
+
+// ## The harm that these definitions must rule out
+// A line that's written as in README.md's table is never skipped or taken for something else.
+
+spec fn is_word(text: [u8]) -> Bool {
+  text.size > 0 and every byte in text { not is_space(byte) }
+}
+
+// A phrase may have spaces inside.
+spec fn is_phrase(text: [u8]) -> Bool {
+  text.size > 0 and not is_space(text[0]) and not is_space(text[text.size - 1])
+}
+
+spec fn joined(first: [u8], rest: [u8]) -> [u8] { first + [' '] + rest }
+
+pub proof fn an_object_reads_back(name: [u8], digits: [u8], type_name: [u8]) {
+  require is_word(name), is_word(digits), is_phrase(type_name)
+
+  spec line = joined("object", joined(name, joined(digits, type_name)))
+  claim if is_utf8(line) and digits.parse_digits(10) is some(size) {
+    statement(line) == :declaration(Declaration { name, size, type_name })
+  }
+
+  four_fields("object", name, digits, type_name)
+}
+
+pub proof fn a_reference_reads_back(source: [u8], target: [u8], name: [u8], is_weak: Bool) {
+  require is_word(source), is_word(target), is_phrase(name)
+
+  spec keyword = if is_weak { "weak" } else { "ref" }
+  spec line = joined(keyword, joined(source, joined(target, name)))
+  claim if is_utf8(line) {
+    statement(line) == :arrow(Arrow { source, target, name, is_weak })
+  }
+
+  four_fields(keyword, source, target, name)
+}
+
+pub proof fn a_root_reads_back(target: [u8], name: [u8]) {
+  require is_word(target), is_phrase(name)
+
+  spec line = joined("root", joined(target, name))
+  claim if is_utf8(line) {
+    statement(line) == :arrow(Arrow { source: none, target, name, is_weak: false })
+  }
+
+  first_field(target, name)
+  first_field("root", joined(target, name))
+  prove after_words(line, 2) == name
+}
+
+proof fn first_field(first: [u8], rest: [u8]) {
+  require is_word(first), is_phrase(rest)
+
+  spec line = joined(first, rest)
+  claim is_phrase(line) and line.trim() == line
+  claim word(line, 0) == first and after_words(line, 1) == rest
+
+  prove line[first.size] == ' '
+  prove word_size(line) == first.size
+  prove line[first.size..][1] == rest[0]
+}
+
+proof fn four_fields(keyword: [u8], first: [u8], second: [u8], rest: [u8]) {
+  require is_word(keyword), is_word(first), is_word(second), is_phrase(rest)
+
+  spec line = joined(keyword, joined(first, joined(second, rest)))
+  claim line.trim() == line and word(line, 0) == keyword
+  claim word(line, 1) == first and word(line, 2) == second and after_words(line, 3) == rest
+
+  first_field(second, rest)
+  first_field(first, joined(second, rest))
+  first_field(keyword, joined(first, joined(second, rest)))
+  prove after_words(line, 2) == joined(second, rest)
+}
