@@ -1,5 +1,8 @@
 // Reads a snapshot from its text, which README.md describes.
-import ./grammar { Statement, after_words, statement, word_size }
+import ./grammar {
+  Statement, after_words, dangles, declarations, declared_size, has_objects, has_references,
+  is_declared, is_mistake, is_wrong_so_far, lines_of, statement, statements, word_size,
+}
 import ./snapshot { ByteCount, ObjectId, Reference, Snapshot, program }
 
 pub type Problem =
@@ -40,17 +43,73 @@ const byte_order_mark = "\u{feff}"
 
 // A line may mention an object that's declared below it, so this reads the text twice.
 pub fn parse(text: [u8]) -> Snapshot {
-  var heap = Snapshot.new()
-  each_line(text, line => declare(edit heap, line))
-  each_line(text, line => link(edit heap, line))
+  spec lines = statements(text)
+  claim fails == any at in 0..lines.size { is_mistake(lines, at) }
+  claim if fails bad { is_mistake(lines, bad.number - 1) }
+  claim if succeeds {
+    has_objects(result, declarations(lines, lines.size))
+      and has_references(result, lines, lines.size)
+  }
+
+  var heap = read_objects(text)
+  read_references(edit heap, text)
   heap
 }
 
-fn each_line(text: [u8], handle: fn(Line) fails Problem) {
-  var number = 0
-  for bytes in (text.strip_prefix(byte_order_mark) else text).split('\n') {
-    number += 1
-    handle(parse_line(bytes)) catch problem { fail BadLine { number, problem } }
+fn without_mark(text: [u8]) -> [u8] { text.strip_prefix(byte_order_mark) else text }
+
+fn read_objects(text: [u8]) -> Snapshot {
+  spec lines = statements(text)
+  claim if fails bad { is_wrong_so_far(lines, bad.number - 1) }
+  claim if succeeds {
+    has_objects(result, declarations(lines, lines.size))
+      and (every object in result.objects { object.references.is_empty() })
+      and every at in 0..lines.size { not is_wrong_so_far(lines, at) }
+  }
+
+  var heap = Snapshot.new(), done = 0
+  for bytes in without_mark(text).split('\n') {
+    invariant 0 <= done <= lines.size and _rest.remaining() == lines_of(text)[done..]
+    invariant has_objects(heap, declarations(lines, done))
+    invariant heap.total_size == declared_size(lines, done)
+    invariant every object in heap.objects { object.references.is_empty() }
+    invariant every at in 0..done { not is_wrong_so_far(lines, at) }
+
+    prove done < lines.size and lines[done] == statement(bytes)
+    declare(edit heap, parse_line(bytes), proof_only(lines), done) catch problem {
+      fail BadLine { number: done + 1, problem }
+    }
+
+    done += 1
+  }
+
+  heap
+}
+
+fn read_references(edit heap: Snapshot, text: [u8]) {
+  spec lines = statements(text)
+  proved require has_objects(heap, declarations(lines, lines.size)),
+    every object in heap.objects { object.references.is_empty() }
+  claim if fails bad { is_mistake(lines, bad.number - 1) }
+  claim if succeeds {
+    has_objects(heap, declarations(lines, lines.size))
+      and has_references(heap, lines, lines.size)
+      and every at in 0..lines.size { not dangles(lines, at) }
+  }
+
+  var done = 0
+  for bytes in without_mark(text).split('\n') {
+    invariant 0 <= done <= lines.size and _rest.remaining() == lines_of(text)[done..]
+    invariant has_objects(heap, declarations(lines, lines.size))
+    invariant has_references(heap, lines, done)
+    invariant every at in 0..done { not dangles(lines, at) }
+
+    prove done < lines.size and lines[done] == statement(bytes)
+    link(edit heap, parse_line(bytes), proof_only(lines), done) catch problem {
+      fail BadLine { number: done + 1, problem }
+    }
+
+    done += 1
   }
 }
 
@@ -110,7 +169,17 @@ fn first_word(text: Str) -> (Str, Str) {
 
 fn parse_size(word: Str) -> ByteCount? { ByteCount.of(try word.parse_digits(10)) }
 
-fn declare(edit heap: Snapshot, line: Line) {
+fn declare(edit heap: Snapshot, line: Line, lines: ProofOnly<List<Statement>>, at: Size) {
+  proved require at < lines.size, line.says(lines[at]), has_objects(heap, declarations(lines, at))
+  proved require heap.total_size == declared_size(lines, at),
+    every object in heap.objects { object.references.is_empty() }
+  claim fails == is_wrong_so_far(lines, at)
+  claim if succeeds {
+    has_objects(heap, declarations(lines, at + 1))
+      and heap.total_size == declared_size(lines, at + 1)
+      and every object in heap.objects { object.references.is_empty() }
+  }
+
   :object(name, size, type_name) = line else return
   heap.add_object(name, size, type_name) catch refusal {
     match refusal {
@@ -120,7 +189,15 @@ fn declare(edit heap: Snapshot, line: Line) {
   }
 }
 
-fn link(edit heap: Snapshot, line: Line) {
+fn link(edit heap: Snapshot, line: Line, lines: ProofOnly<List<Statement>>, at: Size) {
+  proved require at < lines.size, line.says(lines[at])
+  proved require has_objects(heap, declarations(lines, lines.size)), has_references(heap, lines, at)
+  claim fails == dangles(lines, at)
+  claim if succeeds {
+    has_objects(heap, declarations(lines, lines.size)) and has_references(heap, lines, at + 1)
+  }
+
+  proof snapshot.names_are_distinct(heap)
   match line {
     :blank | :object(_, _, _) => {}
     :root(target, name) => {

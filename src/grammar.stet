@@ -1,5 +1,8 @@
 // What a snapshot's text says, in the terms of README.md. Only claims use these definitions, and
 // they call none of the code that they judge.
+import ./snapshot { Reference, Snapshot, program }
+
+// ## A line
 
 pub spec data Declaration { name: List<u8>, size: Int, type_name: List<u8> }
 
@@ -58,6 +61,93 @@ pub spec fn statement(line: [u8]) -> Statement {
     })
   } else {
     :malformed
+  }
+}
+
+// ## A file
+
+pub spec fn lines_of(text: [u8]) -> List<List<u8>> {
+  (text.strip_prefix([0xef, 0xbb, 0xbf]) else text).parts('\n')
+}
+
+pub spec fn statements(text: [u8]) -> List<Statement> {
+  lines_of(text).map(line => statement(line))
+}
+
+// The objects that the first `count` lines declare, in order.
+pub spec fn declarations(lines: [Statement], count: Int) -> List<Declaration> {
+  if count <= 0 { return [] }
+  before = declarations(lines, count - 1)
+  if lines.get(count - 1) is some(:declaration(last)) { before + [last] } else { before }
+}
+
+// The references that the first `count` lines give to `source`, or the roots, in order.
+pub spec fn arrows_from(lines: [Statement], source: List<u8>?, count: Int) -> List<Arrow> {
+  if count <= 0 { return [] }
+  before = arrows_from(lines, source, count - 1)
+  if lines.get(count - 1) is some(:arrow(last)) and last.source == source {
+    before + [last]
+  } else {
+    before
+  }
+}
+
+pub spec fn is_declared(lines: [Statement], name: [u8], count: Int) -> Bool {
+  any declared in declarations(lines, count) { declared.name == name }
+}
+
+pub spec fn declared_size(lines: [Statement], count: Int) -> Int {
+  declarations(lines, count).sum(declared => declared.size)
+}
+
+// Whether this line is malformed, declares an ID again, or takes the sizes to 2^63 bytes.
+pub spec fn is_wrong_so_far(lines: [Statement], at: Int) -> Bool {
+  match lines.get(at) {
+    some(:malformed) => true
+    some(:declaration(declared)) => {
+      is_declared(lines, declared.name, at) or declared_size(lines, at + 1) >= 1 << 63
+    }
+    else => false
+  }
+}
+
+// Whether this line mentions an ID that no line declares.
+pub spec fn dangles(lines: [Statement], at: Int) -> Bool {
+  lines.get(at) is some(:arrow(arrow))
+    and (not is_declared(lines, arrow.target, lines.size)
+      or (arrow.source is some(source) and not is_declared(lines, source, lines.size)))
+}
+
+pub spec fn is_mistake(lines: [Statement], at: Int) -> Bool {
+  is_wrong_so_far(lines, at) or dangles(lines, at)
+}
+
+// Whether the snapshot has the program, which has no size, and then just these objects.
+pub spec fn has_objects(heap: Snapshot, declared: [Declaration]) -> Bool {
+  heap.objects.size == declared.size + 1
+    and heap.objects[program].size == 0
+    and every id in 1..heap.objects.size {
+      heap.objects[id].name == declared[id - 1].name
+        and heap.objects[id].size == declared[id - 1].size
+        and heap.type_names.get(heap.objects[id].type_id) is some(type_name)
+        and type_name == declared[id - 1].type_name
+    }
+}
+
+pub spec fn is_reference_for(heap: Snapshot, reference: Reference, arrow: Arrow) -> Bool {
+  program < reference.target < heap.objects.size
+    and heap.objects[reference.target].name == arrow.target
+    and reference.name == arrow.name
+    and reference.is_weak == arrow.is_weak
+}
+
+// Whether each object has just the references that the first `count` lines give it. The program's
+// are the roots.
+pub spec fn has_references(heap: Snapshot, lines: [Statement], count: Int) -> Bool {
+  every id, object in heap.objects {
+    arrows = arrows_from(lines, if id == program { none } else { object.name.bytes }, count)
+    object.references.size == arrows.size
+      and every at, reference in object.references { is_reference_for(heap, reference, arrows[at]) }
   }
 }
 
