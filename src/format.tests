@@ -1,3 +1,6 @@
+import random
+import ./model { Model }
+
 test "objects, roots and references are read, in any order" {
   heap = parse("""
     # A comment, and then a blank line.
@@ -50,6 +53,47 @@ test "a mistake is refused, with its line" {
   expect problem_in("object a 1 A") == :declared_twice("a")
   expect problem_in("object b 9223372036854775807 B") == :too_large
   expect problem_in(each("root b", "ref a b", "ref b a", "weak a b")) == :undeclared("b")
+}
+
+test "blank lines and comments are counted, and an undeclared ID is the last mistake to be named" {
+  expect parse("# a\r\n\r\nroot x\r\nroot y") fails BadLine { number: 3, .. }
+  expect parse("root x\n\nroot\nnode") fails BadLine { number: 3, .. }
+}
+
+test "a line ends only at a line feed, and has no comment after it" {
+  heap = parse("object a 1 A\rB # C\nroot a #1")
+  expect heap.type_name_of(1) == "A\rB # C" and heap.objects[program].references[0].name == "#1"
+}
+
+// Writes the snapshot back as lines.
+fn written(heap: Snapshot) -> List<Text> {
+  var lines = List<Text>()
+  for id, object in heap.objects {
+    if id != program {
+      lines.push("object {object.name} {object.size} {heap.type_name_of(id)}")
+    }
+
+    for reference in object.references {
+      keyword = if reference.is_weak { "weak" } else { "ref" }
+      start = if id == program { "root" } else { "{keyword} {object.name}" }
+      lines.push("{start} {heap.objects[reference.target].name} {reference.name}")
+    }
+  }
+
+  lines
+}
+
+test "the same lines come back, whatever their order and spacing" (seed: u64) {
+  var lines = Model.random(seed).text().lines().map(line => Text(line))
+  var rng = random.new(~seed), text = ""
+  rng.shuffle(edit lines)
+  gaps = [" ", "\t", " \t "]
+  ends = ["\n", "\r\n", " \n\n", "\n  # root o1\n\t"]
+  for line in lines {
+    text.add(line.replace(" ", gaps[rng.below(gaps.size)]) + ends[rng.below(ends.size)])
+  }
+
+  expect written(parse(text)).sorted() == lines.sorted()
 }
 
 test "a size has only digits, and fits in an Int" {
