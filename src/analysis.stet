@@ -119,7 +119,6 @@ pub fn Analysis.retained(self, id: ObjectId) -> Int {
 pub fn Analysis.unreachable_size(self) -> Int {
   claim result == meaning.unreachable_size(@heap)
 
-  proof meaning.every_byte_is_reachable_or_unreachable(@heap)
   @heap.total_size - @retained(program)
 }
 

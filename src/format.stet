@@ -70,12 +70,11 @@ fn read_objects(text: [u8]) -> Snapshot {
   var heap = Snapshot.new(), done = 0
   for bytes in without_mark(text).split('\n') {
     invariant 0 <= done <= lines.size and _rest.remaining() == lines_of(text)[done..]
-    invariant has_objects(heap, declarations(lines, done))
-    invariant heap.total_size == declared_size(lines, done)
-    invariant every object in heap.objects { object.references.is_empty() }
     invariant every at in 0..done { not is_wrong_so_far(lines, at) }
 
-    prove done < lines.size and lines[done] == statement(bytes)
+    // The snapshot has the objects of the lines that are done.
+    invariant has_objects(heap, declarations(lines, done))
+
     declare(edit heap, parse_line(bytes), proof_only(lines), done) catch problem {
       fail BadLine { number: done + 1, problem }
     }
@@ -100,11 +99,11 @@ fn read_references(edit heap: Snapshot, text: [u8]) {
   var done = 0
   for bytes in without_mark(text).split('\n') {
     invariant 0 <= done <= lines.size and _rest.remaining() == lines_of(text)[done..]
-    invariant has_objects(heap, declarations(lines, lines.size))
-    invariant has_references(heap, lines, done)
     invariant every at in 0..done { not dangles(lines, at) }
 
-    prove done < lines.size and lines[done] == statement(bytes)
+    // The snapshot has the references of the lines that are done.
+    invariant has_references(heap, lines, done)
+
     link(edit heap, parse_line(bytes), proof_only(lines), done) catch problem {
       fail BadLine { number: done + 1, problem }
     }
@@ -197,7 +196,6 @@ fn link(edit heap: Snapshot, line: Line, lines: ProofOnly<List<Statement>>, at: 
     has_objects(heap, declarations(lines, lines.size)) and has_references(heap, lines, at + 1)
   }
 
-  proof snapshot.names_are_distinct(heap)
   match line {
     :blank | :object(_, _, _) => {}
     :root(target, name) => {

@@ -196,9 +196,7 @@ pub proof fn a_root_reads_back(target: [u8], name: [u8]) {
     statement(line) == :arrow(Arrow { source: none, target, name, is_weak: false })
   }
 
-  first_field(target, name)
   first_field("root", joined(target, name))
-  prove after_words(line, 2) == name
 }
 
 proof fn first_field(first: [u8], rest: [u8]) {
@@ -207,10 +205,6 @@ proof fn first_field(first: [u8], rest: [u8]) {
   spec line = joined(first, rest)
   claim is_phrase(line) and line.trim() == line
   claim word(line, 0) == first and after_words(line, 1) == rest
-
-  prove line[first.size] == ' '
-  prove word_size(line) == first.size
-  prove line[first.size..][1] == rest[0]
 }
 
 proof fn four_fields(keyword: [u8], first: [u8], second: [u8], rest: [u8]) {

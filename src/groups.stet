@@ -140,6 +140,7 @@ proof fn one_more_node(parents: [Node], groups: [Size], weights: [Int], group: I
     == weight_covered(parents, groups, weights, group, next)
       + if is_outermost { weight_under(parents, weights, next, weights.size) } else { 0 }
 
+  // An earlier node is above a part of this subtree only if it's above all of it.
   prove every node in 0..weights.size {
     every upper in 0..next {
       if is_ancestor(parents, next, node) {

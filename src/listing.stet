@@ -2,11 +2,13 @@
 import unicode
 import ./analysis { Analysis }
 import ./meaning {
-  Route, are_links_from, are_links_to, holds, instance_count, instance_size, type_ranks_before,
-  type_total, is_alive, is_chain, is_link, is_strong_link, keeps_alive, leads_to, is_nearest_holder,
-  is_ranked, retained_size, size_of,
+  Route, are_links_from, are_links_to, holds, instance_count, instance_size, is_alive, is_chain,
+  is_link, is_nearest_holder, is_ranked, is_strong_link, keeps_alive, leads_to, retained_size,
+  size_of, type_ranks_before, type_total,
 }
 import ./snapshot { Link, ObjectId, Snapshot, TypeId, program }
+
+part proofs/listing
 
 pub type Listing =
   // The objects that are directly under `holder` in the dominator tree.
@@ -146,15 +148,8 @@ pub fn types(analysis: Analysis, search: Str) -> Listing {
   }
 
   rows.sort_by_int(row => -analysis.retained_by_type(row.type_id))
-  prove every row in rows { is_type_row(heap, row) }
   prove every row in rows {
     analysis.retained_by_type(row.type_id) == type_total(heap, row.type_id)
-  }
-
-  prove every later, row in rows {
-    every at in 0..later {
-      analysis.retained_by_type(rows[at].type_id) >= analysis.retained_by_type(row.type_id)
-    }
   }
 
   :types(rows)
@@ -218,9 +213,6 @@ fn links_to(analysis: Analysis, target: ObjectId) -> List<Link> {
 
   var holding = List<Link>(), others = List<Link>()
   for source, referrer in analysis.heap.objects {
-    invariant are_found(heap, holding, target, true, source, 0)
-    invariant are_found(heap, others, target, false, source, 0)
-
     for index, reference in referrer.references {
       invariant are_found(heap, holding, target, true, source, index)
       invariant are_found(heap, others, target, false, source, index)
@@ -237,32 +229,6 @@ fn links_to(analysis: Analysis, target: ObjectId) -> List<Link> {
   }
 
   holding + others
-}
-
-spec fn comes_before(link: Link, source: Int, index: Int) -> Bool {
-  link.source < source or (link.source == source and link.index < index)
-}
-
-// Whether these are, in order, the links to `target` that come before this source and index, and
-// that do or don't keep it alive.
-spec fn are_found(
-  heap: Snapshot,
-  links: [Link],
-  target: Int,
-  is_holding: Bool,
-  source: Int,
-  index: Int,
-) -> Bool {
-  (every link: Link {
-    links.has(link)
-      == (is_link(heap, link)
-        and link.target == target
-        and keeps_alive(heap, link) == is_holding
-        and comes_before(link, source, index))
-  })
-    and every later, link in links {
-      every at in 0..later { comes_before(links[at], link.source, link.index) }
-    }
 }
 
 fn links_from(heap: Snapshot, source: ObjectId) -> List<Link> {
@@ -293,8 +259,8 @@ fn ranked(analysis: Analysis, is_wanted: fn(ObjectId) -> Bool) -> List<ObjectId>
 
   spec heap = analysis.heap
   ids.sort_by_int(id => -objects[id].size)
-  prove every id in ids { 0 < id < objects.size }
-  prove every id in 1..objects.size { ids.has(id) == is_wanted(id) }
+
+  // The next sort is stable, so its ties stay in this order.
   prove every later in 0..ids.size {
     every at in 0..later {
       size_of(heap, ids[at]) > size_of(heap, ids[later])
@@ -302,18 +268,10 @@ fn ranked(analysis: Analysis, is_wanted: fn(ObjectId) -> Bool) -> List<ObjectId>
     }
   }
 
+  prove every id in 1..objects.size { ids.has(id) == is_wanted(id) }
   ids.sort_by_int(id => -analysis.retained(id))
-  prove every id in ids { 0 < id < objects.size }
-  prove every id in ids { analysis.retained(id) == retained_size(heap, id) }
-  prove every later in 0..ids.size {
-    every at in 0..later { analysis.retained(ids[at]) >= analysis.retained(ids[later]) }
-  }
-
-  prove every id in ids { 0 < id < objects.size }
-  prove every later in 0..ids.size {
-    every at in 0..later {
-      retained_size(heap, ids[at]) >= retained_size(heap, ids[later])
-    }
+  prove every id in ids {
+    0 < id < objects.size and analysis.retained(id) == retained_size(heap, id)
   }
 
   ids

@@ -196,10 +196,6 @@ pub proof fn no_total_exceeds_what_is_reachable(heap: Snapshot, holder: Int, typ
 pub proof fn every_byte_is_reachable_or_unreachable(heap: Snapshot) {
   claim retained_size(heap, program) == reachable_size(heap)
   claim reachable_size(heap) + unreachable_size(heap) == heap.total_size
-
-  prove every id in 0..heap.objects.size { holds(heap, program, id) }
-  prove range_list(0, heap.objects.size).map(id => size_of(heap, id))
-    == heap.objects.map(object => object.size)
 }
 
 pub proof fn a_type_retains_as_much_as_any_of_its_objects(heap: Snapshot, id: Int) {
