@@ -55,6 +55,19 @@ test "a mistake is refused, with its line" {
   expect problem_in(each("root b", "ref a b", "ref b a", "weak a b")) == :undeclared("b")
 }
 
+fn message_for(text: [u8]) -> Text {
+  _ = parse(text) catch bad { return "{bad}" }
+  ""
+}
+
+test message_for {
+  [0xff]                                         => "line 1: this isn't UTF-8 text"
+  "node a"                                       => "line 1: expected object, root, ref or weak, but found node"
+  "object a 1k A"                                => "line 1: the size 1k isn't a whole number of bytes below 2^63"
+  "object a 1 A\nobject a 1 A"                   => "line 2: the object a is declared twice"
+  "object a 1 A\nobject b 9223372036854775807 A" => "line 2: the sizes add up to 2^63 bytes or more"
+}
+
 test "blank lines and comments are counted, and an undeclared ID is the last mistake to be named" {
   expect parse("# a\r\n\r\nroot x\r\nroot y") fails BadLine { number: 3, .. }
   expect parse("root x\n\nroot\nnode") fails BadLine { number: 3, .. }

@@ -172,6 +172,10 @@ test "a referrer that keeps the object alive comes before a dead or a weak one" 
     .contains("\n◆ z A owner 12\ndead x A garbage 0\nweak y A cache 2\n")
 }
 
+test "an object that nothing refers to says so" {
+  expect screen_after(["u", enter, tab], "object a 1 A").contains("Nothing refers to it.")
+}
+
 test "the row for the roots can't be opened" {
   expect screen_after([enter, tab, enter, right]) == screen_after([enter, tab])
 }
