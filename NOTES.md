@@ -15,6 +15,9 @@
 4. A weak reference never keeps anything alive, and never appears in a chain.
 5. A type's total never counts the same bytes twice, even when its objects hold one another.
 6. A malformed snapshot is refused, with the line, and no part of it is skipped or guessed at.
+7. The snapshot has just the objects, sizes, types, roots and references that the file's lines give.
+8. Each list has exactly what belongs there, once each. Objects and types come largest first.
+9. ◆ marks an object only if all paths to the open one cross it, and marks each such row.
 
 ## Other rules
 - The top of the tree has the roots, and also each object that several roots share with no single
@@ -22,11 +25,16 @@
 - An unreachable object retains 0 bytes. It isn't in the tree, or in any type's list, count or total.
 - Objects that retain the same are ordered by own size, largest first, and then as in the file. Types
   with the same total are in the order that they first appear.
-- Of several shortest chains, the one that's shown goes by the order of the `root` and `ref` lines.
+- Of several shortest chains, the one that's shown goes by the order of the `root` and `ref` lines:
+  where two chains first part, it's the one whose line comes earlier.
 - Among an object's referrers, those that keep it alive come first. The others are marked `weak`, or
-  `dead` if the referrer is itself unreachable.
+  `dead` if the referrer is itself unreachable. Within each of those two groups they go by the
+  order of the `object` lines, with the roots first, and then of the references.
 - A share is rounded down. It's of the holder's retained size, the type's total or the unreachable
   bytes, and in the list of types, of all that's reachable.
 - A search for a type matches any part of its name, in any case. An ID has to match exactly.
 - A root or a reference may be repeated. A `#` after the start of a line is ordinary text.
+- A line ends at LF or CR LF. A CR alone doesn't end one.
+- Of several mistakes in a file, the first is named, except that an undeclared ID is named only if
+  there's no other kind.
 - The lists of reachable objects leave out the Share and Own columns on a narrow screen.

@@ -55,24 +55,56 @@ Three million objects with nine million references took 14 seconds and 1.5 GB to
 key took more than a second.
 
 ## What's proved
-These hold for every snapshot, once it has been read. src/meaning.stet defines their terms, and
-src/analysis.stet has the claims.
+**Reading,** for any file. src/grammar.stet defines what a file says, and src/format.stet and
+src/snapshot.stet have the claims.
 
-- An object's retained size is exactly the bytes that would become unreachable without it.
+- The snapshot has just the objects, sizes, types, roots, and strong and weak references that the
+  lines give, with their names. Objects, and each one's references, are in the order of the lines.
+- A file is refused exactly when it has one of the mistakes above, and the number is that of a line
+  with a mistake.
+- An ID finds the one object that has it. Objects have the same type exactly when its name is the
+  same.
+
+**The analysis,** for any snapshot. src/meaning.stet defines the terms, and src/analysis.stet has the
+claims.
+
+- An object's retained size is exactly the bytes that would become unreachable without it, and its
+  count is exactly those objects.
 - An object's holder is the nearest object that all paths to it cross.
 - An object has a chain exactly when it's reachable. The chain is made of the snapshot's own strong
   references, starts at a root, and no chain is shorter.
 - Weak references keep nothing alive, and none is in a chain.
 - A type's total is exactly the bytes that at least one of its objects retains, each counted once.
+- It's right about which objects are roots, and which are held by another of their own type.
+- The unreachable total is exactly the bytes that no root keeps alive.
 
-The proofs are about answers that are returned. That the analysis finishes is tested, and indexes
-and sums are checked as it runs.
+**The lists,** for any snapshot. src/listing.stet has the claims.
+
+- A level of the tree, a type's objects and the unreachable objects are each exactly those that
+  belong there, once each and largest first, with ties as NOTES.md says.
+- The list of types is exactly those that match the search and have a reachable object, once each
+  and largest total first, with the right counts and own sizes.
+- An open object's tabs have its shortest chain, and every reference to it and from it, once each.
+  The referrers that keep it alive come first.
+- An object is picked for ◆ exactly when it's another that all paths to the open, reachable one
+  cross. A reference is called a root, weak or dead exactly when it is one.
+
+The proofs stop at those answers, and none is about the screen. They cover answers that are
+returned. That reading and the analysis finish is tested, and indexes, sums, and that no share is
+more than its whole are checked as the program runs.
 
 ## What's only tested
-Reading the file is only tested, and so is all that's between those answers and the screen: the
-lists and their order, the counts of objects, the types' own sizes, the unreachable total, the
-percentages, the marks and the keys. The analysis is also compared with a slow model on made-up
-snapshots, and a script runs the built program on a million objects.
+- **The screen:** that each answer is drawn in the right row and column, the trail of holders, and
+  what each share is of. Every kind of page is compared, line by line, with a slow model's on made-up
+  snapshots of up to 12 objects. Bars, narrow screens and dialogs have only examples, and colors
+  aren't tested.
+- **The keys:** which list each one opens, and which row is selected. Made-up runs of keys are
+  compared with the model too.
+- **Which chain is shown,** when several are shortest. The model says that as well.
+- **A refusal's words,** and which line it names when several have mistakes.
+
+The analysis is also compared with the model, and a script runs the built program on a million
+objects.
 
 ## The code
 | In src/ | What it has |
@@ -82,6 +114,7 @@ snapshots, and a script runs the built program on a million objects.
 | chains | The shortest chains |
 | live, dominators, tree | The dominator tree |
 | totals, groups | The sums for objects and for types |
-| meaning, proofs/ | The definitions that the claims use, and the longer proofs |
+| grammar, meaning, proofs/ | The definitions that the claims use, and the longer proofs |
 | listing, app | The lists, and moving between them |
 | view, object_lists, type_list, object_page, dialogs, cells | The screen and its keys |
+| model, model_pages, model_keys, screens (.tests) | The slow model, and its comparison with the screen |
