@@ -236,6 +236,11 @@ test "f filters by the selected object's type, and keeps it selected" {
   expect selected_after([down, right, "f"]).ends_with("Bitmap screen")
 }
 
+test "one Esc goes back, however often f or s was pressed" {
+  expect screen_after(["f", "f", "f", escape]) == screen_after([])
+  expect screen_after([enter, "s", "s", "s", escape]) == screen_after([enter])
+}
+
 test "u lists what's unreachable, which can be opened but isn't in the tree" {
   expect selected_after(["u"]) == "65,536 100% Bitmap old-logo"
   expect screen_after(["u", enter, tab]).contains("weak [logo.png] TextureCache textures")
