@@ -16,6 +16,10 @@ pub data Page {
 pub type Dialog = keys | go_to(typed: Text, is_unknown: Bool)
 
 pub type App { pub readonly page: Page, pub dialog: Dialog? = none, earlier: List<Page> = [] }
+  // Only a move to a different list leaves a page to go back through.
+  claim every method {
+    if @earlier.size > (old @earlier).size { @page.listing != old @page.listing }
+  }
 
 pub fn App.new(analysis: Analysis) -> App {
   App { page: Page { listing: Frozen.of(listing.holdings(analysis, program)) } }
@@ -27,7 +31,11 @@ pub fn App.selected_object(self) -> ObjectId? { @page.listing.object_at(@page.se
 
 pub fn App.selected_type(self) -> TypeId? { @page.listing.type_at(@page.selected) }
 
-fn App.visit(edit self, take page: Page) { @earlier.push(replace(edit @page, page)) }
+fn App.visit(edit self, take page: Page) {
+  proved require page.listing != @page.listing
+
+  @earlier.push(replace(edit @page, page))
+}
 
 // Returns to the page before, as it was left.
 pub fn App.close_page(edit self) { @page = @earlier.pop() else return }
