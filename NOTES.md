@@ -33,6 +33,7 @@
 - A share is rounded down. It's of the holder's retained size, the type's total or the unreachable
   bytes, and in the list of types, of all that's reachable.
 - A search for a type matches any part of its name, in any case. An ID has to match exactly.
+- A key that asks for the page that's on the screen adds no step for Esc to go back through.
 - A root or a reference may be repeated. A `#` after the start of a line is ordinary text.
 - A line ends at LF or CR LF. A CR alone doesn't end one.
 - Of several mistakes in a file, the first is named, except that an undeclared ID is named only if

@@ -61,9 +61,13 @@ pub fn App.step_back(edit self, analysis: Analysis) {
   }
 }
 
-// Shows the level of the tree that has this object, from which the user can step up to the roots.
-pub fn App.show_in_tree(edit self, analysis: Analysis, id: ObjectId) {
-  @visit(page_among_siblings(analysis, id) else return)
+// Shows the selected object in its level of the tree, from which the user can step up to the roots.
+pub fn App.show_in_tree(edit self, analysis: Analysis) {
+  if @page.listing is :holdings(_, _) {
+    @page.top = program
+  } else if @selected_object() is some(id) {
+    @visit(page_among_siblings(analysis, id) else return)
+  }
 }
 
 // Returns the level of the tree that has this object, or none if it isn't in the tree.
@@ -112,6 +116,7 @@ pub fn App.search_types(edit self, analysis: Analysis, search: Str) {
 }
 
 pub fn App.filter_by(edit self, analysis: Analysis, type_id: TypeId) {
+  if @page.listing is :instances(shown, _) and shown == type_id { return }
   @visit(Page { listing: Frozen.of(listing.instances(analysis, type_id)) })
 }
 

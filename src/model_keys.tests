@@ -34,7 +34,10 @@ fn Walk.selected_thing(self) -> Int? {
   if @now.place is :kinds(_) or thing == 0 { none } else { thing }
 }
 
-fn Walk.visit(edit self, take next: Visit) { @earlier.push(replace(edit @now, next)) }
+fn Walk.visit(edit self, take next: Visit) {
+  if next.place != @now.place { @earlier.push(@now) }
+  @now = next
+}
 
 fn Walk.back(edit self) { @now = @earlier.pop() else return }
 

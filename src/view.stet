@@ -52,7 +52,7 @@ fn handle_keys(edit state: App, analysis: Analysis) {
     if ui.is_pressed(:enter, help: "open") { state.open(analysis, id) }
     if ui.is_pressed(:right, help: "descend") { state.descend(analysis, id) }
     if analysis.is_reachable(id) and ui.is_pressed(:char('f')) { state.filter_like(analysis, id) }
-    if ui.is_pressed(:char('s')) { state.show_in_tree(analysis, id) }
+    if ui.is_pressed(:char('s')) { state.show_in_tree(analysis) }
   }
 
   if state.selected_type() is some(type_id) {
