@@ -78,6 +78,11 @@ test "a line ends only at a line feed, and has no comment after it" {
   expect heap.type_name_of(1) == "A\rB # C" and heap.objects[program].references[0].name == "#1"
 }
 
+test "a file whose lines end in CR alone is refused" {
+  expect parse("# A heap\robject a 1 A\rroot a\r") fails BadLine { number: 1, .. }
+  expect parse("object a 1 A\nobject b 1 B\rroot b\n") fails BadLine { number: 2, .. }
+}
+
 // Writes the snapshot back as lines.
 fn written(heap: Snapshot) -> List<Text> {
   var lines = List<Text>()
