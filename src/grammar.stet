@@ -199,6 +199,12 @@ pub proof fn a_root_reads_back(target: [u8], name: [u8]) {
   first_field("root", joined(target, name))
 }
 
+// In a file with CR endings, no line is swallowed by the one before it, whatever that says.
+pub proof fn no_line_hides_behind_a_return(first: [u8], second: [u8]) {
+  require is_phrase(first), is_phrase(second)
+  claim statement(first + ['\r'] + second) is :malformed
+}
+
 proof fn first_field(first: [u8], rest: [u8]) {
   require is_word(first), is_phrase(rest)
 
