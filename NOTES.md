@@ -35,7 +35,8 @@
 - A search for a type matches any part of its name, in any case. An ID has to match exactly.
 - A key that asks for the page that's on the screen adds no step for Esc to go back through.
 - A root or a reference may be repeated. A `#` after the start of a line is ordinary text.
-- A line ends at LF or CR LF. A CR alone doesn't end one.
+- A line ends at LF or CR LF. A line with a CR inside it is refused, even a comment, since that
+  may be two lines.
 - Of several mistakes in a file, the first is named, except that an undeclared ID is named only if
   there's no other kind.
 - The lists of reachable objects leave out the Share and Own columns on a narrow screen.

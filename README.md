@@ -37,8 +37,8 @@ Each object is listed under its nearest *holder*, which is an object that all pa
 | ?, q | List the keys, or quit |
 
 ## Snapshots
-A snapshot is UTF-8 text. Its lines may come in any order, and blank ones and those that begin with
-`#` are skipped.
+A snapshot is UTF-8 text, whose lines end in LF or CR LF. They may come in any order, and blank ones
+and those that begin with `#` are skipped.
 
 | Line | Meaning |
 |-|-|

@@ -7,6 +7,7 @@ import ./snapshot { ByteCount, ObjectId, Reference, Snapshot, program }
 
 pub type Problem =
   | not_utf8
+  | lone_return
   | unknown_keyword(Text)
   | incomplete(form: Text)
   | bad_size(Text)
@@ -20,6 +21,7 @@ BadLine is Shown {
   fn text(self) -> LogLine {
     reason: LogLine = match @problem {
       :not_utf8 => "this isn't UTF-8 text"
+      :lone_return => "there's a CR inside this line, and lines have to end in LF or CR LF"
       :unknown_keyword(word) => "expected object, root, ref or weak, but found {word}"
       :incomplete(form) => "expected {form}"
       :bad_size(word) => "the size {word} isn't a whole number of bytes below 2^63"
@@ -136,6 +138,7 @@ fn parse_line(bytes: [u8]) -> Line {
   claim if succeeds { result.says(statement(bytes)) }
 
   text = bytes.utf8() else fail Problem.not_utf8
+  if text.trim().has('\r') { fail Problem.lone_return }
   (keyword, fields) = first_word(text.trim())
   if keyword.is_empty() or keyword.starts_with("#") { return :blank }
 

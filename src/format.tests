@@ -62,6 +62,7 @@ fn message_for(text: [u8]) -> Text {
 
 test message_for {
   [0xff]                                         => "line 1: this isn't UTF-8 text"
+  "root a\rroot b"                               => "line 1: there's a CR inside this line, and lines have to end in LF or CR LF"
   "node a"                                       => "line 1: expected object, root, ref or weak, but found node"
   "object a 1k A"                                => "line 1: the size 1k isn't a whole number of bytes below 2^63"
   "object a 1 A\nobject a 1 A"                   => "line 2: the object a is declared twice"
@@ -73,9 +74,9 @@ test "blank lines and comments are counted, and an undeclared ID is the last mis
   expect parse("root x\n\nroot\nnode") fails BadLine { number: 3, .. }
 }
 
-test "a line ends only at a line feed, and has no comment after it" {
-  heap = parse("object a 1 A\rB # C\nroot a #1")
-  expect heap.type_name_of(1) == "A\rB # C" and heap.objects[program].references[0].name == "#1"
+test "a line has no comment after it" {
+  heap = parse("object a 1 A # C\nroot a #1")
+  expect heap.type_name_of(1) == "A # C" and heap.objects[program].references[0].name == "#1"
 }
 
 test "a file whose lines end in CR alone is refused" {

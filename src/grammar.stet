@@ -38,6 +38,7 @@ pub spec fn word(text: [u8], at: Int) -> [u8] {
 pub spec fn statement(line: [u8]) -> Statement {
   if not is_utf8(line) { return :malformed }
   text = line.trim()
+  if text.has('\r') { return :malformed }
   keyword = word(text, 0)
   if text.size == 0 or text[0] == '#' {
     :nothing
@@ -158,10 +159,12 @@ spec fn is_word(text: [u8]) -> Bool {
   text.size > 0 and every byte in text { not is_space(byte) }
 }
 
-// A phrase may have spaces inside.
-spec fn is_phrase(text: [u8]) -> Bool {
+spec fn is_trimmed(text: [u8]) -> Bool {
   text.size > 0 and not is_space(text[0]) and not is_space(text[text.size - 1])
 }
+
+// A phrase may have spaces inside.
+spec fn is_phrase(text: [u8]) -> Bool { is_trimmed(text) and not text.has('\r') }
 
 spec fn joined(first: [u8], rest: [u8]) -> [u8] { first + [' '] + rest }
 
@@ -201,7 +204,7 @@ pub proof fn a_root_reads_back(target: [u8], name: [u8]) {
 
 // In a file with CR endings, no line is swallowed by the one before it, whatever that says.
 pub proof fn no_line_hides_behind_a_return(first: [u8], second: [u8]) {
-  require is_phrase(first), is_phrase(second)
+  require is_trimmed(first), is_trimmed(second)
   claim statement(first + ['\r'] + second) is :malformed
 }
 
