@@ -84,6 +84,11 @@ test "a file whose lines end in CR alone is refused" {
   expect parse("object a 1 A\nobject b 1 B\rroot b\n") fails BadLine { number: 2, .. }
 }
 
+test "a form feed ends an ID, wherever the ID is in its line" {
+  expect problem_in("object a\x0c 500 B\nroot a\x0c") == :declared_twice("a")
+  expect problem_in("object b\x0c 500 B\nroot b\x0c") is none
+}
+
 // Writes the snapshot back as lines.
 fn written(heap: Snapshot) -> List<Text> {
   var lines = List<Text>()
