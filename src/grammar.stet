@@ -202,6 +202,31 @@ pub proof fn a_root_reads_back(target: [u8], name: [u8]) {
   first_field("root", joined(target, name))
 }
 
+pub proof fn a_line_with_no_name_reads_back(source: [u8], target: [u8], is_weak: Bool) {
+  require is_word(source), is_word(target)
+
+  spec root = joined("root", target)
+  claim if is_utf8(root) {
+    statement(root) == :arrow(Arrow { source: none, target, name: [], is_weak: false })
+  }
+
+  spec keyword = if is_weak { "weak" } else { "ref" }
+  spec line = joined(keyword, joined(source, target))
+  claim if is_utf8(line) {
+    statement(line) == :arrow(Arrow { source, target, name: [], is_weak })
+  }
+
+  first_field("root", target)
+  first_field(source, target)
+  first_field(keyword, joined(source, target))
+  prove after_words(line, 2) == target
+}
+
+// So the claims above cover every ID that a file can declare.
+pub proof fn a_declared_id_is_a_word(line: [u8]) {
+  claim if statement(line) is :declaration(declared) { is_word(declared.name) }
+}
+
 // In a file with CR endings, no line is swallowed by the one before it, whatever that says.
 pub proof fn no_line_hides_behind_a_return(first: [u8], second: [u8]) {
   require is_trimmed(first), is_trimmed(second)
