@@ -37,6 +37,7 @@
 - A root or a reference may be repeated. A `#` after the start of a line is ordinary text.
 - A line ends at LF or CR LF. A line with a CR inside it is refused, even a comment, since that
   may be two lines.
+- Spaces, tabs and form feeds separate words.
 - Of several mistakes in a file, the first is named, except that an undeclared ID is named only if
   there's no other kind.
 - The lists of reachable objects leave out the Share and Own columns on a narrow screen.

@@ -40,7 +40,8 @@ type Line =
   | root(target: Str, name: Str)
   | reference(source: Str, target: Str, name: Str, is_weak: Bool)
 
-const spaces = ascii_set(" \t")
+// These are what `trim` drops, so a word is the same at the end of a line as in the middle.
+const spaces = ascii_set(" \t\n\r\x0c")
 const byte_order_mark = "\u{feff}"
 
 // A line may mention an object that's declared below it, so this reads the text twice.

@@ -20,7 +20,7 @@ spec fn without_indent(text: [u8]) -> [u8] {
 pub spec fn word_size(text: [u8]) -> Int {
   claim 0 <= result <= text.size
 
-  text.find_where(byte => byte == ' ' or byte == '\t') else text.size
+  text.find_where(byte => is_space(byte)) else text.size
 }
 
 // The text that's left after this many words, and the spaces that follow them.
