@@ -290,6 +290,17 @@ test "a narrow screen keeps the type, and cuts no size short" {
   expect screen.contains("its own size is 512.")
 }
 
+test "a gigabyte and a long ID leave room for the type, and aren't cut short" {
+  text = """
+    object 0x00007f3a5c001000 1200000000 blink::Document
+    object 3f2504e0-4f89-11d3-9a0c-0305e82c3301 1 Blob
+    root 0x00007f3a5c001000 g_frame
+    """
+  row = ui.highlighted_text(frame_after([each("", "t", enter)], text, (each(80, 50, 40), 24)))
+  expect row.contains("blink::Document") and not row.contains("…")
+  expect frame_after(["u"], text, (160, 24)).text().contains("0305e82c3301")
+}
+
 test "the largest sizes are shown exactly" {
   text = "object a 9223372036854775806 A\nobject b 1 B\nroot a\nref a b"
   expect screen_after([each("", right, enter, "t", "f")], text)
