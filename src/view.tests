@@ -1,4 +1,5 @@
 // A Session runs the view with no terminal.
+import random
 import extra/tui { Frame }
 import ./format
 import ./model { Model }
@@ -299,6 +300,40 @@ test "a gigabyte and a long ID leave room for the type, and aren't cut short" {
   row = ui.highlighted_text(frame_after([each("", "t", enter)], text, (each(80, 50, 40), 24)))
   expect row.contains("blink::Document") and not row.contains("…")
   expect frame_after(["u"], text, (160, 24)).text().contains("0305e82c3301")
+}
+
+// Returns the selected row after the keys, and then a change in the screen's width.
+fn row_after_resize(keys: Str, text: Str, from: Int, to: Int) -> Text {
+  analysis = Analysis.of(format.parse(text))
+  var state = App.new(analysis), session = ui.Session.new((from, 24))
+  session.send_keys(keys)
+  _ = render(edit session, edit state, analysis)
+  session.resize((to, 24))
+  ui.highlighted_text(render(edit session, edit state, analysis))
+}
+
+test "every table shows whole sizes and names, or leaves a column out" (seed: u64) {
+  var rng = random.new(seed)
+  size = Int(10).pow(rng.below(19))
+  id = "x".repeat(1 + rng.below(40))
+  type_name = "T".repeat(1 + rng.below(16))
+  keys = ["", "f", "t", "/", "u", enter][rng.below(6)]
+  var text = "object {id} {size} {type_name}\n"
+  if keys != "u" { text.add("root {id} g_the_frame\n") }
+  for at in 0..[0, 10, 1000][rng.below(3)] { text.add("object {at} 0 Part\nref {id} {at}\n") }
+
+  // The narrowest has just the room for the border, a size and a type.
+  narrowest = max(40, size.with_commas().size + 22)
+  row = row_after_resize(keys, text, 40 + rng.below(80), narrowest + rng.below(60))
+  expect row.contains(type_name)
+  expect row.contains(if keys == enter { "root g_the_frame" } else { size.with_commas() })
+  for word in row.words().filter(word => word.contains("…")) {
+    expect id.size > 18 and word.starts_with(id[..17])
+  }
+
+  wide = row_after_resize(keys, text, narrowest, 200)
+  expect not wide.contains("…") and wide.contains(size.with_commas())
+  expect wide.contains(id) == (keys is not "t" | "/")
 }
 
 test "the largest sizes are shown exactly" {
