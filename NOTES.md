@@ -40,4 +40,6 @@
 - Spaces, tabs and form feeds separate words.
 - Of several mistakes in a file, the first is named, except that an undeclared ID is named only if
   there's no other kind.
-- The lists of reachable objects leave out the Share and Own columns on a narrow screen.
+- A table leaves out columns until its numbers are whole, a type or a reference has 16 cells, and an
+  ID has up to 18. Own goes first, then Share, the count and the ID, but the unreachable list keeps
+  Own. An open object's table loses Retained, and then the ID. Names share the room that's spare.

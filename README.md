@@ -116,5 +116,5 @@ objects.
 | totals, groups | The sums for objects and for types |
 | grammar, meaning, proofs/ | The definitions that the claims use, and the longer proofs |
 | listing, app | The lists, and moving between them |
-| view, object_lists, type_list, object_page, dialogs, cells | The screen and its keys |
+| view, object_lists, type_list, object_page, dialogs, tables, cells | The screen and its keys |
 | model, model_pages, model_keys, screens (.tests) | The slow model, and its comparison with the screen |

@@ -7,6 +7,9 @@ import ./snapshot { ObjectId, Snapshot }
 pub const muted = Style { dim: true }
 pub const id_style = Style { color: :cyan }
 
+// This follows the number of objects that a row holds.
+pub const holds_mark = " ▸"
+
 const bar_cells = 6
 const partial_cells = ["", "▏", "▎", "▍", "▌", "▋", "▊", "▉"]
 

@@ -9,6 +9,7 @@ import extra/term_ui as ui
 import ./analysis { Analysis }
 import ./app { App }
 import ./format
+import ./tables { Widths }
 import ./view
 
 // Shows which objects in a memory snapshot keep others alive.
@@ -22,9 +23,10 @@ const time_to_stop = 5s
 // Takes over the terminal, runs the view until it ends, and then puts the terminal back.
 fn explore(analysis: Analysis) -> ui.Ending {
   var state = App.new(analysis)
+  widths = Widths.of(analysis)
   (ending, received) = terminal.full_screen(time_to_stop, screen => with ScreenIo = screen.io() {
     ui.run(edit state, (edit draft, edit provider) => with ui.View = edit provider {
-      view.show(edit draft, analysis)
+      view.show(edit draft, analysis, widths)
     })
   })
 

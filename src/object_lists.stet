@@ -4,24 +4,25 @@ import ./analysis { Analysis }
 import ./app { App }
 import ./cells { id_style, muted }
 import ./snapshot { ObjectId, TypeId, program }
+import ./tables { Column, Layout, Widths }
 
-type Column = retained | share | own | holds | type_name | id
-
-table heading(column: Column) -> ui.TableColumn {
-  :retained  => ui.TableColumn { title: "Retained", width: :fit, align: :right }
-  :share     => ui.TableColumn { title: "Share", width: :fixed(cells.share_width), align: :right }
-  :own       => ui.TableColumn { title: "Own", width: :fit, align: :right }
-  :holds     => ui.TableColumn { title: "Holds", width: :fit, align: :right }
-  :type_name => ui.TableColumn { title: "Type" }
-  :id        => ui.TableColumn { title: "ID", width: :at_most(18) }
+const reachable_layout = Layout {
+  columns: [:retained, :share, :own, :holds, :type_name, :id],
+  optional: [:own, :share, :holds, :id],
 }
 
-// In less than this width, all the columns would leave no room for the type.
-const full_width = 72
+const unreachable_layout = Layout {
+  columns: [:own, :share, :type_name, :id],
+  optional: [:share, :id],
+}
 
-const unreachable_columns = [heading(:own), heading(:share), heading(:type_name), heading(:id)]
-
-pub fn holdings(edit state: App, analysis: Analysis, holder: ObjectId, rows: [ObjectId]) {
+pub fn holdings(
+  edit state: App,
+  analysis: Analysis,
+  widths: Widths,
+  holder: ObjectId,
+  rows: [ObjectId],
+) {
   heap = analysis.heap
   title = if holder == program {
     "Held by the roots"
@@ -43,11 +44,17 @@ pub fn holdings(edit state: App, analysis: Analysis, holder: ObjectId, rows: [Ob
     }
 
     ui.separator()
-    object_table(edit state, "held by {holder}", analysis, rows, analysis.retained(holder))
+    object_table(edit state, "held by {holder}", analysis, widths, rows, analysis.retained(holder))
   })
 }
 
-pub fn instances(edit state: App, analysis: Analysis, type_id: TypeId, rows: [ObjectId]) {
+pub fn instances(
+  edit state: App,
+  analysis: Analysis,
+  widths: Widths,
+  type_id: TypeId,
+  rows: [ObjectId],
+) {
   total = analysis.retained_by_type(type_id)
   ui.panel("Type {analysis.heap.type_names[type_id]}", height: :fill, padding: (1, 0), () => {
     ui.text(
@@ -58,11 +65,11 @@ pub fn instances(edit state: App, analysis: Analysis, type_id: TypeId, rows: [Ob
       style: muted,
     )
     ui.separator()
-    object_table(edit state, "type {type_id}", analysis, rows, total, marks_nested: true)
+    object_table(edit state, "type {type_id}", analysis, widths, rows, total, marks_nested: true)
   })
 }
 
-pub fn unreachable(edit state: App, analysis: Analysis, rows: [ObjectId]) {
+pub fn unreachable(edit state: App, analysis: Analysis, widths: Widths, rows: [ObjectId]) {
   heap = analysis.heap
   total = analysis.unreachable_size()
   ui.panel("Unreachable", height: :fill, padding: (1, 0), () => {
@@ -70,17 +77,18 @@ pub fn unreachable(edit state: App, analysis: Analysis, rows: [ObjectId]) {
       "No root keeps these alive: {cells.bytes_text(total)} in {cells.objects_text(rows.size)}."
     )
     ui.separator()
-    selected = ui.table_list(
+    selected = tables.show(
       "unreachable",
-      unreachable_columns,
+      unreachable_layout,
+      widths,
       rows.size,
       state.page.selected,
       (row, column) => {
         id = rows[row]
         match column {
-          0 => cells.number(heap.objects[id].size)
-          1 => cells.share(heap.objects[id].size, total)
-          2 => ui.label(heap.type_name_of(id))
+          :own => cells.number(heap.objects[id].size)
+          :share => cells.share(heap.objects[id].size, total)
+          :type_name => ui.label(heap.type_name_of(id))
           else => ui.label(heap.objects[id].name, style: id_style)
         }
       },
@@ -107,19 +115,15 @@ fn object_table(
   edit state: App,
   name: Str,
   analysis: Analysis,
+  widths: Widths,
   rows: [ObjectId],
   whole: Int,
   marks_nested: Bool = false,
 ) {
-  ui.with_size((width, _) => {
-    columns = Column.all.filter(column => width >= full_width or column is not :share | :own)
-    headings = columns.map(column => heading(column))
-    selected = ui.table_list(name, headings, rows.size, state.page.selected, (row, column) => {
-      object_cell(analysis, rows[row], columns[column], whole, marks_nested)
-    })
-
-    state.select(selected)
-  })
+  selected = state.page.selected
+  state.select(tables.show(name, reachable_layout, widths, rows.size, selected, (row, column) => {
+    object_cell(analysis, rows[row], column, whole, marks_nested)
+  }))
 }
 
 fn object_cell(analysis: Analysis, id: ObjectId, column: Column, whole: Int, marks_nested: Bool) {
@@ -130,12 +134,12 @@ fn object_cell(analysis: Analysis, id: ObjectId, column: Column, whole: Int, mar
     :own => cells.number(heap.objects[id].size, muted)
     :holds => {
       others = analysis.retained_count(id) - 1
-      ui.label(if others > 0 { "{others.with_commas()} ▸" } else { "" }, align: :right)
+      ui.label(if others > 0 { others.with_commas() + cells.holds_mark } else { "" }, align: :right)
     }
     :type_name if marks_nested and analysis.is_inside_own_type(id) => {
       ui.label("↳ {heap.type_name_of(id)}", style: muted)
     }
     :type_name => ui.label(heap.type_name_of(id))
-    :id => ui.label(heap.objects[id].name, style: id_style)
+    else => ui.label(heap.objects[id].name, style: id_style)
   }
 }

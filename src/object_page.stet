@@ -6,26 +6,31 @@ import ./app { App }
 import ./cells { id_style, muted }
 import ./listing { Tab }
 import ./snapshot { Link, ObjectId, program }
+import ./tables { Layout, Widths }
 
-const columns = [
-  ui.TableColumn { title: "", width: :fixed(1) },
-  ui.TableColumn { title: "Reference" },
-  ui.TableColumn { title: "Type" },
-  ui.TableColumn { title: "ID", width: :at_most(18) },
-  ui.TableColumn { title: "Retained", width: :fit, align: :right },
-]
+const layout = Layout {
+  columns: [:mark, :reference, :type_name, :id, :retained],
+  optional: [:retained, :id],
+}
 
 const holder_mark = "◆"
 const holder_style = Style { color: :red }
 
-pub fn show(edit state: App, analysis: Analysis, id: ObjectId, tab: Tab, rows: [Link]) {
+pub fn show(
+  edit state: App,
+  analysis: Analysis,
+  widths: Widths,
+  id: ObjectId,
+  tab: Tab,
+  rows: [Link],
+) {
   ui.panel(cells.object_text(analysis.heap, id), height: :fill, padding: (1, 0), () => {
     ui.text(cells.sizes_text(analysis, id))
     ui.label(holder_text(analysis, id))
     ui.separator()
     tab_titles(tab)
     if rows.is_empty() { return ui.text(empty_text(tab)) }
-    state.select(link_table(analysis, id, tab, rows, state.page.selected))
+    state.select(link_table(analysis, widths, id, tab, rows, state.page.selected))
     legend = Run { text: " Every path to this object crosses that one.", style: muted }
     ui.styled_text([Run { text: holder_mark, style: holder_style }, legend], wraps: false)
   })
@@ -62,17 +67,24 @@ fn tab_titles(current: Tab) {
   )
 }
 
-fn link_table(analysis: Analysis, id: ObjectId, tab: Tab, rows: [Link], selected: Size) -> Size {
+fn link_table(
+  analysis: Analysis,
+  widths: Widths,
+  id: ObjectId,
+  tab: Tab,
+  rows: [Link],
+  selected: Size,
+) -> Size {
   heap = analysis.heap
-  ui.table_list("{tab} of {id}", columns, rows.size, selected, (row, column) => {
+  tables.show("{tab} of {id}", layout, widths, rows.size, selected, (row, column) => {
     link = rows[row]
     other = tab.end_of(link)
     is_holder = listing.is_marked(analysis, id, other)
     match column {
-      0 => ui.label(if is_holder { holder_mark } else { "" }, style: holder_style)
-      1 => reference_cell(analysis, link)
-      2 => ui.label(heap.type_name_of(other))
-      3 => ui.label(heap.objects[other].name, style: id_style)
+      :mark => ui.label(if is_holder { holder_mark } else { "" }, style: holder_style)
+      :reference => reference_cell(analysis, link)
+      :type_name => ui.label(heap.type_name_of(other))
+      :id => ui.label(heap.objects[other].name, style: id_style)
       else => if other != program { cells.number(analysis.retained(other)) }
     }
   })

@@ -8,6 +8,7 @@ import ./format
 import ./model { Model }
 import ./model_keys { Key, Walk }
 import ./model_pages { Pages }
+import ./tables { Widths }
 import ./view
 
 // The screen is large enough for every row and every trail of this many things.
@@ -32,7 +33,7 @@ fn Explorer.new(model: Model) -> Explorer {
 fn Explorer.press(edit self, keys: Str) -> Frame {
   @session.send_keys(keys)
   @session.render((edit provider) => with ui.View = edit provider {
-    view.show(edit @state, @analysis)
+    view.show(edit @state, @analysis, Widths.of(@analysis))
   })
 }
 

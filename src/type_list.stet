@@ -5,16 +5,14 @@ import ./app { App }
 import ./cells { muted }
 import ./listing { TypeRow }
 import ./snapshot { program }
+import ./tables { Layout, Widths }
 
-const columns = [
-  ui.TableColumn { title: "Retained", width: :fit, align: :right },
-  ui.TableColumn { title: "Share", width: :fixed(cells.share_width), align: :right },
-  ui.TableColumn { title: "Own", width: :fit, align: :right },
-  ui.TableColumn { title: "Objects", width: :fit, align: :right },
-  ui.TableColumn { title: "Type" },
-]
+const layout = Layout {
+  columns: [:retained, :share, :own_total, :objects, :type_name],
+  optional: [:own_total, :share, :objects],
+}
 
-pub fn show(edit state: App, analysis: Analysis, rows: [TypeRow]) {
+pub fn show(edit state: App, analysis: Analysis, widths: Widths, rows: [TypeRow]) {
   ui.panel("Types", height: :fill, padding: (1, 0), () => {
     ui.label(
       "A type counts each byte once, but different types may hold the same bytes.",
@@ -34,21 +32,29 @@ pub fn show(edit state: App, analysis: Analysis, rows: [TypeRow]) {
       ui.label("There's no such type among the reachable objects.")
     }
 
-    state.select(type_table(analysis, rows, state.page.selected, takes_focus: typed is none))
+    state.select(
+      type_table(analysis, widths, rows, state.page.selected, takes_focus: typed is none)
+    )
     if typed != state.page.search and typed is some(text) { state.search_types(analysis, text) }
     if is_entered and state.selected_type() is some(type_id) { state.filter_by(analysis, type_id) }
   })
 }
 
-fn type_table(analysis: Analysis, rows: [TypeRow], selected: Size, takes_focus: Bool) -> Size {
-  ui.table_list("types", columns, rows.size, selected, takes_focus: takes_focus, (row, column) => {
+fn type_table(
+  analysis: Analysis,
+  widths: Widths,
+  rows: [TypeRow],
+  selected: Size,
+  takes_focus: Bool,
+) -> Size {
+  tables.show("types", layout, widths, rows.size, selected, takes_focus, (row, column) => {
     found = rows[row]
     total = analysis.retained_by_type(found.type_id)
     match column {
-      0 => cells.number(total)
-      1 => cells.share(total, analysis.retained(program))
-      2 => cells.number(found.own_size, muted)
-      3 => cells.number(found.count)
+      :retained => cells.number(total)
+      :share => cells.share(total, analysis.retained(program))
+      :own_total => cells.number(found.own_size, muted)
+      :objects => cells.number(found.count)
       else => ui.label(analysis.heap.type_names[found.type_id])
     }
   })

@@ -9,18 +9,19 @@ import ./dialogs
 import ./object_lists
 import ./object_page
 import ./snapshot { program }
+import ./tables { Widths }
 import ./type_list
 
 // This runs again after every key, so the state changes only inside a handler.
-pub fn show(edit state: App, analysis: Analysis) {
+pub fn show(edit state: App, analysis: Analysis, widths: Widths) {
   summary(analysis)
   shown = state.page.listing
   match shown {
-    :holdings(holder, rows) => object_lists.holdings(edit state, analysis, holder, rows)
-    :instances(type_id, rows) => object_lists.instances(edit state, analysis, type_id, rows)
-    :unreachable(rows) => object_lists.unreachable(edit state, analysis, rows)
-    :types(rows) => type_list.show(edit state, analysis, rows)
-    :object(id, tab, rows) => object_page.show(edit state, analysis, id, tab, rows)
+    :holdings(holder, rows) => object_lists.holdings(edit state, analysis, widths, holder, rows)
+    :instances(type_id, rows) => object_lists.instances(edit state, analysis, widths, type_id, rows)
+    :unreachable(rows) => object_lists.unreachable(edit state, analysis, widths, rows)
+    :types(rows) => type_list.show(edit state, analysis, widths, rows)
+    :object(id, tab, rows) => object_page.show(edit state, analysis, widths, id, tab, rows)
   }
 
   if state.page.search is none {

@@ -15,7 +15,9 @@ const tab = "\t"
 const escape = "\x1b"
 
 fn render(edit session: ui.Session, edit state: App, analysis: Analysis) -> Frame {
-  session.render((edit provider) => with ui.View = edit provider { show(edit state, analysis) })
+  session.render((edit provider) => with ui.View = edit provider {
+    show(edit state, analysis, Widths.of(analysis))
+  })
 }
 
 fn frame_after(keys: [Str], text: [u8] = closed_tab, size: (Int, Int) = (80, 24)) -> Frame {
@@ -334,6 +336,18 @@ test "every table shows whole sizes and names, or leaves a column out" (seed: u6
   wide = row_after_resize(keys, text, narrowest, 200)
   expect not wide.contains("…") and wide.contains(size.with_commas())
   expect wide.contains(id) == (keys is not "t" | "/")
+}
+
+test "the keys still move the selection after a resize changes the columns" {
+  keys = each("", "t", "/", "{to_document}{enter}{home}")
+  analysis = Analysis.of(format.parse(closed_tab))
+  var state = App.new(analysis), session = ui.Session.new((80, 24))
+  session.send_keys(keys + down)
+  _ = render(edit session, edit state, analysis)
+  session.resize((40, 24))
+  session.send_keys(down)
+  _ = render(edit session, edit state, analysis)
+  expect state.page.selected == 2
 }
 
 test "the largest sizes are shown exactly" {
