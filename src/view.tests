@@ -68,6 +68,13 @@ test "a trail that's too long keeps its end" {
   expect screen.contains("│ … › Listener › Closure › Document")
 }
 
+test "a trail keeps its end when its characters are wide, and is whole when it fits" {
+  text =
+    "object a 1 文書要素の一覧の型\nobject b 1 文書要素の型\nobject c 1 C\nroot a\nref a b\nref b c"
+  expect frame_after([right, right], text, (40, 24)).text().contains("│ … › 文書要素の型 ")
+  expect frame_after([right, right, right], size: (54, 24)).text().contains("│ (roots) › EventBus")
+}
+
 test "going up selects the object that was left, and stops at the top" {
   expect selected_after([down, right, down, left]).ends_with("Compositor gpu")
   expect selected_after([down, left, left]).ends_with("Compositor gpu")
