@@ -75,6 +75,24 @@ test "a trail keeps its end when its characters are wide, and is whole when it f
   expect frame_after([right, right, right], size: (54, 24)).text().contains("│ (roots) › EventBus")
 }
 
+test "a trail is as much of its end as fits" (seed: u64) {
+  var rng = random.new(seed), names: List<Text> = ["(roots)"], text = "root 0\n"
+  depth = 1 + rng.below(8)
+  for at in 0..depth {
+    name = ["T", "é", "型", "e\u{301}"][rng.below(4)].repeat(1 + rng.below(8))
+    text.add("object {at} 1 {name}\nref {at} {at + 1}\n")
+    names.push(name)
+  }
+
+  text.add("object {depth} 1 Leaf")
+  room = 24 + rng.below(40)
+  endings = List.filled_by(depth, at => "… › " + names[at + 1..].join(" › "))
+  trails = [names.join(" › ")] + endings
+  shown = frame_after([right.repeat(depth)], text, (room + 4, 24)).text().lines()[2]
+  expect trails.first_where(trail => tui.display_width(trail) <= room)
+    == shown.replace("│", "").trim()
+}
+
 test "going up selects the object that was left, and stops at the top" {
   expect selected_after([down, right, down, left]).ends_with("Compositor gpu")
   expect selected_after([down, left, left]).ends_with("Compositor gpu")
