@@ -1,5 +1,6 @@
 // The pages that list objects, with the largest first.
 import extra/term_ui as ui
+import extra/tui
 import ./analysis { Analysis }
 import ./app { App }
 import ./cells { id_style, muted }
@@ -102,7 +103,8 @@ fn trail(analysis: Analysis, id: ObjectId, width: Size) -> Text {
   var text = Text(analysis.heap.type_name_of(id)), at = id
   while analysis.holder(at) is some(above) {
     longer = "{analysis.heap.type_name_of(above)} › {text}"
-    if "… › {longer}".char_count() > width { return "… › {text}" }
+    shown = if above == program { longer } else { "… › {longer}" }
+    if tui.display_width(shown) > width { return "… › {text}" }
     text = longer
     at = above
   }
