@@ -88,6 +88,7 @@ pub fn Analysis.of(take heap: Snapshot) -> Analysis {
 pub fn Analysis.is_reachable(self, id: ObjectId) -> Bool {
   require id < @heap.objects.size
   claim result == is_alive(@heap, id)
+  claim never panics
 
   @graph.node_of(id) is not none
 }
@@ -160,6 +161,7 @@ pub fn Analysis.is_inside_own_type(self, id: ObjectId) -> Bool {
 pub fn Analysis.holder(self, id: ObjectId) -> ObjectId? {
   require id < @heap.objects.size
   claim (result is not none) == (id != program and is_alive(@heap, id))
+  claim never panics
   claim if result is some(nearest) {
     nearest != id and holds(@heap, nearest, id) and every other in 0..@heap.objects.size {
       if other != id and holds(@heap, other, id) { holds(@heap, other, nearest) }
