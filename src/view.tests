@@ -56,6 +56,11 @@ test "it starts at the top of the tree, with the largest first" {
     """)
 }
 
+test "a row's bar is as long as its share" {
+  screen = frame_after([]).text()
+  expect ["████▊   80%", "▋       12%", "▏        2%"].all(share => screen.contains(" {share} "))
+}
+
 test "descending by the largest leads to the closed tab's document" {
   keys = [right, right, right, right, right]
   expect frame_after(keys).text().contains("(roots) › EventBus › Vector<Listener> › Listener ›")
@@ -361,6 +366,13 @@ test "every table shows whole sizes and names, or leaves a column out" (seed: u6
   wide = row_after_resize(keys, text, narrowest, 200)
   expect not wide.contains("…") and wide.contains(size.with_commas())
   expect wide.contains(id) == (keys is not "t" | "/")
+}
+
+test "no column is added before there's room for it, at any width" {
+  var text = "object listeners 1000000 Vector<Listener>\nroot listeners g_the_frame\n"
+  for at in 0..1000 { text.add("object {at} 0 Part\nref listeners {at}\n") }
+  row = ui.highlighted_text(frame_after([each("", "t", enter)], text, (each(40..=80), 24)))
+  expect row.contains("Vector<Listener>") and not row.contains("…")
 }
 
 test "the keys still move the selection after a resize changes the columns" {
