@@ -148,6 +148,7 @@ proof fn one_more_node(parents: [Node], groups: [Size], weights: [Int], group: I
       }
     }
   } by {
+    // The ancestors of `node` lie on one line, which goes through `next`.
     ancestors_chain(parents, upper, next, node)
   }
 }
