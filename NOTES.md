@@ -6,7 +6,12 @@
   retains alone, is left out, so removing all of a type's objects can free more than its total.
 - **What is a "plain snapshot"?** The spec gives no format, so README.md defines one, in lines of
   text. No browser's own format is read. It has no end marker, so a file that was cut short is
-  noticed only if what's left is malformed or mentions a missing object.
+  noticed only if what's left is malformed or mentions a missing object. The example's first 55
+  lines load, and call its 13 MiB leak unreachable. A required last line would catch that, but would
+  refuse every file that's been written so far.
+- **Should a long name be readable in full?** A type, an ID or a reference that's too long for its
+  place ends in …, and only a wider terminal shows the rest. So two C++ templates can look alike,
+  and a long type pushes the ID out of a title. A key could show the selected row in full.
 
 ## Rules that must always hold
 1. An object's retained size is exactly the bytes that would become unreachable without it.
@@ -28,11 +33,12 @@
 - Of several shortest chains, the one that's shown goes by the order of the `root` and `ref` lines:
   where two chains first part, it's the one whose line comes earlier.
 - Among an object's referrers, those that keep it alive come first. The others are marked `weak`, or
-  `dead` if the referrer is itself unreachable. Within each of those two groups they go by the
-  order of the `object` lines, with the roots first, and then of the references.
+  `dead` for a strong reference from an unreachable object. Within each of those two groups they go by
+  the order of the `object` lines, with the roots first, and then of the references.
 - A share is rounded down. It's of the holder's retained size, the type's total or the unreachable
   bytes, and in the list of types, of all that's reachable.
 - A search for a type matches any part of its name, in any case. An ID has to match exactly.
+- A search takes the place of a list of types that's on the screen, so Esc leaves both.
 - A key that asks for the page that's on the screen adds no step for Esc to go back through.
 - A root or a reference may be repeated. A `#` after the start of a line is ordinary text.
 - A line ends at LF or CR LF. A line with a CR inside it is refused, even a comment, since that

@@ -36,6 +36,8 @@ Each object is listed under its nearest *holder*, which is an object that all pa
 | u | List the unreachable objects |
 | ?, q | List the keys, or quit |
 
+During a search, ↑ ↓ PgUp PgDn, Enter and Esc work as above, and the other keys edit its text.
+
 ## Snapshots
 A snapshot is UTF-8 text, whose lines end in LF or CR LF. They may come in any order, and blank ones
 and those that begin with `#` are skipped.
@@ -62,6 +64,8 @@ src/snapshot.stet have the claims.
   lines give, with their names. Objects, and each one's references, are in the order of the lines.
 - A file is refused exactly when it has one of the mistakes above, and the number is that of a line
   with a mistake.
+- A line with a CR inside it is a mistake, so no line can hide behind one.
+- Any ID that a line declares reads the same in a root or a reference that's written as in the table.
 - An ID finds the one object that has it. Objects have the same type exactly when its name is the
   same.
 
@@ -89,6 +93,9 @@ claims.
 - An object is picked for ◆ exactly when it's another that all paths to the open, reachable one
   cross. A reference is called a root, weak or dead exactly when it is one.
 
+**Going back.** src/app.stet claims that a step is added to the way back only by a move to a different
+list. Where Esc then leads is only tested.
+
 The proofs stop at those answers, and none is about the screen. They cover answers that are
 returned. That reading and the analysis finish is tested, and indexes, sums, and that no share is
 more than its whole are checked as the program runs.
@@ -96,8 +103,8 @@ more than its whole are checked as the program runs.
 ## What's only tested
 - **The screen:** that each answer is drawn in the right row and column, the trail of holders, and
   what each share is of. Every kind of page is compared, line by line, with a slow model's on made-up
-  snapshots of up to 12 objects. Bars, narrow screens and dialogs have only examples, and colors
-  aren't tested.
+  snapshots of up to 12 objects. What fits in a table or a trail is tested on made-up names and
+  widths. Bars and dialogs have only examples, and colors aren't tested.
 - **The keys:** which list each one opens, and which row is selected. Made-up runs of keys are
   compared with the model too.
 - **Which chain is shown,** when several are shortest. The model says that as well.
