@@ -1,14 +1,6 @@
 # Notes
 
 ## Open questions about the spec
-- **What is a type's total?** The spec only says that it counts no byte twice. Here it's the bytes
-  that at least one object of the type retains. Memory that two such objects share, and that neither
-  retains alone, is left out, so removing all of a type's objects can free more than its total.
-- **What is a "plain snapshot"?** The spec gives no format, so README.md defines one, in lines of
-  text. No browser's own format is read. It has no end marker, so a file that was cut short is
-  noticed only if what's left is malformed or mentions a missing object. The example's first 55
-  lines load, and call its 13 MiB leak unreachable. A required last line would catch that, but would
-  refuse every file that's been written so far.
 - **Should a long name be readable in full?** A type, an ID or a reference that's too long for its
   place ends in …, and only a wider terminal shows the rest. So two C++ templates can look alike,
   and a long type pushes the ID out of a title. A key could show the selected row in full.
