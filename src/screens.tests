@@ -2,14 +2,10 @@
 import random
 import extra/term_ui as ui
 import extra/tui { Frame }
-import ./analysis { Analysis }
-import ./app { App }
-import ./format
+import ./explorer { Explorer }
 import ./model { Model }
 import ./model_keys { Key, Walk }
 import ./model_pages { Pages }
-import ./tables { Widths }
-import ./view
 
 // The screen is large enough for every row and every trail of this many things.
 const max_things = 12
@@ -21,20 +17,6 @@ table size_limit(sizes: Sizes) -> Int {
   :zero       => 1
   :often_tied => 3
   :varied     => 1000
-}
-
-type Explorer { analysis: Analysis, state: App, session: ui.Session }
-
-fn Explorer.new(model: Model) -> Explorer {
-  analysis = Analysis.of(format.parse(model.text()))
-  Explorer { state: App.new(analysis), analysis, session: ui.Session.new(screen_size) }
-}
-
-fn Explorer.press(edit self, keys: Str) -> Frame {
-  @session.send_keys(keys)
-  @session.render((edit provider) => with ui.View = edit provider {
-    view.show(edit @state, @analysis, Widths.of(@analysis))
-  })
 }
 
 // Drops the padding, and the words that are borders or bars.
@@ -50,7 +32,7 @@ fn page_lines(frame: Frame) -> List<Text> {
 
 test "every page is the model's" (seed: u64, sizes: Sizes) {
   pages = Pages.of(Model.random(seed, max_things, size_limit(sizes)))
-  var explorer = Explorer.new(pages.model)
+  var explorer = Explorer.new(pages.model.text(), screen_size)
   expect page_lines(explorer.press("")) == pages.lines(:level(0))
   expect page_lines(explorer.press("u")) == pages.lines(:garbage)
   expect page_lines(explorer.press("t")) == pages.lines(:kinds(none))
@@ -67,7 +49,7 @@ test "every page is the model's" (seed: u64, sizes: Sizes) {
 
 test "a search lists the model's types" (seed: u64, sizes: Sizes) {
   pages = Pages.of(Model.random(seed, max_things, size_limit(sizes)))
-  var explorer = Explorer.new(pages.model)
+  var explorer = Explorer.new(pages.model.text(), screen_size)
   for search in ["", "t", "T1", "t2", "0", "1t"] {
     expect page_lines(explorer.press("/{search}")) == pages.lines(:kinds(search))
     expect page_lines(explorer.press("\x1b")) == pages.lines(:level(0))
@@ -77,7 +59,7 @@ test "a search lists the model's types" (seed: u64, sizes: Sizes) {
 // The keys come from the seed, since a generated list is usually too short to get deep in the tree.
 test "after any keys, the page and the selected row are the model's" (seed: u64, sizes: Sizes) {
   var walk = Walk.new(Pages.of(Model.random(seed, max_things, size_limit(sizes))))
-  var explorer = Explorer.new(walk.pages.model), rng = random.new(~seed)
+  var explorer = Explorer.new(walk.pages.model.text(), screen_size), rng = random.new(~seed)
   keys = Key.all[..] + [Key.right, :right, :left, :left]
   for _ in 0..80 {
     var typed = ""

@@ -1,34 +1,12 @@
-// A Session runs the view with no terminal.
 import random
 import extra/tui { Frame }
-import ./format
+import ./explorer { Explorer, closed_tab, down, enter, escape, home, left, right, tab }
 import ./model { Model }
 
-const closed_tab: [u8] = embed "../examples/closed-tab.txt"
-
-const down = "\x1b[B"
-const right = "\x1b[C"
-const left = "\x1b[D"
-const home = "\x1b[H"
-const enter = "\r"
-const tab = "\t"
-const escape = "\x1b"
-
-fn render(edit session: ui.Session, edit state: App, analysis: Analysis) -> Frame {
-  session.render((edit provider) => with ui.View = edit provider {
-    show(edit state, analysis, Widths.of(analysis))
-  })
-}
-
 fn frame_after(keys: [Str], text: [u8] = closed_tab, size: (Int, Int) = (80, 24)) -> Frame {
-  analysis = Analysis.of(format.parse(text))
-  var state = App.new(analysis), session = ui.Session.new(size)
-  for key in keys {
-    session.send_keys(key)
-    _ = render(edit session, edit state, analysis)
-  }
-
-  render(edit session, edit state, analysis)
+  var explorer = Explorer.new(text, size)
+  for key in keys { _ = explorer.press(key) }
+  explorer.frame()
 }
 
 // A row's text without its bar, its border or its padding.
@@ -301,14 +279,13 @@ test "? lists the keys, until it's closed" {
 }
 
 test "no keys or clicks move the selection off the list" (seed: u64, choices: List<u8>) {
-  analysis = Analysis.of(format.parse(Model.random(seed).text()))
-  var state = App.new(analysis), session = ui.Session.new((80, 16))
-  _ = render(edit session, edit state, analysis)
+  var explorer = Explorer.new(Model.random(seed).text(), (80, 16))
+  _ = explorer.frame()
   for choice in choices {
-    events = session.active_events()
-    session.send_event(events[choice % events.size])
-    _ = render(edit session, edit state, analysis)
-    expect state.page.selected < max(state.page.listing.row_count(), 1)
+    events = explorer.session.active_events()
+    explorer.session.send_event(events[choice % events.size])
+    _ = explorer.frame()
+    expect explorer.state.page.selected < max(explorer.state.page.listing.row_count(), 1)
   }
 }
 
@@ -336,12 +313,9 @@ test "a gigabyte and a long ID leave room for the type, and aren't cut short" {
 
 // Returns the selected row after the keys, and then a change in the screen's width.
 fn row_after_resize(keys: Str, text: Str, from: Int, to: Int) -> Text {
-  analysis = Analysis.of(format.parse(text))
-  var state = App.new(analysis), session = ui.Session.new((from, 24))
-  session.send_keys(keys)
-  _ = render(edit session, edit state, analysis)
-  session.resize((to, 24))
-  ui.highlighted_text(render(edit session, edit state, analysis))
+  var explorer = Explorer.new(text, (from, 24))
+  _ = explorer.press(keys)
+  ui.highlighted_text(explorer.resize((to, 24)))
 }
 
 test "every table shows whole sizes and names, or leaves a column out" (seed: u64) {
@@ -377,14 +351,11 @@ test "no column is added before there's room for it, at any width" {
 
 test "the keys still move the selection after a resize changes the columns" {
   keys = each("", "t", "/", "{to_document}{enter}{home}")
-  analysis = Analysis.of(format.parse(closed_tab))
-  var state = App.new(analysis), session = ui.Session.new((80, 24))
-  session.send_keys(keys + down)
-  _ = render(edit session, edit state, analysis)
-  session.resize((40, 24))
-  session.send_keys(down)
-  _ = render(edit session, edit state, analysis)
-  expect state.page.selected == 2
+  var explorer = Explorer.new(closed_tab)
+  _ = explorer.press(keys + down)
+  explorer.session.resize((40, 24))
+  _ = explorer.press(down)
+  expect explorer.state.page.selected == 2
 }
 
 test "the largest sizes are shown exactly" {

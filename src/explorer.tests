@@ -1,0 +1,41 @@
+// Runs the view with no terminal, for tests that look at the screen between keys.
+import extra/term_ui as ui
+import extra/tui { Frame }
+import ./analysis { Analysis }
+import ./app { App }
+import ./format
+import ./tables { Widths }
+import ./view
+
+pub const closed_tab: [u8] = embed "../examples/closed-tab.txt"
+
+pub const down = "\x1b[B"
+pub const right = "\x1b[C"
+pub const left = "\x1b[D"
+pub const home = "\x1b[H"
+pub const enter = "\r"
+pub const tab = "\t"
+pub const escape = "\x1b"
+
+pub data Explorer { analysis: Analysis, state: App, session: ui.Session }
+
+pub fn Explorer.new(text: [u8], size: (Int, Int) = (80, 24)) -> Explorer {
+  analysis = Analysis.of(format.parse(text))
+  Explorer { state: App.new(analysis), analysis, session: ui.Session.new(size) }
+}
+
+pub fn Explorer.frame(edit self) -> Frame {
+  @session.render((edit provider) => with ui.View = edit provider {
+    view.show(edit @state, @analysis, Widths.of(@analysis))
+  })
+}
+
+pub fn Explorer.press(edit self, keys: Str) -> Frame {
+  @session.send_keys(keys)
+  @frame()
+}
+
+pub fn Explorer.resize(edit self, size: (Int, Int)) -> Frame {
+  @session.resize(size)
+  @frame()
+}
