@@ -111,8 +111,8 @@ more than its whole are checked as the program runs.
   what each share is of. Every kind of page is compared, line by line, with a slow model's on made-up
   snapshots of up to 12 objects. What fits in a table or a trail is tested on made-up names and
   widths. Bars and dialogs have only examples, and colors aren't tested.
-- **The keys:** which list each one opens, and which row is selected. Made-up runs of keys are
-  compared with the model too.
+- **The keys:** which list each one opens, which row is selected and which tab is highlighted.
+  Made-up runs of keys are compared with the model too.
 - **Which chain is shown,** when several are shortest. The model says that as well.
 - **A refusal's words,** and which line it names when several have mistakes.
 

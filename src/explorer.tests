@@ -39,3 +39,10 @@ pub fn Explorer.resize(edit self, size: (Int, Int)) -> Frame {
   @session.resize(size)
   @frame()
 }
+
+// The titles that stand out from the others, in an open object's row of tabs.
+pub fn highlighted_tabs(frame: Frame) -> List<Text> {
+  rows = frame.runs()
+  titles = rows.first_where(runs => runs.any(run => run.text.contains("Shortest"))) else return []
+  titles.filter(run => run.style.bold and run.style.underline).map(run => run.text)
+}

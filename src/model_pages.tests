@@ -3,9 +3,17 @@
 import printf
 import ./model { Model }
 
-pub type Side = chain | referrers | references
+pub table Side | title: Str {
+  chain        | "Shortest chain"
+  referrers    | "Referenced by"
+  references   | "Refers to"
+}
 
 pub type Place = level(holder: Int) | kind(Int) | garbage | kinds(search: Text?) | thing(Int, Side)
+
+pub fn Place.highlighted_tabs(self) -> List<Text> {
+  if self is :thing(_, side) { [side.title] } else { [] }
+}
 
 // `subject` is the thing that the row stands for, or on the page of kinds, the kind.
 pub data Row { subject: Int, line: Text }

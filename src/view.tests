@@ -1,6 +1,8 @@
 import random
 import extra/tui { Frame }
-import ./explorer { Explorer, closed_tab, down, enter, escape, home, left, right, tab }
+import ./explorer {
+  Explorer, closed_tab, down, enter, escape, highlighted_tabs, home, left, right, tab,
+}
 import ./model { Model }
 
 fn frame_after(keys: [Str], text: [u8] = closed_tab, size: (Int, Int) = (80, 24)) -> Frame {
@@ -145,6 +147,28 @@ test "one side of a diamond isn't marked, however much it retains" {
     .contains("\n◆ root A top 1,111\nl A left 1,000\nvia-left A bottom 10\n")
   expect screen_after(["gbottom", enter, tab], text)
     .contains("\nvia-left A left 1,000\nvia-right A right 100\n")
+}
+
+test "the highlighted tab is the one whose rows are shown" {
+  keys = ["gnews-doc", enter, tab, tab]
+  expect highlighted_tabs(frame_after(keys[..2])) == ["Shortest chain"]
+  expect highlighted_tabs(frame_after(keys[..3])) == ["Referenced by"]
+  expect screen_after(keys[..3]).contains("""
+    Retained
+    document Tab news-tab 640
+    owner Element news-body 12,068,016
+    ◆ captured document Closure relayout 13,666,192
+
+    """)
+  expect highlighted_tabs(frame_after(keys)) == ["Refers to"]
+  expect screen_after(keys).contains("""
+    Retained
+    tab Tab news-tab 640
+    body Element news-body 12,068,016
+    context ScriptContext scripts 1,572,864
+    font Font font 720,896
+
+    """)
 }
 
 test "a root says so" { expect screen_after([enter]).contains("It's a root.") }
