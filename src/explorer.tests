@@ -8,11 +8,16 @@ import ./tables { Widths }
 import ./view
 
 pub const closed_tab: [u8] = embed "../examples/closed-tab.txt"
+pub const long_names: [u8] = embed "../examples/long-names.txt"
 
+pub const up = "\x1b[A"
 pub const down = "\x1b[B"
 pub const right = "\x1b[C"
 pub const left = "\x1b[D"
 pub const home = "\x1b[H"
+pub const end = "\x1b[F"
+pub const page_up = "\x1b[5~"
+pub const page_down = "\x1b[6~"
 pub const enter = "\r"
 pub const tab = "\t"
 pub const escape = "\x1b"
@@ -45,4 +50,12 @@ pub fn highlighted_tabs(frame: Frame) -> List<Text> {
   rows = frame.runs()
   titles = rows.first_where(runs => runs.any(run => run.text.contains("Shortest"))) else return []
   titles.filter(run => run.style.bold and run.style.underline).map(run => run.text)
+}
+
+// The lines that are in view in the box of names, or none if it isn't open.
+pub fn box_lines(frame: Frame) -> List<Text>? {
+  lines = frame.text().lines()
+  below_title = lines[(try lines.find_where(line => line.starts_with("╭ Full names"))) + 1..]
+  inside = below_title[..try below_title.find_where(line => line.starts_with("╰"))]
+  inside.map(line => Text(line.replace("│", "").replace("┃", "").trim()))
 }

@@ -1,0 +1,72 @@
+import extra/tui { Frame }
+import ./explorer {
+  Explorer, box_lines, closed_tab, down, end, enter, escape, long_names, page_down, page_up, tab,
+  up,
+}
+
+const backing = "blink::HeapHashTableBacking<WTF::HashTable<blink::"
+
+fn box_text(frame: Frame) -> Text? { box_lines(frame)?.join("") }
+
+// Opens the box, and reads it by pressing ↓ until its last line has this ending.
+fn Explorer.read_box(edit self, ending: Str) -> Text {
+  var text = box_text(@press("i")) else panic("no box is open")
+  for _ in 0..200 {
+    if text.ends_with(ending) { break }
+    text.add(box_lines(@press(down))?.last() else panic("the box has closed"))
+  }
+
+  text
+}
+
+test "i shows a row of a chain whole, and Esc leaves everything as it was" {
+  var explorer = Explorer.new(long_names)
+  top = explorer.frame().runs()
+  chain = explorer.press("g0x7f3a00003000{enter}{up}").runs()
+  expect box_lines(explorer.press("i")) == [
+    "Type",
+    "{backing}Member<blink::Element>>>",
+    "ID",
+    "0x7f3a00002000",
+    "Reference",
+    "backing_store_for_event_listeners",
+  ]
+  expect explorer.press(escape).runs() == chain and explorer.state.page.selected == 1
+  expect explorer.press(escape).runs() == top
+}
+
+test "i shows a type whole and closes again, but is a letter in a search or an ID" {
+  var explorer = Explorer.new(long_names)
+  expect box_text(explorer.press("t{end}i")) == "Type{backing}WeakMember<blink::Document>>>"
+  expect box_text(explorer.press("i/i")) is none and explorer.state.page.search == "i"
+  _ = explorer.press(escape)
+  expect box_text(explorer.press("gi")) is none and explorer.state.dialog == :go_to("i", false)
+}
+
+test "a name that's taller than the screen scrolls, down to its last character" {
+  name = "A".repeat(3000) + "漢".repeat(100) + "Z"
+  var explorer = Explorer.new("object only 1 {name}\nroot only")
+  first = box_lines(explorer.press("i"))
+  expect box_text(explorer.press(page_down.repeat(2)))?.ends_with("漢ZIDonly") == true
+  expect box_text(explorer.press(up))?.ends_with("漢ZID") == true
+  expect box_lines(explorer.press(page_up.repeat(2))) == first
+
+  // It opens at its top again, wherever it was closed.
+  _ = explorer.press("{page_down}i")
+  expect explorer.read_box("only") == "Type{name}IDonly"
+}
+
+test "on an empty tab i shows the open object, and on another empty list nothing" {
+  var explorer = Explorer.new(closed_tab)
+  expect box_lines(explorer.press("u{enter}i")) == ["Type", "Bitmap", "ID", "old-logo"]
+  explorer = Explorer.new(long_names)
+  expect explorer.press("u").runs() == explorer.press("i").runs()
+  explorer = Explorer.new("object a 1 A")
+  expect explorer.press(each("", "t")).runs() == explorer.press("i").runs()
+}
+
+test "the row for the roots has only its reference's name, if it has one" {
+  var explorer = Explorer.new("object a 1 A\nroot a g_first\nroot a")
+  expect box_lines(explorer.press("{enter}{tab}i")) == ["Reference", "g_first"]
+  expect explorer.press("i{down}").runs() == explorer.press("i").runs()
+}
