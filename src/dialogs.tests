@@ -1,7 +1,8 @@
+import random
 import extra/tui { Frame }
 import ./explorer {
-  Explorer, box_lines, closed_tab, down, end, enter, escape, long_names, page_down, page_up, tab,
-  up,
+  Explorer, box_lines, closed_tab, down, end, enter, escape, long_names, page_down, page_up,
+  random_name, tab, up,
 }
 
 const backing = "blink::HeapHashTableBacking<WTF::HashTable<blink::"
@@ -69,4 +70,33 @@ test "the row for the roots has only its reference's name, if it has one" {
   var explorer = Explorer.new("object a 1 A\nroot a g_first\nroot a")
   expect box_lines(explorer.press("{enter}{tab}i")) == ["Reference", "g_first"]
   expect explorer.press("i{down}").runs() == explorer.press("i").runs()
+}
+
+test "any name in any list can be read whole, at any size" (seed: u64) {
+  var rng = random.new(seed)
+  type_name = random_name(edit rng, 200, has_spaces: true) + "1"
+  id = random_name(edit rng, 200) + "2"
+  reference = random_name(edit rng, 200, has_spaces: true) + "3"
+  keys = ["", "f", "u", "t", enter, "{enter}{tab}{down}", "{enter}{tab}{tab}"][rng.below(7)]
+  var text = "object {id} 1 {type_name}\nref {id} {id} {reference}\n"
+  if keys != "u" { text.add("root {id} {reference}") }
+
+  var expected = "Type{type_name}"
+  if keys != "t" { expected.add("ID{id}") }
+  if keys.starts_with(enter) { expected.add("Reference{reference}") }
+
+  var explorer = Explorer.new(text, (40 + rng.below(60), 10 + rng.below(15)))
+  page = explorer.press(keys).runs()
+
+  // A space at the end of a line can't be told from the padding.
+  shown = explorer.read_box(expected.last_bytes(1))
+  expect shown.words().list().join("") == expected.words().list().join("")
+  expect explorer.press(["i", escape][rng.below(2)]).runs() == page
+}
+
+test "a list that was scrolled is as it was after the box, whatever was pressed in it" {
+  var explorer = Explorer.new(closed_tab, (each(40, 80), 14))
+  page = explorer.press("t{end}" + up.repeat(each(0, 2, 8))).runs()
+  _ = explorer.press("i{up}{page_up}{tab}{enter}{up}u/g?q")
+  expect explorer.press(escape).runs() == page and not explorer.session.has_quit()
 }

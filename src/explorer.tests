@@ -1,4 +1,5 @@
 // Runs the view with no terminal, for tests that look at the screen between keys.
+import random
 import extra/term_ui as ui
 import extra/tui { Frame }
 import ./analysis { Analysis }
@@ -58,4 +59,12 @@ pub fn box_lines(frame: Frame) -> List<Text>? {
   below_title = lines[(try lines.find_where(line => line.starts_with("╭ Full names"))) + 1..]
   inside = below_title[..try below_title.find_where(line => line.starts_with("╰"))]
   inside.map(line => Text(line.replace("│", "").replace("┃", "").trim()))
+}
+
+// Makes up a name from pieces that are narrow, wide, accented or joined.
+pub fn random_name(edit rng: random.Rng, piece_limit: Int, has_spaces: Bool = false) -> Text {
+  var pieces: List<Text> = ["T", "::", "<", "é", "e\u{301}", "型", "👩\u{200d}🔬"], name = "n"
+  if has_spaces { pieces.append([", x", "\tx"]) }
+  for _ in 0..rng.below(piece_limit) { name.add(pieces[rng.below(pieces.size)]) }
+  name
 }

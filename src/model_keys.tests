@@ -34,6 +34,22 @@ fn Walk.selected_thing(self) -> Int? {
   if @now.place is :kinds(_) or thing == 0 { none } else { thing }
 }
 
+// The lines of the box that i opens, or none if it opens none.
+pub fn Walk.box_lines(self) -> List<Text>? {
+  row = @selected_row() else {
+    return if @now.place is :thing(open, _) { @names_of(open) } else { none }
+  }
+
+  if @now.place is :kinds(_) { return ["Type", "T{row.subject}"] }
+  var lines = @names_of(row.subject)
+  if row.arrow is some(at) { lines.append(["Reference", "r{at}"]) }
+  lines
+}
+
+fn Walk.names_of(self, thing: Int) -> List<Text> {
+  if thing == 0 { [] } else { ["Type", "T{@pages.kind_of(thing)}", "ID", "o{thing}"] }
+}
+
 fn Walk.visit(edit self, take next: Visit) {
   if next.place != @now.place { @earlier.push(@now) }
   @now = next

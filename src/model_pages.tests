@@ -16,7 +16,7 @@ pub fn Place.highlighted_tabs(self) -> List<Text> {
 }
 
 // `subject` is the thing that the row stands for, or on the page of kinds, the kind.
-pub data Row { subject: Int, line: Text }
+pub data Row { subject: Int, line: Text, arrow: Int? = none }
 
 // `freed[n]` is what's freed without thing n. Thing 0 stands for the roots, and frees all that
 // lives.
@@ -125,7 +125,7 @@ fn Pages.arrow_rows(self, thing: Int, side: Side) -> List<Row> {
     other = if side is :referrers { arrows[at].from } else { arrows[at].to }
     mark = if @holders(thing).has(other) { "◆ " } else { "" }
     end = if other == 0 { "(roots)" } else { "{@name(other)} {@retained(other).with_commas()}" }
-    Row { subject: other, line: "{mark}{@arrow_word(at)} r{at} {end}" }
+    Row { subject: other, line: "{mark}{@arrow_word(at)} r{at} {end}", arrow: at }
   })
 }
 

@@ -2,7 +2,7 @@
 import random
 import extra/term_ui as ui
 import extra/tui { Frame }
-import ./explorer { Explorer, highlighted_tabs }
+import ./explorer { Explorer, box_lines, highlighted_tabs }
 import ./model { Model }
 import ./model_keys { Key, Walk }
 import ./model_pages { Pages }
@@ -77,5 +77,9 @@ test "after any keys, the page and the selected row are the model's" (seed: u64,
     expect page_lines(frame) == walk.pages.lines(walk.place())
     expect tidy(ui.highlighted_text(frame)) == (walk.selected_row()?.line else "")
     expect highlighted_tabs(frame) == walk.place().highlighted_tabs()
+    if rng.below(4) == 0 {
+      expect box_lines(explorer.press("i")) == walk.box_lines()
+      expect explorer.press("i").runs() == frame.runs()
+    }
   }
 }
