@@ -1,9 +1,7 @@
 # Notes
 
 ## Open questions about the spec
-- **Should a long name be readable in full?** A type, an ID or a reference that's too long for its
-  place ends in …, and only a wider terminal shows the rest. So two C++ templates can look alike,
-  and a long type pushes the ID out of a title. A key could show the selected row in full.
+None.
 
 ## Rules that must always hold
 1. An object's retained size is exactly the bytes that would become unreachable without it.
@@ -15,6 +13,7 @@
 7. The snapshot has just the objects, sizes, types, roots and references that the file's lines give.
 8. Each list has exactly what belongs there, once each. Objects and types come largest first.
 9. ◆ marks an object only if all paths to the open one cross it, and marks each such row.
+10. Any type, ID or reference's name that a row cuts short can be read whole, at the same width.
 
 ## Other rules
 - The top of the tree has the roots, and also each object that several roots share with no single
@@ -41,3 +40,8 @@
 - A table leaves out columns until its numbers are whole, a type or a reference has 16 cells, and an
   ID has up to 18. Own goes first, then Share, the count and the ID, but the unreachable list keeps
   Own. An open object's table loses Retained, and then the ID. Names share the room that's spare.
+- On an open object's empty tab, `i` shows the open object. It does nothing on any other empty list,
+  or on the row for a root with no name under "Referenced by", which has nothing to show.
+- The box of names breaks a name where the line is full, even inside a word. It shows a tab as one
+  space. As in a row, a control character shows as ?, and a mark of text direction isn't drawn.
+- The page's keys, even q, do nothing while the box is open.

@@ -33,6 +33,7 @@ that they only share, so removing all of them can free more than the total.
 | Esc | Go back to the page before |
 | Enter | Open the selected object, or list the objects of the selected type |
 | Tab | On an open object, switch between its chain, what refers to it and what it refers to |
+| i | Show the selected row's type, ID and reference in full |
 | t, / | List the types by their totals, or search them by name |
 | f, s | Filter by the selected object's type, or show that object in the tree |
 | g | Go to an object by its ID |
@@ -40,6 +41,9 @@ that they only share, so removing all of them can free more than the total.
 | ?, q | List the keys, or quit |
 
 During a search, ↑ ↓ PgUp PgDn, Enter and Esc work as above, and the other keys edit its text.
+
+A name that's too long for its row ends in …, as in examples/long-names.txt, and `i` opens a box that
+has all of it. ↑ ↓ PgUp PgDn scroll the box, and Esc or `i` closes it.
 
 ## Snapshots
 A snapshot is UTF-8 text, whose lines end in LF or CR LF. They may come in any order, and blank ones

@@ -13,7 +13,7 @@ pub data Page {
   search: Text? = none,
 }
 
-pub type Dialog = keys | go_to(typed: Text, is_unknown: Bool)
+pub type Dialog = keys | names | go_to(typed: Text, is_unknown: Bool)
 
 pub type App { pub readonly page: Page, pub dialog: Dialog? = none, earlier: List<Page> = [] }
   // Only a move to a different list leaves a page to go back through.

@@ -1,8 +1,10 @@
-// The dialogs: the list of keys, and the question of which object to go to.
+// The dialogs: the list of keys, the selected row's full names, and which object to go to.
+import unicode
 import extra/term_ui as ui
-import extra/tui { Style }
+import extra/tui { Run, Style }
 import ./analysis { Analysis }
 import ./app { App }
+import ./snapshot { ObjectId, Snapshot }
 
 const keys: List<(Text, Text)> = [
   ("↑ ↓", "Select a row (also PgUp, PgDn, Home and End)"),
@@ -11,6 +13,7 @@ const keys: List<(Text, Text)> = [
   ("Esc", "Go back to the page before"),
   ("Enter", "Open the selected object, and see its chain"),
   ("Tab", "On an open object, see its other references"),
+  ("i", "Show the selected row's names in full"),
   ("t", "List the types"),
   ("/", "Search the types"),
   ("f", "Filter by the selected object's type"),
@@ -24,6 +27,7 @@ pub fn show(edit state: App, analysis: Analysis) {
   shown = copy state.dialog else return
   match shown {
     :keys => key_list(edit state)
+    :names => name_box(edit state, analysis.heap)
     :go_to(typed, is_unknown) => go_to(edit state, analysis, typed, is_unknown)
   }
 }
@@ -42,6 +46,84 @@ fn key_list(edit state: App) {
     }
   })
 }
+
+data Name { label: Text, text: Text }
+
+// Opens the box of full names, unless it would be empty.
+pub fn open_names(edit state: App, heap: Snapshot) {
+  if not selected_names(state, heap).is_empty() { state.dialog = :names }
+}
+
+fn selected_names(state: App, heap: Snapshot) -> List<Name> {
+  if state.selected_type() is some(type_id) {
+    return [Name { label: "Type", text: heap.type_names[type_id] }]
+  }
+
+  var names = if state.selected_object() is some(id) { object_names(heap, id) } else { [] }
+  if state.page.listing is :object(open, _, links) {
+    link = links.get(state.page.selected) else return object_names(heap, open)
+    reference = heap.objects[link.source].references[link.index]
+    if not reference.name.is_empty() {
+      names.push(Name { label: "Reference", text: reference.name })
+    }
+  }
+
+  names
+}
+
+fn object_names(heap: Snapshot, id: ObjectId) -> List<Name> {
+  [
+    Name { label: "Type", text: heap.type_name_of(id) },
+    Name { label: "ID", text: heap.objects[id].name },
+  ]
+}
+
+fn name_box(edit state: App, heap: Snapshot) {
+  names = selected_names(state, heap)
+  ui.dialog("names", "Full names", width: :fill, () => {
+    ui.with_size(height: :fit, (width, _) => {
+      var lines = List<Run>()
+      for name in names {
+        lines.push(Run { text: name.label, style: Style { bold: true } })
+
+        // A tab's width would depend on its place, and the last cell is the scroll bar's.
+        for text in wrapped(name.text.replace("\t", " "), width - 1) { lines.push(Run { text }) }
+      }
+
+      ui.scroll_list("lines", lines.size, height: :at_most(lines.size), at => {
+        ui.label(lines[at].text, style: lines[at].style)
+      })
+    })
+
+    if ui.is_pressed(:escape) or ui.is_pressed(:char('i')) { state.dialog = none }
+  })
+}
+
+// Breaks a name where each line is full. Breaking at words, as ui.text does, would hide its spaces.
+fn wrapped(name: Str, width: Int) -> List<Text> {
+  claim result.join("") == name
+
+  var lines = List<Text>(), line = "", used = 0, rest = name
+  while not rest.is_empty() {
+    invariant lines.join("") + line + rest == name
+
+    character = unicode.first_graphemes(rest, 1)
+    cells = tui.display_width(character)
+    if used + cells > width {
+      lines.push(replace(edit line, ""))
+      used = 0
+    }
+
+    line.add(character)
+    used += cells
+    rest = rest[character.size..]
+  }
+
+  lines.push(line)
+  lines
+}
+
+expect wrapped("ab  c型e\u{301}", 3) == ["ab ", " c", "型e\u{301}"]
 
 fn go_to(edit state: App, analysis: Analysis, typed: Str, is_unknown: Bool) {
   ui.dialog("go to", "Go to an object", () => {

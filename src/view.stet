@@ -1,4 +1,5 @@
 // What the screen shows, and what each key does.
+import bytes { Bytes, encode_to, try_decode }
 import printf
 import extra/term_ui as ui
 import extra/tui { Run, Style }
@@ -30,8 +31,33 @@ pub fn show(edit state: App, analysis: Analysis, widths: Widths) {
     state.close_page()
   }
 
-  ui.key_help()
+  key_help(state)
   dialogs.show(edit state, analysis)
+}
+
+type HelpHeight { lines: Size = 1 }
+
+HelpHeight is Bytes
+
+// The help is blank behind the box of names. It keeps its height, or the list would scroll.
+fn key_help(state: App) {
+  ui.with_state(
+    "help",
+    "",
+    HelpHeight {},
+    try_decode<HelpHeight>,
+    encode_to<HelpHeight>,
+    (edit kept) => {
+      if state.dialog == :names {
+        return ui.column(height: :fixed(kept.lines), () => {})
+      }
+
+      ui.with_size(height: :fit, (_, lines) => {
+        kept.lines = lines
+        ui.key_help()
+      })
+    },
+  )
 }
 
 fn summary(analysis: Analysis) {
@@ -68,6 +94,7 @@ fn handle_keys(edit state: App, analysis: Analysis) {
   search_help = if state.page.listing is :types(_) { "search" } else { "" }
   if ui.is_pressed(:char('/'), help: search_help) { state.search_types(analysis, "") }
   if ui.is_pressed(:char('u')) { state.list_unreachable(analysis) }
+  if ui.is_pressed(:char('i')) { dialogs.open_names(edit state, analysis.heap) }
   if ui.is_pressed(:char('g')) { state.dialog = :go_to("", false) }
   if ui.is_pressed(:char('?'), help: "all keys") { state.dialog = :keys }
   if ui.is_pressed(:char('q'), help: "quit") { ui.quit() }

@@ -299,6 +299,7 @@ test "s shows an object in the tree, from where the way back is through its hold
 
 test "? lists the keys, until it's closed" {
   expect screen_after(["?"]).contains("Go to an object by its ID")
+  expect screen_after(["?"]).contains("i Show the selected row's names in full")
   expect screen_after(["?", each(escape, "?", "q")]) == screen_after([])
 }
 
