@@ -1,7 +1,7 @@
 import random
 import extra/tui { Frame }
 import ./explorer {
-  Explorer, closed_tab, down, enter, escape, highlighted_tabs, home, left, right, tab,
+  Explorer, closed_tab, down, enter, escape, highlighted_tabs, home, left, long_names, right, tab,
 }
 import ./model { Model }
 
@@ -334,6 +334,14 @@ test "a gigabyte and a long ID leave room for the type, and aren't cut short" {
   row = ui.highlighted_text(frame_after([each("", "t", enter)], text, (each(80, 50, 40), 24)))
   expect row.contains("blink::Document") and not row.contains("…")
   expect frame_after(["u"], text, (160, 24)).text().contains("0305e82c3301")
+}
+
+test "a long type is shortened, and leaves the ID in a title and in the holder's line" {
+  lines = frame_after(["g0x7f3a00003000", enter], long_names).text().lines()
+  expect lines[1].starts_with("╭ blink::") and lines[1].ends_with("… 0x7f3a00003000 ╮")
+  expect lines[3].contains("holder is blink::") and lines[3].ends_with("… 0x7f3a00002000. │")
+  title = frame_after([right], long_names).text().lines()[1]
+  expect title.starts_with("╭ Held by blink::") and title.ends_with("… 0x7f3a00001000 ╮")
 }
 
 // Returns the selected row after the keys, and then a change in the screen's width.
