@@ -1,7 +1,8 @@
 import random
 import extra/tui { Frame }
 import ./explorer {
-  Explorer, closed_tab, down, enter, escape, highlighted_tabs, home, left, long_names, right, tab,
+  Explorer, closed_tab, down, enter, escape, highlighted_tabs, home, left, long_names, random_name,
+  right, tab,
 }
 import ./model { Model }
 
@@ -342,6 +343,31 @@ test "a long type is shortened, and leaves the ID in a title and in the holder's
   expect lines[3].contains("holder is blink::") and lines[3].ends_with("… 0x7f3a00002000. │")
   title = frame_after([right], long_names).text().lines()[1]
   expect title.starts_with("╭ Held by blink::") and title.ends_with("… 0x7f3a00001000 ╮")
+}
+
+test "wherever an object is named, it has its ID and as much of its type as fits" (seed: u64) {
+  var rng = random.new(seed)
+  type_name = random_name(edit rng, 60, has_spaces: true)
+  id = tui.truncate(random_name(edit rng, 20), 18)
+  text = "object {id} 1 {type_name}\nobject leaf 1 Leaf\nroot {id}\nref {id} leaf"
+  size = (60 + rng.below(40), 10 + rng.below(15))
+  for (keys, before, after) in [
+    ("{enter}", "", " {id} "),
+    ("{right}", "Held by ", " {id} "),
+    ("{right}{enter}", "Its nearest holder is ", " {id}. "),
+  ] {
+    room = size.0 - tui.display_width("│ {after}│")
+    expect frame_after([keys], text, size)
+      .text()
+      .contains(tui.truncate(before + type_name, room) + after)
+  }
+}
+
+test "an ID that can't be whole shares the room with the type" {
+  id = "7".repeat(100)
+  (type_name, shown) = each(("Node", "Node"), ("T".repeat(100), "T".repeat(37) + "…"))
+  screen = frame_after([enter], "object {id} 1 {type_name}\nroot {id}").text()
+  expect screen.contains("╭ {shown} {id[..36]}")
 }
 
 // Returns the selected row after the keys, and then a change in the screen's width.
