@@ -45,3 +45,6 @@ None.
 - The box of names breaks a name where the line is full, even inside a word. It shows a tab as one
   space. As in a row, a control character shows as ?, and a mark of text direction isn't drawn.
 - The page's keys, even q, do nothing while the box is open.
+- In a title and in the "nearest holder" line, the type is shortened to keep the ID whole. From 60
+  columns up, that leaves room for an ID of 18 cells. If the ID can't be whole, the type gets at most
+  half of the room. A tab in the type shows as one space there.

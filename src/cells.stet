@@ -20,8 +20,23 @@ pub fn bytes_text(count: Int) -> Text { count.with_noun("byte", "bytes") }
 
 pub fn objects_text(count: Int) -> Text { count.with_noun("object", "objects") }
 
-pub fn object_text(heap: Snapshot, id: ObjectId) -> Text {
-  "{heap.type_name_of(id)} {heap.objects[id].name}"
+// A tab's width depends on where it's drawn, so a name that's measured gets a space instead.
+pub fn without_tabs(name: Str) -> Text { name.replace("\t", " ") }
+
+// Names an object by its type and ID, between `before` and `after`, for a line of this width. The
+// type is shortened to keep the ID whole, or to half of the room if the ID can't be.
+pub fn object_text(
+  heap: Snapshot,
+  id: ObjectId,
+  width: Size,
+  before: Str = "",
+  after: Str = "",
+) -> Text {
+  ending = " {heap.objects[id].name}{after}"
+  type_start = tui.display_width(before)
+  id_start = width - tui.display_width(ending)
+  type_end = if id_start > type_start { id_start } else { (type_start + width) / 2 }
+  tui.truncate(before + without_tabs(heap.type_name_of(id)), type_end) + ending
 }
 
 pub fn retained_text(analysis: Analysis, id: ObjectId) -> Text {

@@ -4,6 +4,7 @@ import extra/term_ui as ui
 import extra/tui { Run, Style }
 import ./analysis { Analysis }
 import ./app { App }
+import ./cells { without_tabs }
 import ./snapshot { ObjectId, Snapshot }
 
 const keys: List<(Text, Text)> = [
@@ -86,8 +87,8 @@ fn name_box(edit state: App, heap: Snapshot) {
       for name in names {
         lines.push(Run { text: name.label, style: Style { bold: true } })
 
-        // A tab's width would depend on its place, and the last cell is the scroll bar's.
-        for text in wrapped(name.text.replace("\t", " "), width - 1) { lines.push(Run { text }) }
+        // The last cell is the scroll bar's.
+        for text in wrapped(without_tabs(name.text), width - 1) { lines.push(Run { text }) }
       }
 
       ui.scroll_list("lines", lines.size, height: :at_most(lines.size), at => {
@@ -108,14 +109,14 @@ fn wrapped(name: Str, width: Int) -> List<Text> {
     invariant lines.join("") + line + rest == name
 
     character = unicode.first_graphemes(rest, 1)
-    cells = tui.display_width(character)
-    if used + cells > width {
+    needed = tui.display_width(character)
+    if used + needed > width {
       lines.push(replace(edit line, ""))
       used = 0
     }
 
     line.add(character)
-    used += cells
+    used += needed
     rest = rest[character.size..]
   }
 

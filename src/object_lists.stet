@@ -4,6 +4,7 @@ import extra/tui
 import ./analysis { Analysis }
 import ./app { App }
 import ./cells { id_style, muted }
+import ./panels { Room }
 import ./snapshot { ObjectId, TypeId, program }
 import ./tables { Column, Layout, Widths }
 
@@ -21,6 +22,7 @@ pub fn holdings(
   edit state: App,
   analysis: Analysis,
   widths: Widths,
+  room: Room,
   holder: ObjectId,
   rows: [ObjectId],
 ) {
@@ -28,7 +30,7 @@ pub fn holdings(
   title = if holder == program {
     "Held by the roots"
   } else {
-    "Held by {cells.object_text(heap, holder)}"
+    cells.object_text(heap, holder, room.width, before: "Held by ")
   }
 
   ui.panel(title, height: :fill, padding: (1, 0), () => {
@@ -37,10 +39,7 @@ pub fn holdings(
       held = cells.retained_text(analysis, program)
       ui.text(if rows.is_empty() { "Nothing is reachable." } else { "They keep {held} alive." })
     } else {
-      ui.with_size(
-        height: :fixed(1),
-        (width, _) => ui.label(trail(analysis, holder, width), style: muted),
-      )
+      ui.label(trail(analysis, holder, room.width), style: muted)
       ui.text(cells.sizes_text(analysis, holder))
     }
 

@@ -5,6 +5,7 @@ import ./analysis { Analysis }
 import ./app { App }
 import ./cells { id_style, muted }
 import ./listing { Tab }
+import ./panels { Room }
 import ./snapshot { Link, ObjectId, program }
 import ./tables { Layout, Widths }
 
@@ -20,13 +21,14 @@ pub fn show(
   edit state: App,
   analysis: Analysis,
   widths: Widths,
+  room: Room,
   id: ObjectId,
   tab: Tab,
   rows: [Link],
 ) {
-  ui.panel(cells.object_text(analysis.heap, id), height: :fill, padding: (1, 0), () => {
+  ui.panel(cells.object_text(analysis.heap, id, room.width), height: :fill, padding: (1, 0), () => {
     ui.text(cells.sizes_text(analysis, id))
-    ui.label(holder_text(analysis, id))
+    ui.label(holder_text(analysis, id, room.width))
     ui.separator()
     tab_titles(tab)
     if rows.is_empty() { return ui.text(empty_text(tab)) }
@@ -36,10 +38,10 @@ pub fn show(
   })
 }
 
-fn holder_text(analysis: Analysis, id: ObjectId) -> Text {
+fn holder_text(analysis: Analysis, id: ObjectId, width: Size) -> Text {
   holder = analysis.holder(id) else return "It's unreachable, so it can be freed."
   if holder != program {
-    return "Its nearest holder is {cells.object_text(analysis.heap, holder)}."
+    return cells.object_text(analysis.heap, holder, width, "Its nearest holder is ", ".")
   }
 
   if analysis.is_root(id) {

@@ -9,6 +9,7 @@ import ./cells { muted, objects_text }
 import ./dialogs
 import ./object_lists
 import ./object_page
+import ./panels { Room }
 import ./snapshot { program }
 import ./tables { Widths }
 import ./type_list
@@ -16,15 +17,7 @@ import ./type_list
 // This runs again after every key, so the state changes only inside a handler.
 pub fn show(edit state: App, analysis: Analysis, widths: Widths) {
   summary(analysis)
-  shown = state.page.listing
-  match shown {
-    :holdings(holder, rows) => object_lists.holdings(edit state, analysis, widths, holder, rows)
-    :instances(type_id, rows) => object_lists.instances(edit state, analysis, widths, type_id, rows)
-    :unreachable(rows) => object_lists.unreachable(edit state, analysis, widths, rows)
-    :types(rows) => type_list.show(edit state, analysis, widths, rows)
-    :object(id, tab, rows) => object_page.show(edit state, analysis, widths, id, tab, rows)
-  }
-
+  panels.with_room(room => page(edit state, analysis, widths, room))
   if state.page.search is none {
     handle_keys(edit state, analysis)
   } else if ui.is_pressed(:escape, help: "back") {
@@ -33,6 +26,18 @@ pub fn show(edit state: App, analysis: Analysis, widths: Widths) {
 
   key_help(state)
   dialogs.show(edit state, analysis)
+}
+
+fn page(edit state: App, analysis: Analysis, widths: Widths, room: Room) {
+  shown = state.page.listing
+  match shown {
+    :holdings(holder, rows) =>
+      object_lists.holdings(edit state, analysis, widths, room, holder, rows)
+    :instances(type_id, rows) => object_lists.instances(edit state, analysis, widths, type_id, rows)
+    :unreachable(rows) => object_lists.unreachable(edit state, analysis, widths, rows)
+    :types(rows) => type_list.show(edit state, analysis, widths, rows)
+    :object(id, tab, rows) => object_page.show(edit state, analysis, widths, room, id, tab, rows)
+  }
 }
 
 type HelpHeight { lines: Size = 1 }

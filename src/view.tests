@@ -356,11 +356,15 @@ test "wherever an object is named, it has its ID and as much of its type as fits
     ("{right}", "Held by ", " {id} "),
     ("{right}{enter}", "Its nearest holder is ", " {id}. "),
   ] {
-    room = size.0 - tui.display_width("│ {after}│")
-    expect frame_after([keys], text, size)
-      .text()
-      .contains(tui.truncate(before + type_name, room) + after)
+    room = size.0 - tui.display_width("│ {before}{after}│")
+    expected = before + tui.truncate(type_name.replace("\t", " "), room) + after
+    expect frame_after([keys], text, size).text().contains(expected)
   }
+}
+
+test "a tab in a type doesn't push the ID out of a title" {
+  text = "object last 1 Pointer\t{"T".repeat(100)}\nroot last"
+  expect frame_after([enter], text).text().contains("T… last ╮")
 }
 
 test "an ID that can't be whole shares the room with the type" {
