@@ -1,7 +1,36 @@
-import ./explorer { Explorer, closed_tab, enter, home }
+import random
+import extra/tui { Frame }
+import ./explorer { Explorer, closed_tab, enter, home, right, tab }
 
 test "a terminal of ten rows shows the selected row of a chain" {
   var explorer = Explorer.new(closed_tab, (each(80, 40), 10))
   expect ui.highlighted_text(explorer.press("gnews-doc{enter}")).contains("→ captured docu")
   expect ui.highlighted_text(explorer.press(home)).contains("root g_event_bus")
+}
+
+fn filled_lines(frame: Frame) -> List<Text> {
+  frame.text().lines().filter(line => not line.replace("│", "").is_blank()).map(line => Text(line))
+}
+
+test "a page is whole if it has room, and otherwise keeps its row and what names it" (seed: u64) {
+  var rng = random.new(seed)
+
+  // Each list has one row, and a large size makes the sentences long.
+  size = Int(10).pow(rng.below(19))
+  text = "object a {size} T\nobject b {size} T\nobject c {size} U\nroot a\nref a b"
+  keys = ["", right, "t", "/t", "u", "{right}{enter}", "{enter}{tab}", "{enter}{tab}{tab}"]
+  width = 40 + rng.below(60)
+  var explorer = Explorer.new(text, (width, 24))
+  tall = explorer.press(keys[rng.below(keys.size)])
+  whole = filled_lines(tall)
+  needed = whole.filter(
+    line => ["╭", "Search:", "Shortest", " Type ", "holder is"].any(word => line.contains(word))
+  )
+  for height in 10..=16 {
+    frame = explorer.resize((width, height))
+    lines = filled_lines(frame)
+    expect ui.highlighted_text(frame) == ui.highlighted_text(tall)
+    expect lines.all(line => whole.has(line)) and needed.all(line => lines.has(line))
+    if height >= whole.size { expect lines == whole }
+  }
 }

@@ -83,3 +83,23 @@ test "after any keys, the page and the selected row are the model's" (seed: u64,
     }
   }
 }
+
+test "from 40 by 10 up, the selected row is shown after any keys and resizes" (seed: u64) {
+  var rng = random.new(~seed)
+  text = Model.random(seed, max_things, Int(10).pow(rng.below(18))).text()
+  var short = Explorer.new(text, (40, 10)), tall = Explorer.new(text, (40, screen_size.1))
+  keys = Key.all.map(key => key.bytes) + ["/"]
+  for _ in 0..40 {
+    if rng.below(8) == 0 {
+      width = 40 + rng.below(50)
+      short.session.resize((width, 10 + rng.below(5)))
+      tall.session.resize((width, screen_size.1))
+    } else {
+      key = keys[rng.below(keys.size)]
+      short.session.send_keys(key)
+      tall.session.send_keys(key)
+    }
+
+    expect tidy(ui.highlighted_text(short.frame())) == tidy(ui.highlighted_text(tall.frame()))
+  }
+}
