@@ -48,3 +48,6 @@ None.
 - In a title and in the "nearest holder" line, the type is shortened to keep the ID whole. From 60
   columns up, that leaves room for an ID of 18 cells. If the ID can't be whole, the type gets at most
   half of the room. A tab in the type shows as one space there.
+- A page with no room for its selected row leaves out its legend, then its separator, its note or
+  trail, and its sentence of sizes, until one row fits. The title, the holder's line, the tabs, a
+  search and the table's headings always stay. A page with no rows leaves nothing out.

@@ -45,6 +45,9 @@ During a search, ↑ ↓ PgUp PgDn, Enter and Esc work as above, and the other k
 A name that's too long for its row ends in …, as in examples/long-names.txt, and `i` opens a box that
 has all of it. ↑ ↓ PgUp PgDn scroll the box, and Esc or `i` closes it.
 
+The terminal needs at least 40 columns by 10 rows. From that size up, every list shows its selected
+row, and legends, separators and sentences give way to it.
+
 ## Snapshots
 A snapshot is UTF-8 text, whose lines end in LF or CR LF. They may come in any order, and blank ones
 and those that begin with `#` are skipped.

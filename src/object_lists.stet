@@ -33,17 +33,21 @@ pub fn holdings(
     cells.object_text(heap, holder, room.width, before: "Held by ")
   }
 
-  ui.panel(title, height: :fill, padding: (1, 0), () => {
-    if holder == program {
-      ui.label("The roots, and what no single object retains", style: muted)
-      held = cells.retained_text(analysis, program)
-      ui.text(if rows.is_empty() { "Nothing is reachable." } else { "They keep {held} alive." })
-    } else {
-      ui.label(trail(analysis, holder, room.width), style: muted)
-      ui.text(cells.sizes_text(analysis, holder))
-    }
+  (note, totals) = if holder == program {
+    held = cells.retained_text(analysis, program)
+    (
+      Text("The roots, and what no single object retains"),
+      if rows.is_empty() { "Nothing is reachable." } else { "They keep {held} alive." },
+    )
+  } else {
+    (trail(analysis, holder, room.width), cells.sizes_text(analysis, holder))
+  }
 
-    ui.separator()
+  parts = room.fitting([:note, :totals, :separator], rows.size, totals)
+  ui.panel(title, height: :fill, padding: (1, 0), () => {
+    if parts.has(:note) { ui.label(note, style: muted) }
+    if parts.has(:totals) { ui.text(totals) }
+    if parts.has(:separator) { ui.separator() }
     object_table(edit state, "held by {holder}", analysis, widths, rows, analysis.retained(holder))
   })
 }
@@ -52,31 +56,38 @@ pub fn instances(
   edit state: App,
   analysis: Analysis,
   widths: Widths,
+  room: Room,
   type_id: TypeId,
   rows: [ObjectId],
 ) {
   total = analysis.retained_by_type(type_id)
+  totals =
+    "It has {cells.objects_text(rows.size)}, and a total of {cells.bytes_text(total)} retained."
+  legend = "An object marked ↳ is held by another of this type, and is counted with it."
+  parts = room.fitting([:totals, :legend, :separator], rows.size, totals)
   ui.panel("Type {analysis.heap.type_names[type_id]}", height: :fill, padding: (1, 0), () => {
-    ui.text(
-      "It has {cells.objects_text(rows.size)}, and a total of {cells.bytes_text(total)} retained."
-    )
-    ui.label(
-      "An object marked ↳ is held by another of this type, and is counted with it.",
-      style: muted,
-    )
-    ui.separator()
+    if parts.has(:totals) { ui.text(totals) }
+    if parts.has(:legend) { ui.label(legend, style: muted) }
+    if parts.has(:separator) { ui.separator() }
     object_table(edit state, "type {type_id}", analysis, widths, rows, total, marks_nested: true)
   })
 }
 
-pub fn unreachable(edit state: App, analysis: Analysis, widths: Widths, rows: [ObjectId]) {
+pub fn unreachable(
+  edit state: App,
+  analysis: Analysis,
+  widths: Widths,
+  room: Room,
+  rows: [ObjectId],
+) {
   heap = analysis.heap
   total = analysis.unreachable_size()
+  totals =
+    "No root keeps these alive: {cells.bytes_text(total)} in {cells.objects_text(rows.size)}."
+  parts = room.fitting([:totals, :separator], rows.size, totals)
   ui.panel("Unreachable", height: :fill, padding: (1, 0), () => {
-    ui.text(
-      "No root keeps these alive: {cells.bytes_text(total)} in {cells.objects_text(rows.size)}."
-    )
-    ui.separator()
+    if parts.has(:totals) { ui.text(totals) }
+    if parts.has(:separator) { ui.separator() }
     selected = tables.show(
       "unreachable",
       unreachable_layout,

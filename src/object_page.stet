@@ -26,16 +26,22 @@ pub fn show(
   tab: Tab,
   rows: [Link],
 ) {
+  totals = cells.sizes_text(analysis, id)
+  parts = room.fitting([:totals, :holder, :separator, :tabs, :legend], rows.size, totals)
   ui.panel(cells.object_text(analysis.heap, id, room.width), height: :fill, padding: (1, 0), () => {
-    ui.text(cells.sizes_text(analysis, id))
+    if parts.has(:totals) { ui.text(totals) }
     ui.label(holder_text(analysis, id, room.width))
-    ui.separator()
+    if parts.has(:separator) { ui.separator() }
     tab_titles(tab)
     if rows.is_empty() { return ui.text(empty_text(tab)) }
     state.select(link_table(analysis, widths, id, tab, rows, state.page.selected))
-    legend = Run { text: " Every path to this object crosses that one.", style: muted }
-    ui.styled_text([Run { text: holder_mark, style: holder_style }, legend], wraps: false)
+    if parts.has(:legend) { legend() }
   })
+}
+
+fn legend() {
+  meaning = Run { text: " Every path to this object crosses that one.", style: muted }
+  ui.styled_text([Run { text: holder_mark, style: holder_style }, meaning], wraps: false)
 }
 
 fn holder_text(analysis: Analysis, id: ObjectId, width: Size) -> Text {

@@ -4,6 +4,7 @@ import ./analysis { Analysis }
 import ./app { App }
 import ./cells { muted }
 import ./listing { TypeRow }
+import ./panels { Part, Room }
 import ./snapshot { program }
 import ./tables { Layout, Widths }
 
@@ -12,12 +13,12 @@ const layout = Layout {
   optional: [:own_total, :share, :objects],
 }
 
-pub fn show(edit state: App, analysis: Analysis, widths: Widths, rows: [TypeRow]) {
+pub fn show(edit state: App, analysis: Analysis, widths: Widths, room: Room, rows: [TypeRow]) {
+  note = "A type counts each byte once, but different types may hold the same bytes."
+  search: List<Part> = if state.page.search is none { [] } else { [:search] }
+  parts = room.fitting(search + [:note, :separator], rows.size)
   ui.panel("Types", height: :fill, padding: (1, 0), () => {
-    ui.label(
-      "A type counts each byte once, but different types may hold the same bytes.",
-      style: muted,
-    )
+    if parts.has(:note) { ui.label(note, style: muted) }
     var typed = copy state.page.search
     var is_entered = false
     if edit typed is some(text) {
@@ -27,7 +28,7 @@ pub fn show(edit state: App, analysis: Analysis, widths: Widths, rows: [TypeRow]
       })
     }
 
-    ui.separator()
+    if parts.has(:separator) { ui.separator() }
     if rows.is_empty() {
       ui.label("There's no such type among the reachable objects.")
     }

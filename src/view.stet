@@ -33,9 +33,10 @@ fn page(edit state: App, analysis: Analysis, widths: Widths, room: Room) {
   match shown {
     :holdings(holder, rows) =>
       object_lists.holdings(edit state, analysis, widths, room, holder, rows)
-    :instances(type_id, rows) => object_lists.instances(edit state, analysis, widths, type_id, rows)
-    :unreachable(rows) => object_lists.unreachable(edit state, analysis, widths, rows)
-    :types(rows) => type_list.show(edit state, analysis, widths, rows)
+    :instances(type_id, rows) =>
+      object_lists.instances(edit state, analysis, widths, room, type_id, rows)
+    :unreachable(rows) => object_lists.unreachable(edit state, analysis, widths, room, rows)
+    :types(rows) => type_list.show(edit state, analysis, widths, room, rows)
     :object(id, tab, rows) => object_page.show(edit state, analysis, widths, room, id, tab, rows)
   }
 }
