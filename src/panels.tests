@@ -8,14 +8,16 @@ test "a terminal of ten rows shows the selected row of a chain" {
   expect ui.highlighted_text(explorer.press(home)).contains("root g_event_bus")
 }
 
+// The lines that have something in them, without any scroll bar.
 fn filled_lines(frame: Frame) -> List<Text> {
-  frame.text().lines().filter(line => not line.replace("│", "").is_blank()).map(line => Text(line))
+  lines = frame.text().lines().map(line => line.replace("┃", " "))
+  lines.filter(line => not line.replace("│", "").is_blank())
 }
 
 test "a page is whole if it has room, and otherwise keeps its row and what names it" (seed: u64) {
   var rng = random.new(seed)
 
-  // Each list has one row, and a large size makes the sentences long.
+  // Each list has one row or two, and a large size makes the sentences long.
   size = Int(10).pow(rng.below(19))
   text = "object a {size} T\nobject b {size} T\nobject c {size} U\nroot a\nref a b"
   keys = ["", right, "t", "/t", "u", "{right}{enter}", "{enter}{tab}", "{enter}{tab}{tab}"]
