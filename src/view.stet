@@ -1,5 +1,5 @@
 // What the screen shows, and what each key does.
-import bytes { Bytes, encode_to, try_decode }
+import bytes { encode_to, try_decode }
 import printf
 import extra/term_ui as ui
 import extra/tui { Run, Style }
@@ -41,29 +41,18 @@ fn page(edit state: App, analysis: Analysis, widths: Widths, room: Room) {
   }
 }
 
-type HelpHeight { lines: Size = 1 }
-
-HelpHeight is Bytes
-
 // The help is blank behind the box of names. It keeps its height, or the list would scroll.
 fn key_help(state: App) {
-  ui.with_state(
-    "help",
-    "",
-    HelpHeight {},
-    try_decode<HelpHeight>,
-    encode_to<HelpHeight>,
-    (edit kept) => {
-      if state.dialog == :names {
-        return ui.column(height: :fixed(kept.lines), () => {})
-      }
+  ui.with_state("help", "height", 1, try_decode<Int>, encode_to<Int>, (edit height) => {
+    if state.dialog == :names {
+      return ui.column(height: :fixed(height), () => {})
+    }
 
-      ui.with_size(height: :fit, (_, lines) => {
-        kept.lines = lines
-        ui.key_help()
-      })
-    },
-  )
+    ui.with_size(height: :fit, (_, lines) => {
+      height = lines
+      ui.key_help()
+    })
+  })
 }
 
 fn summary(analysis: Analysis) {
