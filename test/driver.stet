@@ -35,11 +35,15 @@ pub fn Driver.press(edit self, keys: Str, text: Str) {
   }
 }
 
-pub fn Driver.quit(take self) {
+// Returns its peak memory in bytes, which is known only if it's more than the script's own.
+pub fn Driver.quit(take self) -> Int? {
   terminal = Exec.stream(@child, :input) else panic("it has no terminal")
   terminal.add("q".bytes)
 
   // Read to the end, since it can't end while the terminal's buffer is full.
   while tasks.limit_waits(patience, () => terminal.next()) is not none {}
+  _ = Exec.wait_without_reaping(@child)
+  usage = Exec.resource_usage(@child)
   if not exec.wait_for_end(@child) is :exited(0) { panic("it didn't end cleanly") }
+  if usage is :ok(_, _, peak) { peak } else { none }
 }

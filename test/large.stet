@@ -30,5 +30,5 @@ fn main() {
   program.press("\x1b[Fs", "Held by Task task499998")
   program.press("gshape\r\t\x1b[F", "task499999")
   program.press("u", "0 bytes in 0 objects")
-  program.quit()
+  _ = program.quit()
 }

@@ -8,5 +8,5 @@ fn main() {
   program.press("", "Held by the roots")
   program.press("\x1b[C".repeat(4), "Held by Closure relayout")
   program.press("\r", "captured document")
-  program.quit()
+  _ = program.quit()
 }
