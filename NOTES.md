@@ -14,6 +14,8 @@ None.
 8. Each list has exactly what belongs there, once each. Objects and types come largest first.
 9. ◆ marks an object only if all paths to the open one cross it, and marks each such row.
 10. Any type, ID or reference's name that a row cuts short can be read whole, at the same width.
+11. A page that I've left costs no memory by its number of rows. Esc still goes back through every
+    page, with the row that was selected.
 
 ## Other rules
 - The top of the tree has the roots, and also each object that several roots share with no single

@@ -1,6 +1,6 @@
 // Where the user is in the snapshot, and how she moves. This module knows nothing about the screen.
 import ./analysis { Analysis }
-import ./listing { Listing, Tab }
+import ./listing { Listing, Subject, Tab }
 import ./snapshot { ObjectId, TypeId, program }
 
 pub data Page {
@@ -13,9 +13,21 @@ pub data Page {
   search: Text? = none,
 }
 
+// A page that the user has left. It keeps no rows, since they can be listed again.
+data Bookmark { subject: Subject, selected: Size, top: ObjectId, search: Text? }
+
+fn Page.bookmark(self) -> Bookmark {
+  Bookmark { subject: @listing.subject(), selected: @selected, top: @top, search: @search }
+}
+
+fn Bookmark.reopen(self, analysis: Analysis) -> Page {
+  shown = listing.of(analysis, @subject, @search else "")
+  Page { listing: Frozen.of(shown), selected: @selected, top: @top, search: @search }
+}
+
 pub type Dialog = keys | names | go_to(typed: Text, is_unknown: Bool)
 
-pub type App { pub readonly page: Page, pub dialog: Dialog? = none, earlier: List<Page> = [] }
+pub type App { pub readonly page: Page, pub dialog: Dialog? = none, earlier: List<Bookmark> = [] }
   // Only a move to a different list leaves a page to go back through.
   claim every method {
     if @earlier.size > (old @earlier).size { @page.listing != old @page.listing }
@@ -33,12 +45,19 @@ pub fn App.selected_type(self) -> TypeId? { @page.listing.type_at(@page.selected
 
 fn App.visit(edit self, take page: Page) {
   proved require page.listing != @page.listing
+  claim @earlier == old @earlier + [(old @page).bookmark()]
 
-  @earlier.push(replace(edit @page, page))
+  @earlier.push(@page.bookmark())
+  @page = page
 }
 
 // Returns to the page before, as it was left.
-pub fn App.close_page(edit self) { @page = @earlier.pop() else return }
+pub fn App.close_page(edit self, analysis: Analysis) {
+  claim if not (old @earlier).is_empty() { @earlier + [@page.bookmark()] == old @earlier }
+
+  last = @earlier.pop() else return
+  @page = last.reopen(analysis)
+}
 
 // Lists what this object holds, if it holds anything.
 pub fn App.descend(edit self, analysis: Analysis, id: ObjectId) {
@@ -57,7 +76,7 @@ pub fn App.step_back(edit self, analysis: Analysis) {
     above = page_among_siblings(analysis, holder) else panic("only the program has no holder")
     @page = Page { ..above, top: @page.top }
   } else {
-    @close_page()
+    @close_page(analysis)
   }
 }
 

@@ -20,6 +20,14 @@ pub type Listing =
   // One object, and the references on one of its tabs.
   | object(id: ObjectId, tab: Tab, rows: List<Link>)
 
+// Which list a Listing is, without its rows.
+pub type Subject =
+  | holdings(ObjectId)
+  | instances(TypeId)
+  | unreachable
+  | types
+  | object(ObjectId, Tab)
+
 // The count and the own size are those of the type's reachable objects.
 pub data TypeRow { type_id: TypeId, count: Int = 0, own_size: Int = 0 }
 
@@ -74,6 +82,19 @@ pub fn strength_of(analysis: Analysis, link: Link) -> Strength {
     :dead
   } else {
     :strong
+  }
+}
+
+// Only the list of types goes by `search`.
+pub fn of(analysis: Analysis, subject: Subject, search: Str) -> Listing {
+  claim result.subject() == subject
+
+  match subject {
+    :holdings(holder) => holdings(analysis, holder)
+    :instances(type_id) => instances(analysis, type_id)
+    :unreachable => unreachable(analysis)
+    :types => types(analysis, search)
+    :object(id, tab) => object(analysis, id, tab)
   }
 }
 
@@ -275,6 +296,16 @@ fn ranked(analysis: Analysis, is_wanted: fn(ObjectId) -> Bool) -> List<ObjectId>
   }
 
   ids
+}
+
+pub fn Listing.subject(self) -> Subject {
+  match self {
+    :holdings(holder, _) => :holdings(holder)
+    :instances(type_id, _) => :instances(type_id)
+    :unreachable(_) => :unreachable
+    :types(_) => :types
+    :object(id, tab, _) => :object(id, tab)
+  }
 }
 
 pub fn Listing.row_count(self) -> Size {

@@ -21,7 +21,7 @@ pub fn show(edit state: App, analysis: Analysis, widths: Widths) {
   if state.page.search is none {
     handle_keys(edit state, analysis)
   } else if ui.is_pressed(:escape, help: "back") {
-    state.close_page()
+    state.close_page(analysis)
   }
 
   key_help(state)
@@ -84,7 +84,7 @@ fn handle_keys(edit state: App, analysis: Analysis) {
   }
 
   if ui.is_pressed(:left, help: "back") or ui.is_pressed(:backspace) { state.step_back(analysis) }
-  if ui.is_pressed(:escape) { state.close_page() }
+  if ui.is_pressed(:escape) { state.close_page(analysis) }
   if ui.is_pressed(:char('t'), help: "types") { state.list_types(analysis) }
   search_help = if state.page.listing is :types(_) { "search" } else { "" }
   if ui.is_pressed(:char('/'), help: search_help) { state.search_types(analysis, "") }
