@@ -100,3 +100,11 @@ test "a list that was scrolled is as it was after the box, whatever was pressed 
   _ = explorer.press("i{up}{page_up}{tab}{enter}{up}u/g?q")
   expect explorer.press(escape).runs() == page and not explorer.session.has_quit()
 }
+
+test "an open box wraps again when the screen is resized" {
+  (from, to) = each(((80, 24), (40, 10)), ((40, 10), (80, 24)))
+  var resized = Explorer.new(long_names, from), fresh = Explorer.new(long_names, to)
+  _ = resized.press("{enter}i")
+  expect box_lines(resized.resize(to)) == box_lines(fresh.press("{enter}i"))
+  expect resized.press(escape).runs() == fresh.press(escape).runs()
+}
