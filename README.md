@@ -106,8 +106,15 @@ claims.
 - An object is picked for ◆ exactly when it's another that all paths to the open, reachable one
   cross. A reference is called a root, weak or dead exactly when it is one.
 
-**Going back.** src/app.stet claims that a step is added to the way back only by a move to a different
-list. Where Esc then leads is only tested.
+**Going back.** src/app.stet has the claims.
+
+- A step is added to the way back only by a move to a different list.
+- A step records which list was shown, its search and the number of its selected row. Going back
+  restores those from the last step, and removes just that step. That the list then has the rows it
+  had, and which keys add a step or go back, are only tested.
+
+**Long names.** src/dialogs.stet claims that breaking a name into lines loses no character. Which
+names the box has, and that each line fits in it, are only tested.
 
 The proofs stop at those answers, and none is about the screen. They cover answers that are
 returned. That reading and the analysis finish is tested, and indexes, sums, and that no share is
@@ -116,11 +123,14 @@ more than its whole are checked as the program runs.
 ## What's only tested
 - **The screen:** that each answer is drawn in the right row and column, the trail of holders, and
   what each share is of. Every kind of page is compared, line by line, with a slow model's on made-up
-  snapshots of up to 12 objects. What fits in a table or a trail is tested on made-up names and
-  widths. Bars and dialogs have only examples, and colors aren't tested.
+  snapshots of up to 12 objects. What fits in a table, a trail, a title, a short page or the box of
+  names is tested on made-up names and sizes. Bars and the other dialogs have only examples, and
+  colors aren't tested.
 - **The keys:** which list each one opens, which row is selected and which tab is highlighted.
   Made-up runs of keys are compared with the model too.
 - **Which chain is shown,** when several are shortest. The model says that as well.
+- **Memory.** A page that's left keeps no rows, so Esc lists them again. A script leaves hundreds of
+  long lists of every kind, and checks that the peak grows by at most a quarter.
 - **A refusal's words,** and which line it names when several have mistakes.
 
 The analysis is also compared with the model, and a script runs the built program on a million
@@ -136,5 +146,6 @@ objects.
 | totals, groups | The sums for objects and for types |
 | grammar, meaning, proofs/ | The definitions that the claims use, and the longer proofs |
 | listing, app | The lists, and moving between them |
-| view, object_lists, type_list, object_page, dialogs, tables, cells | The screen and its keys |
+| view, object_lists, type_list, object_page, dialogs, panels, tables, cells | The screen and its keys |
 | model, model_pages, model_keys, screens (.tests) | The slow model, and its comparison with the screen |
+| explorer.tests | Runs the screen with no terminal, for the other tests |
