@@ -15,7 +15,12 @@ None.
 9. ◆ marks an object only if all paths to the open one cross it, and marks each such row.
 10. Any type, ID or reference's name that a row cuts short can be read whole, at the same width.
 11. A page that I've left costs no memory by its number of rows. Esc still goes back through every
-    page, with the row that was selected.
+    page, with the object, type, root or reference that was selected, if it's still listed.
+12. With any cuts, every retained size, holder, chain and type's total is exactly what loading the
+    file without those lines would give.
+13. The bytes that the cuts free, and that each one saves, are exact. Neither counts what was
+    unreachable in the file.
+14. Once every cut is restored, in any order, every page has the rows and figures that it had before.
 
 ## Other rules
 - The top of the tree has the roots, and also each object that several roots share with no single
@@ -25,9 +30,9 @@ None.
   with the same total are in the order that they first appear.
 - Of several shortest chains, the one that's shown goes by the order of the `root` and `ref` lines:
   where two chains first part, it's the one whose line comes earlier.
-- Among an object's referrers, those that keep it alive come first. The others are marked `weak`, or
-  `dead` for a strong reference from an unreachable object. Within each of those two groups they go by
-  the order of the `object` lines, with the roots first, and then of the references.
+- Among an object's referrers, those that keep it alive come first. The others are marked `weak`,
+  `cut`, or `dead` for an uncut strong reference from an unreachable object. Within each of those two
+  groups they go by the order of the `object` lines, with the roots first, and then of the references.
 - A share is rounded down. It's of the holder's retained size, the type's total or the unreachable
   bytes, and in the list of types, of all that's reachable.
 - A search for a type matches any part of its name, in any case. An ID has to match exactly.
@@ -52,4 +57,11 @@ None.
   half of the room. A tab in the type shows as one space there.
 - A page with no room for its selected row leaves out its legend, then its separator, its note or
   trail, and its sentence of sizes, until one row fits. The title, the holder's line, the tabs, a
-  search and the table's headings always stay. A page with no rows leaves nothing out.
+  search and the table's headings always stay. A page with no rows leaves nothing out, unless there
+  are cuts. Then it makes room in the same way for the words that say that it's empty.
+- When a cut or a restore gives rows to a list that had none, the first is selected.
+- On the level by which I came into the tree from another page, ← goes back to that page, even if the
+  cuts have freed its object. If ← goes up to a level that isn't under that object, it goes on to the
+  top of the tree before it goes back. From an unreachable object it selects the top's first row.
+- A cut that's restored and made again is the latest.
+- In the list of cuts, `i` shows `root` in place of the type and ID that a root is from.
