@@ -1,3 +1,4 @@
+import random
 import ./format
 import ./model { Model }
 
@@ -86,5 +87,33 @@ test "type totals are the model's, and the outermost objects add up to them" (se
     type_id = analysis.heap.objects[at + 1].type_id
     expect analysis.retained_by_type(type_id) == model.total_of(thing.kind)
     expect analysis.retained_by_type(type_id) == sums[type_id]
+  }
+}
+
+fn Analysis.chain_names(self, id: ObjectId) -> List<Text>? {
+  @shortest_chain(id)?.map(link => copy @heap.objects[link.source].references[link.index].name)
+}
+
+test "with any cuts, the analysis is that of the file without those lines" (seed: u64) {
+  var model = Model.random(seed), rng = random.new(~seed)
+  var heap = format.parse(model.text())
+  for _ in 0..8 {
+    at = rng.below(model.arrows.size)
+    arrow = model.arrows[at]
+    index = model.arrows[..at].count(earlier => earlier.from == arrow.from)
+    link = Link { source: arrow.from, index, target: arrow.to }
+    heap = if arrow.is_cut { heap.restoring(link) } else { heap.cutting(link) }
+    model.arrows[at].is_cut = not arrow.is_cut
+
+    tried = Analysis.of(heap)
+    loaded = Analysis.of(format.parse(model.text()))
+    for id in 0..heap.objects.size {
+      expect tried.retained(id) == loaded.retained(id)
+      expect tried.retained_count(id) == loaded.retained_count(id)
+      expect tried.holder(id) == loaded.holder(id)
+      expect tried.chain_names(id) == loaded.chain_names(id)
+    }
+
+    expect tried.type_totals == loaded.type_totals
   }
 }

@@ -30,8 +30,10 @@ spec fn Chains.has_followed(self, heap: Snapshot, source: Int) -> Bool {
   if 0 <= source < heap.objects.size
       and source < @distances.size
       and @distances[source] is some(distance) {
-    every reference in heap.objects[source].references {
-      reference.is_weak or @is_within(reference.target, distance + 1)
+    every index, reference in heap.objects[source].references {
+      reference.is_weak
+        or heap.cuts.has(Link { source, index, target: reference.target })
+        or @is_within(reference.target, distance + 1)
     }
   }
 }
@@ -79,8 +81,10 @@ fn Chains.follow(
   proved require @links_lead_back(heap), source < heap.objects.size
   proved require @distances[source] is some(nearer) and nearer + 1 == distance
   claim @links_lead_back(heap)
-  claim every reference in heap.objects[source].references {
-    reference.is_weak or @distances[reference.target] is not none
+  claim every index, reference in heap.objects[source].references {
+    reference.is_weak
+      or heap.cuts.has(Link { source, index, target: reference.target })
+      or @distances[reference.target] is not none
   }
 
   claim every id in 0..@distances.size {
@@ -95,9 +99,10 @@ fn Chains.follow(
 
   for index, reference in heap.objects[source].references {
     target = reference.target
-    if reference.is_weak or @distances[target] is not none { continue }
+    link = Link { source, index, target }
+    if reference.is_weak or @distances[target] is not none or heap.is_cut(link) { continue }
     @distances[target] = distance
-    @links[target] = Link { source, index, target }
+    @links[target] = link
     found.push(target)
   }
 }

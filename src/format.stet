@@ -52,6 +52,7 @@ pub fn parse(text: [u8]) -> Snapshot {
   claim if succeeds {
     has_objects(result, declarations(lines, lines.size))
       and has_references(result, lines, lines.size)
+      and result.cuts.is_empty()
   }
 
   var heap = read_objects(text)
@@ -67,6 +68,7 @@ fn read_objects(text: [u8]) -> Snapshot {
   claim if succeeds {
     has_objects(result, declarations(lines, lines.size))
       and (every object in result.objects { object.references.is_empty() })
+      and result.cuts.is_empty()
       and every at in 0..lines.size { not is_wrong_so_far(lines, at) }
   }
 

@@ -1,7 +1,7 @@
 // The objects that are alive, and the strong references between them. They're numbered in the order
 // of a depth-first search from the program, which is what dominators.stet needs.
 import ./meaning { Route, holds, is_alive, leads_to, refers_strongly }
-import ./snapshot { ObjectId, Snapshot, program }
+import ./snapshot { Link, ObjectId, Snapshot, program }
 import ./tree { Node }
 
 pub type LiveGraph {
@@ -124,8 +124,10 @@ fn push_references(edit stack: List<Pending>, heap: Snapshot, id: ObjectId, sour
     }
   }
 
-  for reference in heap.objects[id].references {
-    if not reference.is_weak { stack.push(Pending { source, target: reference.target }) }
+  for index, reference in heap.objects[id].references {
+    target = reference.target
+    if reference.is_weak or heap.is_cut(Link { source: id, index, target }) { continue }
+    stack.push(Pending { source, target })
   }
 }
 

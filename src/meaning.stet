@@ -5,9 +5,12 @@ import ./snapshot { Link, ObjectId, Snapshot, program }
 // Some objects in order, of any length.
 pub spec data Route { objects: List<Int> }
 
+// Here and below, a reference that's cut doesn't count as strong.
 pub spec fn refers_strongly(heap: Snapshot, source: Int, target: Int) -> Bool {
-  0 <= source < heap.objects.size and any reference in heap.objects[source].references {
-    reference.target == target and not reference.is_weak
+  0 <= source < heap.objects.size and any index, reference in heap.objects[source].references {
+    reference.target == target
+      and not reference.is_weak
+      and not heap.cuts.has(Link { source, index, target: reference.target })
   }
 }
 
@@ -38,6 +41,7 @@ pub spec fn is_strong_link(heap: Snapshot, link: Link) -> Bool {
     and source.references.get(link.index) is some(reference)
     and reference.target == link.target
     and not reference.is_weak
+    and not heap.cuts.has(link)
 }
 
 pub spec fn keeps_alive(heap: Snapshot, link: Link) -> Bool {

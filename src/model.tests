@@ -3,7 +3,9 @@
 import random
 
 pub data Thing { size: Int, kind: Int }
-pub data Arrow { from: Int, to: Int, is_weak: Bool }
+pub data Arrow { from: Int, to: Int, is_weak: Bool, is_cut: Bool = false }
+
+fn Arrow.holds(self) -> Bool { not @is_weak and not @is_cut }
 
 // Things are numbered from 1, and an arrow from 0 is a root.
 pub data Model { things: List<Thing>, arrows: List<Arrow> }
@@ -32,10 +34,12 @@ pub fn Model.random(seed: u64, max_things: Int = 24, size_limit: Int = 1000) -> 
 }
 
 // The snapshot's text, in which thing 3 is named o3, kind 1 is named T1, and the arrow at 2 is r2.
+// It has no line for an arrow that's cut.
 pub fn Model.text(self) -> Text {
   var text = ""
   for at, thing in @things { text.add("object o{at + 1} {thing.size} T{thing.kind}\n") }
   for at, arrow in @arrows {
+    if arrow.is_cut { continue }
     keyword = if arrow.is_weak { "weak" } else { "ref" }
     text.add(if arrow.from == 0 { "root" } else { "{keyword} o{arrow.from}" })
     text.add(" o{arrow.to} r{at}\n")
@@ -49,7 +53,7 @@ pub fn Model.distances(self, removed: Int? = none) -> Map<Int, Int> {
   var found = Map.of_pairs([(0, 0)])
   for distance in 0..@things.size {
     for arrow in @arrows {
-      if arrow.is_weak or arrow.to == removed or found.has(arrow.to) { continue }
+      if not arrow.holds() or arrow.to == removed or found.has(arrow.to) { continue }
       if found.get(arrow.from) == distance { found[arrow.to] = distance + 1 }
     }
   }
@@ -82,7 +86,7 @@ pub fn Model.chain_to(self, thing: Int) -> List<Int> {
   distance = distances.get(thing) else return []
   var ways = List<List<Int>>()
   for at, arrow in @arrows {
-    if arrow.to == thing and not arrow.is_weak and distances.get(arrow.from) == distance - 1 {
+    if arrow.to == thing and arrow.holds() and distances.get(arrow.from) == distance - 1 {
       ways.push(@chain_to(arrow.from) + [at])
     }
   }

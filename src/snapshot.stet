@@ -1,4 +1,4 @@
-// A memory snapshot: the objects, their sizes and their references.
+// A memory snapshot: the objects, their sizes and their references, and which are cut in trial.
 
 // An object's position in `Snapshot.objects`.
 pub type ObjectId = Size
@@ -19,12 +19,16 @@ pub data Object { name: Text, type_id: TypeId, size: ByteCount, references: List
 // Names one reference: the one at `index` among those of `source`.
 pub data Link { source: ObjectId, index: Size, target: ObjectId }
 
+// What the file gives is frozen, so that snapshots with different cuts share it.
 pub type Snapshot {
-  pub readonly objects: List<Object>,
-  pub readonly type_names: List<Text>,
+  pub readonly objects: Frozen<List<Object>>,
+  pub readonly type_names: Frozen<List<Text>>,
   pub readonly total_size: ByteCount,
-  object_ids: Map<Text, ObjectId>,
-  type_ids: Map<Text, TypeId>,
+  object_ids: Frozen<Map<Text, ObjectId>>,
+  type_ids: Frozen<Map<Text, TypeId>>,
+  // A cut reference keeps its place, but holds nothing. The oldest cut is first.
+  pub readonly cuts: List<Link> = [],
+  cut_set: Set<Link> = Set(),
 }
   claim @objects.size > 0
   claim @total_size == @objects.sum(object => object.size)
@@ -32,6 +36,7 @@ pub type Snapshot {
     every reference in object.references { reference.target < @objects.size }
   }
   claim are_indexed(@objects, @object_ids) and are_typed(@objects, @type_names, @type_ids)
+  claim every link: Link { @cut_set.has(link) == @cuts.has(link) }
 
 // Whether each object but the program is found by its name. So no two have the same name.
 spec fn are_indexed(objects: [Object], ids: Map<Text, ObjectId>) -> Bool {
@@ -83,15 +88,15 @@ pub proof fn names_are_distinct(heap: Snapshot) {
 pub type Refusal = name_taken | too_large
 
 pub fn Snapshot.new() -> Snapshot {
-  claim result.objects.size == 1 and result.total_size == 0
+  claim result.objects.size == 1 and result.total_size == 0 and result.cuts.is_empty()
   claim result.objects[program].size == 0 and result.objects[program].references.is_empty()
 
   Snapshot {
-    objects: [Object { name: "", type_id: 0, size: 0 }],
-    type_names: ["(roots)"],
+    objects: Frozen.of([Object { name: "", type_id: 0, size: 0 }]),
+    type_names: Frozen.of(["(roots)"]),
     total_size: 0,
-    object_ids: Map(),
-    type_ids: Map(),
+    object_ids: Frozen.of(Map()),
+    type_ids: Frozen.of(Map()),
   }
 }
 
@@ -127,12 +132,12 @@ pub fn Snapshot.add_object(edit self, name: Str, size: ByteCount, type_name: Str
   @total_size = @total_size.checked_add(size) else fail Refusal.too_large
 
   if not @type_ids.has(type_name) {
-    @type_ids[type_name] = @type_names.size
-    @type_names.push(type_name)
+    @type_ids.edit_value(ids => { ids[type_name] = @type_names.size })
+    @type_names.edit_value(names => names.push(type_name))
   }
 
-  @object_ids[name] = @objects.size
-  @objects.push(Object { name, type_id: @type_ids[type_name], size })
+  @object_ids.edit_value(ids => { ids[name] = @objects.size })
+  @objects.edit_value(objects => objects.push(Object { name, type_id: @type_ids[type_name], size }))
 }
 
 pub fn Snapshot.add_reference(edit self, source: ObjectId, take reference: Reference) {
@@ -146,5 +151,29 @@ pub fn Snapshot.add_reference(edit self, source: ObjectId, take reference: Refer
       and object.references == before.references + if id == source { [old reference] } else { [] }
   }
 
-  @objects[source].references.push(reference)
+  @objects.edit_value(objects => objects[source].references.push(reference))
+}
+
+pub fn Snapshot.is_cut(self, link: Link) -> Bool {
+  claim result == @cuts.has(link)
+
+  @cut_set.has(link)
+}
+
+// Returns this snapshot with one more cut, unless it has that one already.
+pub fn Snapshot.cutting(take self, link: Link) -> Snapshot {
+  claim result.objects == old @objects and result.type_names == old @type_names
+  claim result.cuts == old @cuts + if (old @cuts).has(link) { [] } else { [link] }
+
+  if @cut_set.add(link) { @cuts.push(link) }
+  self
+}
+
+pub fn Snapshot.restoring(take self, link: Link) -> Snapshot {
+  claim result.objects == old @objects and result.type_names == old @type_names
+  claim result.cuts == (old @cuts).filter(cut => cut != link)
+
+  @cut_set.swap_remove(link)
+  @cuts.retain(cut => cut != link)
+  self
 }
