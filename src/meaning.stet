@@ -135,6 +135,22 @@ pub spec fn unreachable_size(heap: Snapshot) -> Int {
   range_list(0, heap.objects.size).sum(id => if is_alive(heap, id) { 0 } else { size_of(heap, id) })
 }
 
+// ## What cuts free
+
+// `heap` is `file` with some cuts.
+pub spec fn is_freed(file: Snapshot, heap: Snapshot, id: Int) -> Bool {
+  is_alive(file, id) and not is_alive(heap, id)
+}
+
+pub spec fn freed_size(file: Snapshot, heap: Snapshot) -> Int {
+  range_list(0, file.objects.size)
+    .sum(id => if is_freed(file, heap, id) { size_of(file, id) } else { 0 })
+}
+
+pub spec fn freed_count(file: Snapshot, heap: Snapshot) -> Int {
+  range_list(0, file.objects.size).count(id => is_freed(file, heap, id))
+}
+
 // ## The order of the lists
 
 // The one that retains more comes first, then the larger, and then the one that's declared first.
