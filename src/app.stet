@@ -2,6 +2,7 @@
 import ./analysis { Analysis }
 import ./listing { Listing, Subject, Tab }
 import ./snapshot { ObjectId, TypeId, program }
+import ./trial { Trial }
 
 pub data Page {
   // This is frozen because the state is copied at each key, and it may have millions of rows.
@@ -27,14 +28,21 @@ fn Bookmark.reopen(self, analysis: Analysis) -> Page {
 
 pub type Dialog = keys | names | go_to(typed: Text, is_unknown: Bool)
 
-pub type App { pub readonly page: Page, pub dialog: Dialog? = none, earlier: List<Bookmark> = [] }
+pub type App {
+  pub readonly trial: Trial,
+  pub readonly page: Page,
+  pub dialog: Dialog? = none,
+  earlier: List<Bookmark> = [],
+}
   // Only a move to a different list leaves a page to go back through.
   claim every method {
     if @earlier.size > (old @earlier).size { @page.listing != old @page.listing }
   }
 
-pub fn App.new(analysis: Analysis) -> App {
-  App { page: Page { listing: Frozen.of(listing.holdings(analysis, program)) } }
+pub fn App.new(take trial: Trial) -> App { App { page: top_page(trial.analysis), trial } }
+
+fn top_page(analysis: Analysis) -> Page {
+  Page { listing: Frozen.of(listing.holdings(analysis, program)) }
 }
 
 pub fn App.select(edit self, row: Size) { @page.selected = row }
@@ -52,17 +60,17 @@ fn App.visit(edit self, take page: Page) {
 }
 
 // Returns to the page before, as it was left.
-pub fn App.close_page(edit self, analysis: Analysis) {
+pub fn App.close_page(edit self) {
   claim if not (old @earlier).is_empty() { @earlier + [@page.bookmark()] == old @earlier }
 
   last = @earlier.pop() else return
-  @page = last.reopen(analysis)
+  @page = last.reopen(@trial.analysis)
 }
 
 // Lists what this object holds, if it holds anything.
-pub fn App.descend(edit self, analysis: Analysis, id: ObjectId) {
-  if analysis.retained_count(id) <= 1 { return }
-  below = Frozen.of(listing.holdings(analysis, id))
+pub fn App.descend(edit self, id: ObjectId) {
+  if @trial.analysis.retained_count(id) <= 1 { return }
+  below = Frozen.of(listing.holdings(@trial.analysis, id))
   if @page.listing is :holdings(_, _) {
     @page = Page { listing: below, top: @page.top }
   } else {
@@ -71,21 +79,22 @@ pub fn App.descend(edit self, analysis: Analysis, id: ObjectId) {
 }
 
 // Goes up a level in the tree and selects the object that was left, or else closes the page.
-pub fn App.step_back(edit self, analysis: Analysis) {
+pub fn App.step_back(edit self) {
   if @page.listing is :holdings(holder, _) and holder != @page.top {
-    above = page_among_siblings(analysis, holder) else panic("only the program has no holder")
+    above =
+      page_among_siblings(@trial.analysis, holder) else panic("only the program has no holder")
     @page = Page { ..above, top: @page.top }
   } else {
-    @close_page(analysis)
+    @close_page()
   }
 }
 
 // Shows the selected object in its level of the tree, from which the user can step up to the roots.
-pub fn App.show_in_tree(edit self, analysis: Analysis) {
+pub fn App.show_in_tree(edit self) {
   if @page.listing is :holdings(_, _) {
     @page.top = program
   } else if @selected_object() is some(id) {
-    @visit(page_among_siblings(analysis, id) else return)
+    @visit(page_among_siblings(@trial.analysis, id) else return)
   }
 }
 
@@ -97,23 +106,23 @@ fn page_among_siblings(analysis: Analysis, id: ObjectId) -> Page? {
 }
 
 // Shows this object's shortest chain, unless that's on the screen already.
-pub fn App.open(edit self, analysis: Analysis, id: ObjectId) {
+pub fn App.open(edit self, id: ObjectId) {
   if @page.listing is :object(shown, :chain, _) and shown == id { return }
-  @visit(object_page(analysis, id, :chain))
+  @visit(object_page(@trial.analysis, id, :chain))
 }
 
 // Opens the object that has this ID, or else says in the dialog that there's none.
-pub fn App.go_to(edit self, analysis: Analysis, typed: Str) {
-  if analysis.heap.find(typed.trim()) is some(id) {
+pub fn App.go_to(edit self, typed: Str) {
+  if @trial.analysis.heap.find(typed.trim()) is some(id) {
     @dialog = none
-    @open(analysis, id)
+    @open(id)
   } else {
     @dialog = :go_to(typed, true)
   }
 }
 
-pub fn App.next_tab(edit self, analysis: Analysis) {
-  if @page.listing is :object(id, tab, _) { @page = object_page(analysis, id, tab.next()) }
+pub fn App.next_tab(edit self) {
+  if @page.listing is :object(id, tab, _) { @page = object_page(@trial.analysis, id, tab.next()) }
 }
 
 // A chain starts with its last row selected, so that the keys act on the object that was opened.
@@ -123,31 +132,31 @@ fn object_page(analysis: Analysis, id: ObjectId, tab: Tab) -> Page {
   Page { listing: Frozen.of(links), selected }
 }
 
-pub fn App.list_types(edit self, analysis: Analysis) {
+pub fn App.list_types(edit self) {
   if @page.listing is :types(_) { return }
-  @visit(Page { listing: Frozen.of(listing.types(analysis, "")) })
+  @visit(Page { listing: Frozen.of(listing.types(@trial.analysis, "")) })
 }
 
 // Lists the types that match, in place of any list of types that's on the screen.
-pub fn App.search_types(edit self, analysis: Analysis, search: Str) {
-  page = Page { listing: Frozen.of(listing.types(analysis, search)), search }
+pub fn App.search_types(edit self, search: Str) {
+  page = Page { listing: Frozen.of(listing.types(@trial.analysis, search)), search }
   if @page.listing is :types(_) { @page = page } else { @visit(page) }
 }
 
-pub fn App.filter_by(edit self, analysis: Analysis, type_id: TypeId) {
+pub fn App.filter_by(edit self, type_id: TypeId) {
   if @page.listing is :instances(shown, _) and shown == type_id { return }
-  @visit(Page { listing: Frozen.of(listing.instances(analysis, type_id)) })
+  @visit(Page { listing: Frozen.of(listing.instances(@trial.analysis, type_id)) })
 }
 
 // Lists the objects of this one's type, and selects it among them.
-pub fn App.filter_like(edit self, analysis: Analysis, id: ObjectId) {
-  require id < analysis.heap.objects.size, analysis.is_reachable(id)
+pub fn App.filter_like(edit self, id: ObjectId) {
+  require id < @trial.analysis.heap.objects.size, @trial.analysis.is_reachable(id)
 
-  @filter_by(analysis, analysis.heap.objects[id].type_id)
+  @filter_by(@trial.analysis.heap.objects[id].type_id)
   @page.selected = @page.listing.row_of(id) else panic("a reachable object is listed with its type")
 }
 
-pub fn App.list_unreachable(edit self, analysis: Analysis) {
+pub fn App.list_unreachable(edit self) {
   if @page.listing is :unreachable(_) { return }
-  @visit(Page { listing: Frozen.of(listing.unreachable(analysis)) })
+  @visit(Page { listing: Frozen.of(listing.unreachable(@trial.analysis)) })
 }

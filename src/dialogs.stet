@@ -29,7 +29,7 @@ pub fn show(edit state: App, analysis: Analysis) {
   match shown {
     :keys => key_list(edit state)
     :names => name_box(edit state, analysis.heap)
-    :go_to(typed, is_unknown) => go_to(edit state, analysis, typed, is_unknown)
+    :go_to(typed, is_unknown) => go_to(edit state, typed, is_unknown)
   }
 }
 
@@ -126,12 +126,12 @@ fn wrapped(name: Str, width: Int) -> List<Text> {
 
 expect wrapped("ab  c型e\u{301}", 3) == ["ab ", " c", "型e\u{301}"]
 
-fn go_to(edit state: App, analysis: Analysis, typed: Str, is_unknown: Bool) {
+fn go_to(edit state: App, typed: Str, is_unknown: Bool) {
   ui.dialog("go to", "Go to an object", () => {
     var text = Text(typed)
     is_entered = ui.text_input("id", edit text, placeholder: "its ID")
     if text != typed { state.dialog = :go_to(text, false) }
-    if is_entered { state.go_to(analysis, text) }
+    if is_entered { state.go_to(text) }
     if is_unknown { ui.label("No object has that ID.", style: ui.theme().error) }
     if ui.is_pressed(:escape) { state.dialog = none }
   })

@@ -2,10 +2,10 @@
 import random
 import extra/term_ui as ui
 import extra/tui { Frame }
-import ./analysis { Analysis }
 import ./app { App }
 import ./format
 import ./tables { Widths }
+import ./trial { Trial }
 import ./view
 
 pub const closed_tab: [u8] = embed "../examples/closed-tab.txt"
@@ -23,16 +23,20 @@ pub const enter = "\r"
 pub const tab = "\t"
 pub const escape = "\x1b"
 
-pub data Explorer { analysis: Analysis, state: App, session: ui.Session }
+pub data Explorer { widths: Widths, state: App, session: ui.Session }
 
 pub fn Explorer.new(text: [u8], size: (Int, Int) = (80, 24)) -> Explorer {
-  analysis = Analysis.of(format.parse(text))
-  Explorer { state: App.new(analysis), analysis, session: ui.Session.new(size) }
+  trial = Trial.of(format.parse(text))
+  Explorer {
+    widths: Widths.of(trial.analysis),
+    state: App.new(trial),
+    session: ui.Session.new(size),
+  }
 }
 
 pub fn Explorer.frame(edit self) -> Frame {
   @session.render((edit provider) => with ui.View = edit provider {
-    view.show(edit @state, @analysis, Widths.of(@analysis))
+    view.show(edit @state, @widths)
   })
 }
 

@@ -6,10 +6,10 @@ import io
 import screen_io { ScreenIo }
 import terminal
 import extra/term_ui as ui
-import ./analysis { Analysis }
 import ./app { App }
 import ./format
 import ./tables { Widths }
+import ./trial { Trial }
 import ./view
 
 // Shows which objects in a memory snapshot keep others alive.
@@ -21,12 +21,12 @@ Options is cli.Cli { file as "SNAPSHOT" }
 const time_to_stop = 5s
 
 // Takes over the terminal, runs the view until it ends, and then puts the terminal back.
-fn explore(analysis: Analysis) -> ui.Ending {
-  var state = App.new(analysis)
-  widths = Widths.of(analysis)
+fn explore(take trial: Trial) -> ui.Ending {
+  widths = Widths.of(trial.analysis)
+  var state = App.new(trial)
   (ending, received) = terminal.full_screen(time_to_stop, screen => with ScreenIo = screen.io() {
     ui.run(edit state, (edit draft, edit provider) => with ui.View = edit provider {
-      view.show(edit draft, analysis, widths)
+      view.show(edit draft, widths)
     })
   })
 
@@ -41,7 +41,7 @@ fn main() -> u8 {
     return io.report(1, "whatholds: {e}")
   }
 
-  ending = explore(Analysis.of(heap)) catch e {
+  ending = explore(Trial.of(heap)) catch e {
     return io.report(1, "whatholds: can't use the terminal: {e}")
   }
 

@@ -36,8 +36,8 @@ pub fn show(edit state: App, analysis: Analysis, widths: Widths, room: Room, row
     state.select(
       type_table(analysis, widths, rows, state.page.selected, takes_focus: typed is none)
     )
-    if typed != state.page.search and typed is some(text) { state.search_types(analysis, text) }
-    if is_entered and state.selected_type() is some(type_id) { state.filter_by(analysis, type_id) }
+    if typed != state.page.search and typed is some(text) { state.search_types(text) }
+    if is_entered and state.selected_type() is some(type_id) { state.filter_by(type_id) }
   })
 }
 

@@ -15,13 +15,14 @@ import ./tables { Widths }
 import ./type_list
 
 // This runs again after every key, so the state changes only inside a handler.
-pub fn show(edit state: App, analysis: Analysis, widths: Widths) {
+pub fn show(edit state: App, widths: Widths) {
+  analysis = state.trial.analysis
   summary(analysis)
   panels.with_room(room => page(edit state, analysis, widths, room))
   if state.page.search is none {
     handle_keys(edit state, analysis)
   } else if ui.is_pressed(:escape, help: "back") {
-    state.close_page(analysis)
+    state.close_page()
   }
 
   key_help(state)
@@ -67,28 +68,28 @@ fn summary(analysis: Analysis) {
 
 fn handle_keys(edit state: App, analysis: Analysis) {
   if state.page.listing is :object(_, _, _) and ui.is_pressed(:tab, help: "next") {
-    state.next_tab(analysis)
+    state.next_tab()
   }
 
   if state.selected_object() is some(id) {
-    if ui.is_pressed(:enter, help: "open") { state.open(analysis, id) }
-    if ui.is_pressed(:right, help: "descend") { state.descend(analysis, id) }
-    if analysis.is_reachable(id) and ui.is_pressed(:char('f')) { state.filter_like(analysis, id) }
-    if ui.is_pressed(:char('s')) { state.show_in_tree(analysis) }
+    if ui.is_pressed(:enter, help: "open") { state.open(id) }
+    if ui.is_pressed(:right, help: "descend") { state.descend(id) }
+    if analysis.is_reachable(id) and ui.is_pressed(:char('f')) { state.filter_like(id) }
+    if ui.is_pressed(:char('s')) { state.show_in_tree() }
   }
 
   if state.selected_type() is some(type_id) {
     if ui.is_pressed(:enter, help: "list its objects") or ui.is_pressed(:right) {
-      state.filter_by(analysis, type_id)
+      state.filter_by(type_id)
     }
   }
 
-  if ui.is_pressed(:left, help: "back") or ui.is_pressed(:backspace) { state.step_back(analysis) }
-  if ui.is_pressed(:escape) { state.close_page(analysis) }
-  if ui.is_pressed(:char('t'), help: "types") { state.list_types(analysis) }
+  if ui.is_pressed(:left, help: "back") or ui.is_pressed(:backspace) { state.step_back() }
+  if ui.is_pressed(:escape) { state.close_page() }
+  if ui.is_pressed(:char('t'), help: "types") { state.list_types() }
   search_help = if state.page.listing is :types(_) { "search" } else { "" }
-  if ui.is_pressed(:char('/'), help: search_help) { state.search_types(analysis, "") }
-  if ui.is_pressed(:char('u')) { state.list_unreachable(analysis) }
+  if ui.is_pressed(:char('/'), help: search_help) { state.search_types("") }
+  if ui.is_pressed(:char('u')) { state.list_unreachable() }
   if ui.is_pressed(:char('i')) { dialogs.open_names(edit state, analysis.heap) }
   if ui.is_pressed(:char('g')) { state.dialog = :go_to("", false) }
   if ui.is_pressed(:char('?'), help: "all keys") { state.dialog = :keys }
