@@ -1,7 +1,7 @@
 // Where the user is in the snapshot, and how she moves. This module knows nothing about the screen.
 import ./analysis { Analysis }
-import ./listing { Listing, Subject, Tab }
-import ./snapshot { ObjectId, TypeId, program }
+import ./listing { Item, Listing, Subject, Tab }
+import ./snapshot { Link, ObjectId, TypeId, program }
 import ./trial { Trial }
 
 pub data Page {
@@ -15,15 +15,31 @@ pub data Page {
 }
 
 // A page that the user has left. It keeps no rows, since they can be listed again.
-data Bookmark { subject: Subject, selected: Size, top: ObjectId, search: Text? }
+data Bookmark { subject: Subject, selected: Size, item: Item?, top: ObjectId, search: Text? }
 
 fn Page.bookmark(self) -> Bookmark {
-  Bookmark { subject: @listing.subject(), selected: @selected, top: @top, search: @search }
+  Bookmark {
+    subject: @listing.subject(),
+    selected: @selected,
+    item: @listing.item_at(@selected),
+    top: @top,
+    search: @search,
+  }
+}
+
+spec fn Page.is_at(self, mark: Bookmark) -> Bool {
+  @listing.subject() == mark.subject
+    and @top == mark.top
+    and @search == mark.search
+    and @listing.keeps_place(mark.item, mark.selected, @selected)
 }
 
 fn Bookmark.reopen(self, analysis: Analysis) -> Page {
+  claim result.is_at(self)
+
   shown = listing.of(analysis, @subject, @search else "")
-  Page { listing: Frozen.of(shown), selected: @selected, top: @top, search: @search }
+  selected = shown.find_place(@item, @selected)
+  Page { listing: Frozen.of(shown), selected, top: @top, search: @search }
 }
 
 pub type Dialog = keys | names | go_to(typed: Text, is_unknown: Bool)
@@ -51,6 +67,10 @@ pub fn App.selected_object(self) -> ObjectId? { @page.listing.object_at(@page.se
 
 pub fn App.selected_type(self) -> TypeId? { @page.listing.type_at(@page.selected) }
 
+pub fn App.selected_link(self) -> Link? {
+  if @page.listing.item_at(@page.selected) is some(:link(link)) { link } else { none }
+}
+
 fn App.visit(edit self, take page: Page) {
   proved require page.listing != @page.listing
   claim @earlier == old @earlier + [(old @page).bookmark()]
@@ -59,12 +79,31 @@ fn App.visit(edit self, take page: Page) {
   @page = page
 }
 
-// Returns to the page before, as it was left.
+// Returns to the page before, as it is under the present cuts.
 pub fn App.close_page(edit self) {
-  claim if not (old @earlier).is_empty() { @earlier + [@page.bookmark()] == old @earlier }
+  claim if (old @earlier).last() is some(mark) {
+    @earlier + [mark] == old @earlier and @page.is_at(mark)
+  }
+
+  claim identical(@trial, old @trial)
 
   last = @earlier.pop() else return
   @page = last.reopen(@trial.analysis)
+}
+
+// Cuts or restores the selected root or reference, unless it's weak.
+pub fn App.toggle_selected(edit self) {
+  link = @selected_link() else return
+  if listing.strength_of(@trial.analysis, link) is not :weak { @toggle(link) }
+}
+
+pub fn App.restore_latest(edit self) { @toggle(@trial.analysis.heap.cuts.last() else return) }
+
+fn App.toggle(edit self, link: Link) {
+  claim @page.is_at((old @page).bookmark()) and @earlier == old @earlier
+
+  @trial.toggle(link)
+  @page = @page.bookmark().reopen(@trial.analysis)
 }
 
 // Lists what this object holds, if it holds anything.

@@ -21,6 +21,8 @@ const keys: List<(Text, Text)> = [
   ("s", "Show the selected object in the tree"),
   ("g", "Go to an object by its ID"),
   ("u", "List the unreachable objects"),
+  ("x", "Cut the selected reference, or restore it"),
+  ("z", "Restore the latest cut"),
   ("q", "Quit"),
 ]
 

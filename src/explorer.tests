@@ -10,6 +10,7 @@ import ./view
 
 pub const closed_tab: [u8] = embed "../examples/closed-tab.txt"
 pub const long_names: [u8] = embed "../examples/long-names.txt"
+pub const two_leaks: [u8] = embed "../examples/two-leaks.txt"
 
 pub const up = "\x1b[A"
 pub const down = "\x1b[B"
@@ -48,6 +49,17 @@ pub fn Explorer.press(edit self, keys: Str) -> Frame {
 pub fn Explorer.resize(edit self, size: (Int, Int)) -> Frame {
   @session.resize(size)
   @frame()
+}
+
+// Drops the padding, and the words that are borders or bars.
+pub fn tidy(line: Str) -> Text {
+  line.words().filter(word => not word.char_list().all(c => c is '─'..='▟')).join(" ")
+}
+
+// The lines above the help.
+pub fn page_lines(frame: Frame) -> List<Text> {
+  lines = frame.text().lines().map(line => tidy(line))
+  lines[..lines.size - 1].filter(line => not line.is_empty())
 }
 
 // The titles that stand out from the others, in an open object's row of tabs.

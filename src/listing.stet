@@ -28,6 +28,9 @@ pub type Subject =
   | types
   | object(ObjectId, Tab)
 
+// What a row stands for, wherever cuts move it in its list.
+pub type Item = object(ObjectId) | type_id(TypeId) | link(Link)
+
 // The count and the own size are those of the type's reachable objects.
 pub data TypeRow { type_id: TypeId, count: Int = 0, own_size: Int = 0 }
 
@@ -37,12 +40,13 @@ pub table Tab | title: Str {
   outgoing    | "Refers to"
 }
 
-// A dead reference is a strong one from an unreachable object.
+// A dead reference is a strong one from an unreachable object. Any that's cut is called just that.
 pub table Strength | sign: Str {
   root             | "root"
   strong           | "→"
   weak             | "weak"
   dead             | "dead"
+  cut              | "cut"
 }
 
 pub fn Tab.next(self) -> Tab { Tab.all[(Int(self) + 1) % Tab.all.size] }
@@ -68,13 +72,16 @@ pub fn is_marked(analysis: Analysis, id: ObjectId, other: ObjectId) -> Bool {
 
 pub fn strength_of(analysis: Analysis, link: Link) -> Strength {
   spec heap = analysis.heap
-  claim (result is :root) == (link.source == program)
-  claim if is_link(heap, link) and link.source != program {
+  claim (result is :cut) == heap.cuts.has(link)
+  claim (result is :root) == (link.source == program and not heap.cuts.has(link))
+  claim if is_link(heap, link) and link.source != program and not heap.cuts.has(link) {
     (result is :strong) == keeps_alive(heap, link)
       and (result is :weak) == not is_strong_link(heap, link)
   }
 
-  if link.source == program {
+  if analysis.heap.is_cut(link) {
+    :cut
+  } else if link.source == program {
     :root
   } else if analysis.heap.objects[link.source].references[link.index].is_weak {
     :weak
@@ -239,13 +246,10 @@ fn links_to(analysis: Analysis, target: ObjectId) -> List<Link> {
       invariant are_found(heap, others, target, false, source, index)
 
       if reference.target != target { continue }
-      edit links = if not reference.is_weak and analysis.is_reachable(source) {
-        holding
-      } else {
-        others
-      }
-
-      links.push(Link { source, index, target })
+      link = Link { source, index, target }
+      is_strong = not reference.is_weak and not analysis.heap.is_cut(link)
+      edit links = if is_strong and analysis.is_reachable(source) { holding } else { others }
+      links.push(link)
     }
   }
 
@@ -338,4 +342,34 @@ pub fn Listing.row_of(self, id: ObjectId) -> Size? {
   }
 
   none
+}
+
+pub fn Listing.item_at(self, row: Size) -> Item? {
+  match self {
+    :holdings(_, rows) | :instances(_, rows) | :unreachable(rows) => :object(try rows.get(row))
+    :types(rows) => :type_id(try rows.get(row)?.type_id)
+    :object(_, _, rows) => :link(try rows.get(row))
+  }
+}
+
+// Whether `row` has the item that was at `position`. If that's gone, it has to be the row at that
+// position, or the last of a shorter list.
+pub spec fn Listing.keeps_place(self, item: Item?, position: Size, row: Size) -> Bool {
+  if any at in 0..@row_count() { @item_at(at) == item } {
+    @item_at(row) == item and if @item_at(position) == item { row == position }
+  } else {
+    row == min(position, max(@row_count() - 1, 0))
+  }
+}
+
+pub fn Listing.find_place(self, item: Item?, position: Size) -> Size {
+  claim @keeps_place(item, position, result)
+  claim result < max(@row_count(), 1)
+
+  if position < @row_count() and @item_at(position) == item { return position }
+  for row in 0..@row_count() {
+    if @item_at(row) == item { return row }
+  }
+
+  min(position, max(@row_count() - 1, 0))
 }

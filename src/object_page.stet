@@ -8,6 +8,7 @@ import ./listing { Tab }
 import ./panels { Room }
 import ./snapshot { Link, ObjectId, program }
 import ./tables { Layout, Widths }
+import ./trial { Trial }
 
 const layout = Layout {
   columns: [:mark, :reference, :type_name, :id, :retained],
@@ -30,7 +31,7 @@ pub fn show(
   parts = room.fitting([:totals, :holder, :separator, :tabs, :legend], rows.size, totals)
   ui.panel(cells.object_text(analysis.heap, id, room.width), height: :fill, padding: (1, 0), () => {
     if parts.has(:totals) { ui.text(totals) }
-    ui.label(holder_text(analysis, id, room.width))
+    ui.label(holder_text(state.trial, id, room.width))
     if parts.has(:separator) { ui.separator() }
     tab_titles(tab)
     if rows.is_empty() { return ui.text(empty_text(tab)) }
@@ -44,7 +45,9 @@ fn legend() {
   ui.styled_text([Run { text: holder_mark, style: holder_style }, meaning], wraps: false)
 }
 
-fn holder_text(analysis: Analysis, id: ObjectId, width: Size) -> Text {
+fn holder_text(trial: Trial, id: ObjectId, width: Size) -> Text {
+  if trial.frees(id) { return "The cuts free it." }
+  analysis = trial.analysis
   holder = analysis.holder(id) else return "It's unreachable, so it can be freed."
   if holder != program {
     return cells.object_text(analysis.heap, holder, width, "Its nearest holder is ", ".")

@@ -1,8 +1,7 @@
 // Compares whole screens with the model's pages, on made-up snapshots.
 import random
 import extra/term_ui as ui
-import extra/tui { Frame }
-import ./explorer { Explorer, box_lines, highlighted_tabs }
+import ./explorer { Explorer, box_lines, highlighted_tabs, page_lines, tidy }
 import ./model { Model }
 import ./model_keys { Key, Walk }
 import ./model_pages { Pages }
@@ -17,17 +16,6 @@ table size_limit(sizes: Sizes) -> Int {
   :zero       => 1
   :often_tied => 3
   :varied     => 1000
-}
-
-// Drops the padding, and the words that are borders or bars.
-fn tidy(line: Str) -> Text {
-  line.words().filter(word => not word.char_list().all(c => c is '─'..='▟')).join(" ")
-}
-
-// The lines above the help.
-fn page_lines(frame: Frame) -> List<Text> {
-  lines = frame.text().lines().map(line => tidy(line))
-  lines[..lines.size - 1].filter(line => not line.is_empty())
 }
 
 test "every page is the model's" (seed: u64, sizes: Sizes) {

@@ -5,19 +5,21 @@ import extra/term_ui as ui
 import extra/tui { Run, Style }
 import ./analysis { Analysis }
 import ./app { App }
-import ./cells { muted, objects_text }
+import ./cells { bytes_text, muted, objects_text }
 import ./dialogs
 import ./object_lists
 import ./object_page
 import ./panels { Room }
 import ./snapshot { program }
 import ./tables { Widths }
+import ./trial { Trial }
 import ./type_list
 
 // This runs again after every key, so the state changes only inside a handler.
 pub fn show(edit state: App, widths: Widths) {
   analysis = state.trial.analysis
   summary(analysis)
+  cut_summary(state.trial)
   panels.with_room(room => page(edit state, analysis, widths, room))
   if state.page.search is none {
     handle_keys(edit state, analysis)
@@ -66,6 +68,13 @@ fn summary(analysis: Analysis) {
   ui.styled_text([title, Run { text: totals.join(" · "), style: muted }], wraps: false)
 }
 
+fn cut_summary(trial: Trial) {
+  count = trial.analysis.heap.cuts.size
+  if count == 0 { return }
+  freed = "{bytes_text(trial.freed_size())} in {objects_text(trial.freed_count())}"
+  ui.label(" {count.with_noun("cut frees", "cuts free")} {freed}", style: Style { color: :green })
+}
+
 fn handle_keys(edit state: App, analysis: Analysis) {
   if state.page.listing is :object(_, _, _) and ui.is_pressed(:tab, help: "next") {
     state.next_tab()
@@ -94,4 +103,8 @@ fn handle_keys(edit state: App, analysis: Analysis) {
   if ui.is_pressed(:char('g')) { state.dialog = :go_to("", false) }
   if ui.is_pressed(:char('?'), help: "all keys") { state.dialog = :keys }
   if ui.is_pressed(:char('q'), help: "quit") { ui.quit() }
+
+  // These come last, since they leave `analysis` out of date.
+  if ui.is_pressed(:char('x')) { state.toggle_selected() }
+  if ui.is_pressed(:char('z')) { state.restore_latest() }
 }

@@ -1,0 +1,106 @@
+// Trials, from the keys to the screen.
+import extra/term_ui as ui
+import extra/tui { Frame }
+import ./explorer { Explorer, closed_tab, down, enter, escape, page_lines, tab, tidy, two_leaks }
+
+fn second_line(frame: Frame) -> Text { page_lines(frame)[1] }
+
+fn selected_row(frame: Frame) -> Text { tidy(ui.highlighted_text(frame)) }
+
+// The lines below the table's headings, without any legend.
+fn rows(frame: Frame) -> List<Text> {
+  lines = page_lines(frame).filter(line => not line.starts_with("◆ Every path"))
+  is_heading =
+    lines.map(line => ["Reference ", "Retained ", "Own "].any(word => line.starts_with(word)))
+  headings = is_heading.find(true) else return []
+  lines[headings + 1..]
+}
+
+const cut_both_leaks = "gdoc{enter}xx"
+
+test "cutting one leak shows the other, and cutting both frees the document" {
+  var explorer = Explorer.new(two_leaks)
+  expect rows(explorer.press("gdoc{enter}")) == [
+    "root g_bus EventBus bus 110",
+    "→ resize Closure listener 10",
+    "→ captured Document doc 1,000",
+  ]
+
+  var frame = explorer.press("x")
+  expect second_line(frame) == "1 cut frees 0 bytes in 0 objects"
+  expect rows(frame) == [
+    "◆ root g_timers TimerHeap timers 51,520",
+    "◆ → [0] Closure timer 51,320",
+    "◆ → target Element body 51,300",
+    "→ owner Document doc 1,000",
+  ]
+  expect page_lines(frame).has("Its nearest holder is Element body.")
+  expect selected_row(frame) == rows(frame)[2]
+
+  frame = explorer.press("x")
+  expect second_line(frame) == "2 cuts free 51,300 bytes in 3 objects"
+  expect rows(frame).is_empty() and page_lines(frame).has("The cuts free it.")
+}
+
+test "a cut stays among the referrers, where x restores it and does nothing to a weak one" {
+  var explorer = Explorer.new(two_leaks)
+  var frame = explorer.press(cut_both_leaks + tab)
+  expect rows(frame) == [
+    "weak last TimerHeap timers 220",
+    "cut captured Closure listener 10",
+    "dead owner Element body 0",
+    "dead stale Text junk 0",
+  ]
+  expect explorer.press("x").runs() == frame.runs()
+
+  frame = explorer.press("{down}x")
+  expect second_line(frame) == "1 cut frees 0 bytes in 0 objects"
+  expect rows(frame) == [
+    "◆ → captured Closure listener 51,310",
+    "→ owner Element body 50,300",
+    "weak last TimerHeap timers 220",
+    "dead stale Text junk 0",
+  ]
+  expect selected_row(frame) == rows(frame)[0]
+  expect frame.text().contains("It retains 51,300 bytes in 3 objects")
+}
+
+test "a dead reference can be cut, and keeps its place among its object's references" {
+  var explorer = Explorer.new(two_leaks)
+  frame = explorer.press("{cut_both_leaks}gbody{enter}{tab}{tab}x")
+  expect second_line(frame) == "3 cuts free 51,300 bytes in 3 objects"
+  expect rows(frame) == ["cut owner Document doc 0", "dead image Bitmap image 0"]
+}
+
+test "every list follows a cut, until z restores it" {
+  var explorer = Explorer.new(closed_tab)
+  top = explorer.frame().runs()
+  expect second_line(explorer.press("gnews-doc{enter}x"))
+    == "1 cut frees 13,666,096 bytes in 10 objects"
+
+  frame = explorer.press(escape)
+  expect rows(frame) == [
+    "2,078,720 64% 4,096 2 ▸ Compositor gpu",
+    "1,152,560 35% 2,048 7 ▸ Browser browser",
+    "992 <1% 512 4 ▸ EventBus events",
+  ]
+  expect selected_row(frame) == rows(frame)[2]
+  expect page_lines(explorer.press("gfont{enter}")).has("Its nearest holder is Document mail-doc.")
+  expect rows(explorer.press("t")).has("2,073,600 64% 2,073,600 1 Bitmap")
+  expect rows(explorer.press("u")).size == 11
+  expect page_lines(explorer.press("gold-logo{enter}")).has("It's unreachable, so it can be freed.")
+
+  for _ in 0..4 { _ = explorer.press(escape) }
+  expect explorer.press("z").runs() == top
+}
+
+test "x does nothing in a list of objects or types, or on an empty tab" {
+  var explorer = Explorer.new(two_leaks)
+  expect explorer.press(each("", "f", "t", "u", "u{enter}")).runs() == explorer.press("x").runs()
+}
+
+test "? lists the keys of a trial" {
+  var explorer = Explorer.new(two_leaks)
+  screen = page_lines(explorer.press("?")).join("\n")
+  expect ["x Cut", "z Restore", "q Quit"].all(words => screen.contains(words))
+}
