@@ -120,9 +120,11 @@ pub fn App.descend(edit self, id: ObjectId) {
 // Goes up a level in the tree and selects the object that was left, or else closes the page.
 pub fn App.step_back(edit self) {
   if @page.listing is :holdings(holder, _) and holder != @page.top {
-    above =
-      page_among_siblings(@trial.analysis, holder) else panic("only the program has no holder")
-    @page = Page { ..above, top: @page.top }
+    // Cuts may have taken this object out of the tree, or out from under the top.
+    analysis = @trial.analysis
+    above = page_among_siblings(analysis, holder) else top_page(analysis)
+    top = if analysis.is_held_by(holder, @page.top) { @page.top } else { program }
+    @page = Page { ..above, top }
   } else {
     @close_page()
   }

@@ -1,7 +1,9 @@
 // Trials, from the keys to the screen.
 import extra/term_ui as ui
 import extra/tui { Frame }
-import ./explorer { Explorer, closed_tab, down, enter, escape, page_lines, tab, tidy, two_leaks }
+import ./explorer {
+  Explorer, closed_tab, down, enter, escape, home, left, page_lines, right, tab, tidy, two_leaks,
+}
 
 fn second_line(frame: Frame) -> Text { page_lines(frame)[1] }
 
@@ -103,4 +105,33 @@ test "? lists the keys of a trial" {
   var explorer = Explorer.new(two_leaks)
   screen = page_lines(explorer.press("?")).join("\n")
   expect ["x Cut", "z Restore", "q Quit"].all(words => screen.contains(words))
+}
+
+test "a level whose object is freed says that it's empty, and ← leads to the top" {
+  var explorer = Explorer.new(closed_tab)
+  var frame = explorer.press("{right.repeat(5)}{enter}{home}x")
+  expect second_line(frame) == "1 cut frees 13,667,088 bytes in 15 objects"
+  frame = explorer.press(escape)
+  expect page_lines(frame)[2] == "Held by Document news-doc"
+  expect rows(frame).is_empty() and page_lines(frame).has("It holds nothing.")
+  expect rows(explorer.press(left))
+    == ["2,078,720 64% 4,096 2 ▸ Compositor gpu", "1,152,560 35% 2,048 7 ▸ Browser browser"]
+}
+
+test "a type's list that has lost its rows says so" {
+  var explorer = Explorer.new(two_leaks)
+  before = explorer.press("/bitmap{enter}").runs()
+  frame = explorer.press(cut_both_leaks + escape)
+  expect rows(frame).is_empty() and page_lines(frame).has("No object of this type is reachable.")
+  expect explorer.press("zz").runs() == before
+}
+
+test "← follows the new holders, when they pass by the object that led into the tree" {
+  var explorer = Explorer.new(two_leaks)
+  frame = explorer.press("gdoc{enter}x{home}{right.repeat(3)}z")
+  expect second_line(frame) == "Held by Element body"
+  expect selected_row(explorer.press(left)).ends_with("Element body")
+  expect second_line(explorer.press("{down}{down}{right}")) == "Held by TimerHeap timers"
+  expect second_line(explorer.press(left)) == "Held by the roots"
+  expect second_line(explorer.press(left)) == "Document doc"
 }

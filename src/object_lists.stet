@@ -48,6 +48,7 @@ pub fn holdings(
     if parts.has(:note) { ui.label(note, style: muted) }
     if parts.has(:totals) { ui.text(totals) }
     if parts.has(:separator) { ui.separator() }
+    if rows.is_empty() and holder != program { ui.label("It holds nothing.") }
     object_table(edit state, "held by {holder}", analysis, widths, rows, analysis.retained(holder))
   })
 }
@@ -69,6 +70,7 @@ pub fn instances(
     if parts.has(:totals) { ui.text(totals) }
     if parts.has(:legend) { ui.label(legend, style: muted) }
     if parts.has(:separator) { ui.separator() }
+    if rows.is_empty() { ui.label("No object of this type is reachable.") }
     object_table(edit state, "type {type_id}", analysis, widths, rows, total, marks_nested: true)
   })
 }
