@@ -1,6 +1,6 @@
 import random
 import extra/tui { Frame }
-import ./explorer { Explorer, closed_tab, enter, home, right, tab }
+import ./explorer { Explorer, closed_tab, enter, escape, home, right, tab, two_leaks }
 
 test "a terminal of ten rows shows the selected row of a chain" {
   var explorer = Explorer.new(closed_tab, (each(80, 40), 10))
@@ -35,4 +35,29 @@ test "a page is whole if it has room, and otherwise keeps its row and what names
     expect lines.all(line => whole.has(line)) and needed.all(line => lines.has(line))
     if height >= whole.size { expect lines == whole }
   }
+}
+
+test "the smallest screen has both the line of cuts and the selected row" {
+  var explorer = Explorer.new(two_leaks, (40, 10))
+  frame = explorer.press("gdoc{enter}x")
+  expect frame.text().lines()[1] == " 1 cut frees 0 bytes in 0 objects"
+  expect ui.highlighted_text(frame).contains("→ target")
+}
+
+test "the line of cuts is shortened at its end" {
+  var explorer = Explorer.new(closed_tab, (40, 10))
+  expect explorer.press("gnews-doc{enter}x").text().lines()[1]
+    == " 1 cut frees 13,666,096 bytes in 10 obj…"
+}
+
+test "a page that the cuts have emptied says so, however short the screen" {
+  (keys, words) = each(
+    ("gdoc{enter}xx", "The cuts free it."),
+    ("gdoc{enter}xx", "No chain of strong references"),
+    ("{right}gdoc{enter}xx{escape}", "It holds nothing."),
+    ("/bitmap{enter}gdoc{enter}xx{escape}", "No object of this type is reachable."),
+    ("gbus{enter}xgtimers{enter}xt", "There's no such type"),
+  )
+  var explorer = Explorer.new(two_leaks, (each(40, 80), each(10..=12)))
+  expect explorer.press(keys).text().contains(words)
 }

@@ -20,7 +20,10 @@ pub fn show(edit state: App, widths: Widths) {
   analysis = state.trial.analysis
   summary(analysis)
   cut_summary(state.trial)
-  panels.with_room(room => page(edit state, analysis, widths, room))
+  panels.with_room(
+    not analysis.heap.cuts.is_empty(),
+    room => page(edit state, analysis, widths, room),
+  )
   if state.page.search is none {
     handle_keys(edit state, analysis)
   } else if ui.is_pressed(:escape, help: "back") {
