@@ -100,6 +100,7 @@ test "with any cuts, the analysis is that of the file without those lines" (seed
   for _ in 0..8 {
     at = rng.below(model.arrows.size)
     arrow = model.arrows[at]
+    if arrow.is_weak { continue }
     index = model.arrows[..at].count(earlier => earlier.from == arrow.from)
     link = Link { source: arrow.from, index, target: arrow.to }
     heap = if arrow.is_cut { heap.restoring(link) } else { heap.cutting(link) }

@@ -151,6 +151,16 @@ pub spec fn freed_count(file: Snapshot, heap: Snapshot) -> Int {
   range_list(0, file.objects.size).count(id => is_freed(file, heap, id))
 }
 
+// Whether this object would be reachable again if that cut alone were restored.
+pub spec fn is_saved_by(heap: Snapshot, cut: Link, id: Int) -> Bool {
+  is_freed(heap.restoring(cut), heap, id)
+}
+
+pub spec fn saved_size(heap: Snapshot, cut: Link) -> Int {
+  range_list(0, heap.objects.size)
+    .sum(id => if is_saved_by(heap, cut, id) { size_of(heap, id) } else { 0 })
+}
+
 // ## The order of the lists
 
 // The one that retains more comes first, then the larger, and then the one that's declared first.

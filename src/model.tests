@@ -69,6 +69,15 @@ pub fn Model.freed_without(self, removed: Int) -> List<Int> {
 
 pub fn Model.size_of(self, things: [Int]) -> Int { things.sum(thing => @things[thing - 1].size) }
 
+pub fn Model.alive(self) -> List<Int> { @distances().keys().filter(thing => thing != 0) }
+
+// The bytes that come back to life if the arrow at this position is restored.
+pub fn Model.saved_by(self, at: Int) -> Int {
+  var restored = copy self
+  restored.arrows[at].is_cut = false
+  @size_of(restored.alive()) - @size_of(@alive())
+}
+
 // The bytes that some thing of this kind frees.
 pub fn Model.total_of(self, kind: Int) -> Int {
   var freed = Set<Int>()

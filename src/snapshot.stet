@@ -37,6 +37,15 @@ pub type Snapshot {
   }
   claim are_indexed(@objects, @object_ids) and are_typed(@objects, @type_names, @type_ids)
   claim every link: Link { @cut_set.has(link) == @cuts.has(link) }
+  claim every cut in @cuts { can_be_cut(@objects, cut) }
+
+// Whether this is a root or a strong reference of the file.
+spec fn can_be_cut(objects: [Object], link: Link) -> Bool {
+  objects.get(link.source) is some(source)
+    and source.references.get(link.index) is some(reference)
+    and reference.target == link.target
+    and not reference.is_weak
+}
 
 // Whether each object but the program is found by its name. So no two have the same name.
 spec fn are_indexed(objects: [Object], ids: Map<Text, ObjectId>) -> Bool {
@@ -162,6 +171,9 @@ pub fn Snapshot.is_cut(self, link: Link) -> Bool {
 
 // Returns this snapshot with one more cut, unless it has that one already.
 pub fn Snapshot.cutting(take self, link: Link) -> Snapshot {
+  require @objects.get(link.source)?.references.get(link.index) is some(reference)
+    and reference.target == link.target
+    and not reference.is_weak
   claim result.objects == old @objects and result.type_names == old @type_names
   claim result.cuts == old @cuts + if (old @cuts).has(link) { [] } else { [link] }
 
@@ -172,6 +184,7 @@ pub fn Snapshot.cutting(take self, link: Link) -> Snapshot {
 pub fn Snapshot.restoring(take self, link: Link) -> Snapshot {
   claim result.objects == old @objects and result.type_names == old @type_names
   claim result.cuts == (old @cuts).filter(cut => cut != link)
+  claim never panics
 
   @cut_set.swap_remove(link)
   @cuts.retain(cut => cut != link)
