@@ -201,3 +201,8 @@ pub fn App.list_unreachable(edit self) {
   if @page.listing is :unreachable(_) { return }
   @visit(Page { listing: Frozen.of(listing.unreachable(@trial.analysis)) })
 }
+
+pub fn App.list_cuts(edit self) {
+  if @page.listing is :cuts(_) { return }
+  @visit(Page { listing: Frozen.of(listing.cuts(@trial.analysis)) })
+}

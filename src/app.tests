@@ -2,7 +2,8 @@
 import extra/term_ui as ui
 import extra/tui { Frame }
 import ./explorer {
-  Explorer, closed_tab, down, enter, escape, home, left, page_lines, right, tab, tidy, two_leaks,
+  Explorer, box_lines, closed_tab, down, enter, escape, home, left, page_lines, right, tab, tidy,
+  two_leaks,
 }
 
 fn second_line(frame: Frame) -> Text { page_lines(frame)[1] }
@@ -104,7 +105,7 @@ test "x does nothing in a list of objects or types, or on an empty tab" {
 test "? lists the keys of a trial" {
   var explorer = Explorer.new(two_leaks)
   screen = page_lines(explorer.press("?")).join("\n")
-  expect ["x Cut", "z Restore", "q Quit"].all(words => screen.contains(words))
+  expect ["x Cut", "z Restore", "c List the cuts", "q Quit"].all(words => screen.contains(words))
 }
 
 test "a level whose object is freed says that it's empty, and ← leads to the top" {
@@ -134,4 +135,61 @@ test "← follows the new holders, when they pass by the object that led into th
   expect second_line(explorer.press("{down}{down}{right}")) == "Held by TimerHeap timers"
   expect second_line(explorer.press(left)) == "Held by the roots"
   expect second_line(explorer.press(left)) == "Document doc"
+}
+
+test "the list of cuts says what each saves, and x and z restore them there" {
+  var explorer = Explorer.new(two_leaks)
+  expect rows(explorer.press("{cut_both_leaks}c"))
+    == ["captured listener doc 51,300", "target timer body 51,300"]
+  expect second_line(explorer.press("glistener{enter}x")) == "3 cuts free 51,310 bytes in 4 objects"
+  expect rows(explorer.press(escape))
+    == ["captured listener doc 0", "target timer body 51,300", "resize bus listener 10"]
+
+  var frame = explorer.press("{down}x")
+  expect second_line(frame) == "2 cuts free 10 bytes in 1 object"
+  expect selected_row(frame) == "resize bus listener 10"
+  expect rows(explorer.press("z")) == ["captured listener doc 0"]
+  frame = explorer.press("z")
+  expect page_lines(frame)[1..] == ["Cuts", "There are no cuts."]
+  expect explorer.press(each("z", "x", "i", "c")).runs() == frame.runs()
+  expect second_line(explorer.press(escape)) == "Document doc"
+}
+
+test "a cut is of one line, so a repeat of it still holds" {
+  var explorer = Explorer.new("object a 1 A\nobject b 2 B\nroot a\nroot a\nref a b f\nref a b f")
+  expect second_line(explorer.press("gb{enter}x")) == "1 cut frees 0 bytes in 0 objects"
+  expect second_line(explorer.press("x")) == "2 cuts free 2 bytes in 1 object"
+  expect second_line(explorer.press("ga{enter}xx")) == "4 cuts free 3 bytes in 2 objects"
+  expect rows(explorer.press(tab)) == ["cut (roots)", "cut (roots)"]
+  top = explorer.press(left + left)
+  expect rows(top).is_empty() and page_lines(top).has("Nothing is reachable.")
+  expect rows(explorer.press("t")).is_empty()
+  expect rows(explorer.press("c")) == ["f a b 0", "f a b 0", "root a 1", "root a 1"]
+}
+
+test "i shows a cut's name and both of its ends" {
+  var explorer = Explorer.new(two_leaks)
+  expect box_lines(explorer.press("gdoc{enter}x{home}xci"))?.join("|")
+    == "Reference|captured|From: Type|Closure|From: ID|listener|To: Type|Document|To: ID|doc"
+  expect box_lines(explorer.press("i{down}i"))?.join("|")
+    == "Reference|g_timers|From|root|To: Type|TimerHeap|To: ID|timers"
+}
+
+test "a narrow list of cuts loses the first ID, and then the second" {
+  (from, to) = ("0x00007f3a5c001000", "0x00007f3a5c002000")
+  text = "object {from} 1 A\nobject {to} 1000000 B\nroot {from}\nref {from} {to} sixteen_letters_"
+  width = each(40..=80)
+  var explorer = Explorer.new(text, (width, 10))
+  ids = if width >= 69 { "{from} {to} " } else if width >= 50 { "{to} " } else { "" }
+  expect selected_row(explorer.press("g{to}{enter}xc")) == "sixteen_letters_ {ids}1,000,000"
+}
+
+test "x, z and c are letters in a search or an ID" {
+  var explorer = Explorer.new(two_leaks, (40, 10))
+  frame = explorer.press("gdoc{enter}x/xzc")
+  expect page_lines(frame).has("Search: xzc")
+  expect second_line(frame) == "1 cut frees 0 bytes in 0 objects"
+  page = explorer.press(escape).runs()
+  _ = explorer.press("gxxzc")
+  expect explorer.state.dialog == :go_to("xxzc", false) and explorer.press(escape).runs() == page
 }

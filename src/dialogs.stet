@@ -5,7 +5,7 @@ import extra/tui { Run, Style }
 import ./analysis { Analysis }
 import ./app { App }
 import ./cells { without_tabs }
-import ./snapshot { ObjectId, Snapshot }
+import ./snapshot { Link, ObjectId, Snapshot, program }
 
 const keys: List<(Text, Text)> = [
   ("↑ ↓", "Select a row (also PgUp, PgDn, Home and End)"),
@@ -23,6 +23,7 @@ const keys: List<(Text, Text)> = [
   ("u", "List the unreachable objects"),
   ("x", "Cut the selected reference, or restore it"),
   ("z", "Restore the latest cut"),
+  ("c", "List the cuts, and what each one saves"),
   ("q", "Quit"),
 ]
 
@@ -62,22 +63,38 @@ fn selected_names(state: App, heap: Snapshot) -> List<Name> {
     return [Name { label: "Type", text: heap.type_names[type_id] }]
   }
 
+  if state.page.listing is :cuts(_) and state.selected_link() is some(cut) {
+    return cut_names(heap, cut)
+  }
+
   var names = if state.selected_object() is some(id) { object_names(heap, id) } else { [] }
   if state.page.listing is :object(open, _, links) {
     link = links.get(state.page.selected) else return object_names(heap, open)
-    reference = heap.objects[link.source].references[link.index]
-    if not reference.name.is_empty() {
-      names.push(Name { label: "Reference", text: reference.name })
-    }
+    names.append(reference_names(heap, link))
   }
 
   names
 }
 
-fn object_names(heap: Snapshot, id: ObjectId) -> List<Name> {
+fn cut_names(heap: Snapshot, cut: Link) -> List<Name> {
+  source: List<Name> = if cut.source == program {
+    [Name { label: "From", text: "root" }]
+  } else {
+    object_names(heap, cut.source, "From: ")
+  }
+
+  reference_names(heap, cut) + source + object_names(heap, cut.target, "To: ")
+}
+
+fn reference_names(heap: Snapshot, link: Link) -> List<Name> {
+  name = heap.objects[link.source].references[link.index].name
+  if name.is_empty() { [] } else { [Name { label: "Reference", text: name }] }
+}
+
+fn object_names(heap: Snapshot, id: ObjectId, prefix: Str = "") -> List<Name> {
   [
-    Name { label: "Type", text: heap.type_name_of(id) },
-    Name { label: "ID", text: heap.objects[id].name },
+    Name { label: "{prefix}Type", text: heap.type_name_of(id) },
+    Name { label: "{prefix}ID", text: heap.objects[id].name },
   ]
 }
 

@@ -4,8 +4,9 @@ import ./analysis { Analysis }
 import ./meaning {
   Route, are_links_from, are_links_to, holds, instance_count, instance_size, is_alive, is_chain,
   is_link, is_nearest_holder, is_ranked, is_strong_link, keeps_alive, leads_to, retained_size,
-  size_of, type_ranks_before, type_total,
+  saved_size, size_of, type_ranks_before, type_total,
 }
+import ./savings
 import ./snapshot { Link, ObjectId, Snapshot, TypeId, program }
 
 part proofs/listing
@@ -19,6 +20,7 @@ pub type Listing =
   | types(rows: List<TypeRow>)
   // One object, and the references on one of its tabs.
   | object(id: ObjectId, tab: Tab, rows: List<Link>)
+  | cuts(rows: List<CutRow>)
 
 // Which list a Listing is, without its rows.
 pub type Subject =
@@ -27,12 +29,15 @@ pub type Subject =
   | unreachable
   | types
   | object(ObjectId, Tab)
+  | cuts
 
 // What a row stands for, wherever cuts move it in its list.
 pub type Item = object(ObjectId) | type_id(TypeId) | link(Link)
 
 // The count and the own size are those of the type's reachable objects.
 pub data TypeRow { type_id: TypeId, count: Int = 0, own_size: Int = 0 }
+
+pub data CutRow { link: Link, saves: Int }
 
 pub table Tab | title: Str {
   chain       | "Shortest chain"
@@ -102,6 +107,7 @@ pub fn of(analysis: Analysis, subject: Subject, search: Str) -> Listing {
     :unreachable => unreachable(analysis)
     :types => types(analysis, search)
     :object(id, tab) => object(analysis, id, tab)
+    :cuts => cuts(analysis)
   }
 }
 
@@ -140,6 +146,16 @@ pub fn unreachable(analysis: Analysis) -> Listing {
     and every id in 1..heap.objects.size { rows.has(id) == not is_alive(heap, id) }
 
   :unreachable(ranked(analysis, id => not analysis.is_reachable(id)))
+}
+
+pub fn cuts(analysis: Analysis) -> Listing {
+  spec heap = analysis.heap
+  claim result is :cuts(rows) and rows.size == heap.cuts.size and every at, row in rows {
+    row.link == heap.cuts[at] and row.saves == saved_size(heap, row.link)
+  }
+
+  sizes = savings.of(analysis)
+  :cuts(List.filled_by(sizes.size, at => CutRow { link: analysis.heap.cuts[at], saves: sizes[at] }))
 }
 
 // Lists the types that have a reachable object, and whose names contain `search` in any case. Those
@@ -309,6 +325,7 @@ pub fn Listing.subject(self) -> Subject {
     :unreachable(_) => :unreachable
     :types(_) => :types
     :object(id, tab, _) => :object(id, tab)
+    :cuts(_) => :cuts
   }
 }
 
@@ -317,6 +334,7 @@ pub fn Listing.row_count(self) -> Size {
     :holdings(_, rows) | :instances(_, rows) | :unreachable(rows) => rows.size
     :types(rows) => rows.size
     :object(_, _, rows) => rows.size
+    :cuts(rows) => rows.size
   }
 }
 
@@ -329,6 +347,7 @@ pub fn Listing.object_at(self, row: Size) -> ObjectId? {
       id = tab.end_of(try rows.get(row))
       if id == program { none } else { id }
     }
+    :cuts(rows) => rows.get(row)?.link.target
   }
 }
 
@@ -349,6 +368,7 @@ pub fn Listing.item_at(self, row: Size) -> Item? {
     :holdings(_, rows) | :instances(_, rows) | :unreachable(rows) => :object(try rows.get(row))
     :types(rows) => :type_id(try rows.get(row)?.type_id)
     :object(_, _, rows) => :link(try rows.get(row))
+    :cuts(rows) => :link(try rows.get(row)?.link)
   }
 }
 

@@ -10,6 +10,9 @@ pub table Column | title: Str  | align: ui.Align {
   reference      | "Reference" | :left
   type_name      | "Type"      | :left
   id             | "ID"        | :left
+  source         | "From"      | :left
+  target         | "To"        | :left
+  saves          | "Saves"     | :right
   retained       | "Retained"  | :right
   share          | "Share"     | :right
   own            | "Own"       | :right
@@ -22,7 +25,7 @@ pub table Column | title: Str  | align: ui.Align {
 pub data Layout { columns: List<Column>, optional: List<Column> }
 
 // The most cells that each kind of value can take. They're for the whole snapshot, so that columns
-// don't come and go as the user scrolls or descends.
+// don't come and go as the user scrolls, descends or cuts.
 pub type Widths { total: Int, own: Int, count: Int, id: Int }
 
 pub fn Widths.of(analysis: Analysis) -> Widths {
@@ -48,8 +51,8 @@ fn Widths.needed_by(self, column: Column) -> Int {
   max(column.title.size, match column {
     :mark => 1
     :reference | :type_name => least_name_width
-    :id => min(@id, least_id_width)
-    :retained | :own_total => @total
+    :id | :source | :target => min(@id, least_id_width)
+    :retained | :own_total | :saves => @total
     :share => cells.share_width
     :own => @own
     :holds => @count + tui.display_width(cells.holds_mark)
@@ -74,13 +77,13 @@ fn fitting(layout: Layout, widths: Widths, room: Int) -> List<Column> {
 // The names share the room that's spare, but an ID takes no more of it than it uses.
 fn headings(columns: [Column], widths: Widths, room: Int) -> List<ui.TableColumn> {
   spare = max(room - widths.needed_by_all(columns), 0)
-  names = columns.count(column => column is :reference | :type_name | :id)
+  names = columns.count(column => column is :reference | :type_name | :id | :source | :target)
   columns.map(column => {
     width: ui.Length = match column {
       :reference | :type_name => :fill
-      :id => :at_most(widths.needed_by(:id) + spare / names)
+      :id | :source | :target => :at_most(widths.needed_by(column) + spare / names)
       :mark | :share => :fixed(widths.needed_by(column))
-      :retained | :own | :own_total | :holds | :objects => :fit
+      :retained | :own | :own_total | :holds | :objects | :saves => :fit
     }
 
     ui.TableColumn { title: column.title, width, align: column.align }

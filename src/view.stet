@@ -6,6 +6,7 @@ import extra/tui { Run, Style }
 import ./analysis { Analysis }
 import ./app { App }
 import ./cells { bytes_text, muted, objects_text }
+import ./cut_list
 import ./dialogs
 import ./object_lists
 import ./object_page
@@ -44,6 +45,7 @@ fn page(edit state: App, analysis: Analysis, widths: Widths, room: Room) {
     :unreachable(rows) => object_lists.unreachable(edit state, analysis, widths, room, rows)
     :types(rows) => type_list.show(edit state, analysis, widths, room, rows)
     :object(id, tab, rows) => object_page.show(edit state, analysis, widths, room, id, tab, rows)
+    :cuts(rows) => cut_list.show(edit state, analysis.heap, widths, room, rows)
   }
 }
 
@@ -102,6 +104,7 @@ fn handle_keys(edit state: App, analysis: Analysis) {
   search_help = if state.page.listing is :types(_) { "search" } else { "" }
   if ui.is_pressed(:char('/'), help: search_help) { state.search_types("") }
   if ui.is_pressed(:char('u')) { state.list_unreachable() }
+  if ui.is_pressed(:char('c')) { state.list_cuts() }
   if ui.is_pressed(:char('i')) { dialogs.open_names(edit state, analysis.heap) }
   if ui.is_pressed(:char('g')) { state.dialog = :go_to("", false) }
   if ui.is_pressed(:char('?'), help: "all keys") { state.dialog = :keys }

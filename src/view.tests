@@ -316,7 +316,7 @@ test "no keys or clicks move the selection off the list" (seed: u64, choices: Li
 }
 
 test "each page can be drawn at any size" (columns: u8, rows: u8, page: u8) {
-  keys = ["", right, enter, "\r\t", "t", "/e", "f", "u", "g", "?", "i"]
+  keys = ["", right, enter, "\r\t", "t", "/e", "f", "u", "g", "?", "i", "c", "\rx", "\rxc", "\rxci"]
   _ = frame_after([keys[page % keys.size]], size: (Int(columns), Int(rows)))
 }
 
