@@ -16,12 +16,16 @@ pub table Key | bytes: Str {
   filter      | "f"
   in_tree     | "s"
   garbage     | "u"
+  cut         | "x"
+  restore     | "z"
+  cuts        | "c"
 }
 
 // Going up the tree leaves this page at `top`, the object that the user came in by.
 data Visit { place: Place, selected: Int = 0, top: Int = 0 }
 
-pub type Walk { pub readonly pages: Pages, now: Visit, earlier: List<Visit> = [] }
+// An earlier visit has the row that was selected when it was left.
+pub type Walk { pub readonly pages: Pages, now: Visit, earlier: List<(Visit, Row?)> = [] }
 
 pub fn Walk.new(take pages: Pages) -> Walk { Walk { pages, now: Visit { place: :level(0) } } }
 
@@ -41,21 +45,50 @@ pub fn Walk.box_lines(self) -> List<Text>? {
   }
 
   if @now.place is :kinds(_) { return ["Type", "T{row.subject}"] }
+  if @now.place is :cuts and row.arrow is some(at) {
+    from = @pages.model.arrows[at].from
+    var lines: List<Text> = ["Reference", "r{at}"]
+    lines.append(if from == 0 { ["From", "root"] } else { @names_of(from, "From: ") })
+    return lines + @names_of(row.subject, "To: ")
+  }
+
   var lines = @names_of(row.subject)
   if row.arrow is some(at) { lines.append(["Reference", "r{at}"]) }
   lines
 }
 
-fn Walk.names_of(self, thing: Int) -> List<Text> {
-  if thing == 0 { [] } else { ["Type", "T{@pages.kind_of(thing)}", "ID", "o{thing}"] }
+fn Walk.names_of(self, thing: Int, end: Str = "") -> List<Text> {
+  if thing == 0 {
+    []
+  } else {
+    ["{end}Type", "T{@pages.kind_of(thing)}", "{end}ID", "o{thing}"]
+  }
 }
 
 fn Walk.visit(edit self, take next: Visit) {
-  if next.place != @now.place { @earlier.push(@now) }
+  if next.place != @now.place { @earlier.push((@now, @selected_row())) }
   @now = next
 }
 
-fn Walk.back(edit self) { @now = @earlier.pop() else return }
+fn Walk.back(edit self) {
+  (visit, row) = @earlier.pop() else return
+  @now = visit
+  @select_again(row)
+}
+
+fn Walk.select_again(edit self, before: Row?) {
+  rows = @pages.rows(@now.place)
+  same = rows.find_where(row => row.subject == before?.subject and row.arrow == before?.arrow)
+  @now.selected = same
+    else if @now.selected < rows.size { @now.selected } else { max(rows.size - 1, 0) }
+}
+
+fn Walk.toggle(edit self, at: Int) {
+  if @pages.model.arrows[at].is_weak { return }
+  row = @selected_row()
+  @pages = @pages.toggled(at)
+  @select_again(row)
+}
 
 fn Walk.selecting(self, place: Place, thing: Int) -> Visit {
   Visit { place, selected: @pages.rows(place).find_where(row => row.subject == thing) else 0 }
@@ -82,6 +115,9 @@ pub fn Walk.press(edit self, key: Key) {
     :tab => @next_side()
     :types => if @now.place is not :kinds(_) { @visit(Visit { place: :kinds(none) }) }
     :garbage => if @now.place is not :garbage { @visit(Visit { place: :garbage }) }
+    :cut => @toggle(@selected_row()?.arrow else return)
+    :restore => @toggle(@pages.cuts.last() else return)
+    :cuts => if @now.place is not :cuts { @visit(Visit { place: :cuts }) }
     :filter => if @selected_thing() is some(thing) and @pages.is_alive(thing) {
       @visit(@selecting(:kind(@pages.kind_of(thing)), thing))
     }
@@ -101,8 +137,9 @@ fn Walk.descend(edit self, thing: Int) {
 }
 
 fn Walk.go_up(edit self) {
-  if @now.place is :level(thing) and thing != @now.top and @pages.holder(thing) is some(holder) {
-    @now = Visit { ..@selecting(:level(holder), thing), top: @now.top }
+  if @now.place is :level(thing) and thing != @now.top {
+    top = if @pages.holders(thing).has(@now.top) { @now.top } else { 0 }
+    @now = Visit { ..@selecting(:level(@pages.holder(thing) else 0), thing), top }
   } else {
     @back()
   }

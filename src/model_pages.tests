@@ -9,7 +9,13 @@ pub table Side | title: Str {
   references   | "Refers to"
 }
 
-pub type Place = level(holder: Int) | kind(Int) | garbage | kinds(search: Text?) | thing(Int, Side)
+pub type Place =
+  | level(holder: Int)
+  | kind(Int)
+  | garbage
+  | kinds(search: Text?)
+  | thing(Int, Side)
+  | cuts
 
 pub fn Place.highlighted_tabs(self) -> List<Text> {
   if self is :thing(_, side) { [side.title] } else { [] }
@@ -19,13 +25,26 @@ pub fn Place.highlighted_tabs(self) -> List<Text> {
 pub data Row { subject: Int, line: Text, arrow: Int? = none }
 
 // `freed[n]` is what's freed without thing n. Thing 0 stands for the roots, and frees all that
-// lives.
-pub type Pages { pub readonly model: Model, freed: List<List<Int>> }
+// lives. `cuts` has the positions of the cut arrows, oldest first.
+pub type Pages {
+  pub readonly model: Model,
+  pub readonly cuts: List<Int> = [],
+  freed: List<List<Int>>,
+  alive_in_file: List<Int>,
+}
 
 pub fn Pages.of(model: Model) -> Pages {
-  alive = model.distances().keys().filter(thing => thing != 0)
+  alive = model.alive()
   freed = List.filled_by(model.things.size, at => model.freed_without(at + 1))
-  Pages { model, freed: [alive] + freed }
+  Pages { model, freed: [alive] + freed, alive_in_file: alive }
+}
+
+// The pages after the arrow at this position is cut, or restored.
+pub fn Pages.toggled(self, at: Int) -> Pages {
+  cuts = if @cuts.has(at) { @cuts.filter(cut => cut != at) } else { @cuts + [at] }
+  var model = copy @model
+  model.arrows[at].is_cut = cuts.has(at)
+  Pages { ..Pages.of(model), cuts, alive_in_file: @alive_in_file }
 }
 
 pub fn Pages.things(self) -> List<Int> { List.filled_by(@model.things.size, at => at + 1) }
@@ -37,11 +56,13 @@ fn Pages.own(self, thing: Int) -> Int { @model.things[thing - 1].size }
 fn Pages.retained(self, thing: Int) -> Int { @model.size_of(@freed[thing]) }
 fn Pages.garbage(self) -> List<Int> { @things().filter(thing => not @is_alive(thing)) }
 
+fn Pages.freed_by_cuts(self) -> List<Int> { @alive_in_file.filter(thing => not @is_alive(thing)) }
+
 fn Pages.alive_of(self, kind: Int) -> List<Int> {
   @things().filter(thing => @is_alive(thing) and @kind_of(thing) == kind)
 }
 
-fn Pages.holders(self, thing: Int) -> List<Int> {
+pub fn Pages.holders(self, thing: Int) -> List<Int> {
   @things().filter(other => other != thing and @freed[other].has(thing))
 }
 
@@ -70,14 +91,19 @@ fn Pages.sizes(self, thing: Int) -> Text {
 }
 
 fn Pages.trail(self, thing: Int) -> Text {
-  above = @holder(thing) else return "(roots)"
+  if thing == 0 { return "(roots)" }
+  above = @holder(thing) else return "T{@kind_of(thing)}"
   "{@trail(above)} › T{@kind_of(thing)}"
 }
 
 fn Pages.standing(self, thing: Int) -> Text {
+  if @freed_by_cuts().has(thing) { return "The cuts free it." }
   holder = @holder(thing) else return "It's unreachable, so it can be freed."
   if holder != 0 { return "Its nearest holder is {@name(holder)}." }
-  if @model.arrows.any(arrow => arrow.from == 0 and arrow.to == thing) { return "It's a root." }
+  if @model.arrows.any(arrow => arrow.from == 0 and arrow.to == thing and not arrow.is_cut) {
+    return "It's a root."
+  }
+
   "Several roots keep it alive, so no single object holds it."
 }
 
@@ -106,6 +132,7 @@ fn Pages.kind_rows(self, search: Str) -> List<Row> {
 
 fn Pages.arrow_word(self, at: Int) -> Text {
   arrow = @model.arrows[at]
+  if arrow.is_cut { return "cut" }
   if arrow.from == 0 { return "root" }
   if arrow.is_weak { "weak" } else if @is_alive(arrow.from) { "→" } else { "dead" }
 }
@@ -118,7 +145,7 @@ fn Pages.arrow_rows(self, thing: Int, side: Side) -> List<Row> {
     :references => all.filter(at => arrows[at].from == thing)
     :referrers => all
       .filter(at => arrows[at].to == thing)
-      .sorted_by(at => (@arrow_word(at) is "weak" | "dead", arrows[at].from))
+      .sorted_by(at => (@arrow_word(at) is "weak" | "dead" | "cut", arrows[at].from))
   }
 
   listed.map(at => {
@@ -127,6 +154,13 @@ fn Pages.arrow_rows(self, thing: Int, side: Side) -> List<Row> {
     end = if other == 0 { "(roots)" } else { "{@name(other)} {@retained(other).with_commas()}" }
     Row { subject: other, line: "{mark}{@arrow_word(at)} r{at} {end}", arrow: at }
   })
+}
+
+fn Pages.cut_row(self, at: Int) -> Row {
+  arrow = @model.arrows[at]
+  from = if arrow.from == 0 { "root" } else { "o{arrow.from}" }
+  line = "r{at} {from} o{arrow.to} {@model.saved_by(at).with_commas()}"
+  Row { subject: arrow.to, line, arrow: at }
 }
 
 pub fn Pages.rows(self, place: Place) -> List<Row> {
@@ -143,6 +177,7 @@ pub fn Pages.rows(self, place: Place) -> List<Row> {
     })
     :kinds(search) => @kind_rows(search else "")
     :thing(thing, side) => @arrow_rows(thing, side)
+    :cuts => @cuts.map(at => @cut_row(at))
   }
 }
 
@@ -154,10 +189,17 @@ fn Pages.summary(self) -> Text {
   "What Holds This Memory {totals}"
 }
 
+fn Pages.cut_lines(self) -> List<Text> {
+  if @cuts.is_empty() { return [] }
+  verb = if @cuts.size == 1 { "frees" } else { "free" }
+  bytes = counted(@model.size_of(@freed_by_cuts()), "byte")
+  ["{counted(@cuts.size, "cut")} {verb} {bytes} in {counted(@freed_by_cuts().size, "object")}"]
+}
+
 const thing_headings = "Retained Share Own Holds Type ID"
 
 // All the lines of a screen but the last, which is the help.
-pub fn Pages.lines(self, place: Place) -> List<Text> { [@summary()] + @panel(place) }
+pub fn Pages.lines(self, place: Place) -> List<Text> { [@summary()] + @cut_lines() + @panel(place) }
 
 fn Pages.panel(self, place: Place) -> List<Text> {
   rows = @rows(place).map(row => row.line)
@@ -170,7 +212,9 @@ fn Pages.panel(self, place: Place) -> List<Text> {
       thing_headings,
     ]
     :level(holder) => {
-      lines = ["Held by {@name(holder)}", @trail(holder), @sizes(holder), thing_headings]
+      lines = ["Held by {@name(holder)}", @trail(holder), @sizes(holder)]
+      if rows.is_empty() { lines.push("It holds nothing.") }
+      lines.push(thing_headings)
     }
     :kind(kind) => {
       total = counted(@model.total_of(kind), "byte")
@@ -178,8 +222,9 @@ fn Pages.panel(self, place: Place) -> List<Text> {
         "Type T{kind}",
         "It has {counted(rows.size, "object")}, and a total of {total} retained.",
         "An object marked ↳ is held by another of this type, and is counted with it.",
-        thing_headings,
       ]
+      if rows.is_empty() { lines.push("No object of this type is reachable.") }
+      lines.push(thing_headings)
     }
     :garbage => {
       total = counted(@model.size_of(@garbage()), "byte")
@@ -204,6 +249,12 @@ fn Pages.panel(self, place: Place) -> List<Text> {
 
       lines.push("Retained Share Own Objects Type")
     }
+    :cuts if rows.is_empty() => lines = ["Cuts", "There are no cuts."]
+    :cuts => lines = [
+      "Cuts",
+      "A cut saves the bytes that would come back if it alone were restored.",
+      "Reference From To Saves",
+    ]
     :thing(thing, side) => {
       lines = [@name(thing), @sizes(thing), @standing(thing)]
       lines.push("Shortest chain Referenced by Refers to")

@@ -1,7 +1,7 @@
 // Compares whole screens with the model's pages, on made-up snapshots.
 import random
 import extra/term_ui as ui
-import ./explorer { Explorer, box_lines, highlighted_tabs, page_lines, tidy }
+import ./explorer { Explorer, box_lines, down, highlighted_tabs, page_lines, tidy }
 import ./model { Model }
 import ./model_keys { Key, Walk }
 import ./model_pages { Pages }
@@ -18,11 +18,11 @@ table size_limit(sizes: Sizes) -> Int {
   :varied     => 1000
 }
 
-test "every page is the model's" (seed: u64, sizes: Sizes) {
-  pages = Pages.of(Model.random(seed, max_things, size_limit(sizes)))
-  var explorer = Explorer.new(pages.model.text(), screen_size)
+// This starts from the top of the tree.
+fn expect_every_page(take explorer: Explorer, pages: Pages) {
   expect page_lines(explorer.press("")) == pages.lines(:level(0))
   expect page_lines(explorer.press("u")) == pages.lines(:garbage)
+  expect page_lines(explorer.press("c")) == pages.lines(:cuts)
   expect page_lines(explorer.press("t")) == pages.lines(:kinds(none))
   for thing in pages.things() {
     expect page_lines(explorer.press("go{thing}\r")) == pages.lines(:thing(thing, :chain))
@@ -35,6 +35,42 @@ test "every page is the model's" (seed: u64, sizes: Sizes) {
   }
 }
 
+test "every page is the model's" (seed: u64, sizes: Sizes) {
+  pages = Pages.of(Model.random(seed, max_things, size_limit(sizes)))
+  expect_every_page(Explorer.new(pages.model.text(), screen_size), pages)
+}
+
+// Presses x on some of the arrows, under "Referenced by".
+fn cut_some(edit explorer: Explorer, edit pages: Pages, edit rng: random.Rng) {
+  for _ in 0..=rng.below(6) {
+    at = rng.below(pages.model.arrows.size)
+    arrow = pages.model.arrows[at]
+    row = pages.rows(:thing(arrow.to, :referrers)).find_where(row => row.arrow == at)
+      else panic("every arrow is listed")
+    _ = explorer.press("go{arrow.to}\r\t{down.repeat(row)}x\x1b")
+    if not arrow.is_weak { pages = pages.toggled(at) }
+  }
+}
+
+test "with any cuts, every page is the model's" (seed: u64, sizes: Sizes) {
+  var pages = Pages.of(Model.random(seed, max_things, size_limit(sizes)))
+  var explorer = Explorer.new(pages.model.text(), screen_size), rng = random.new(~seed)
+  cut_some(edit explorer, edit pages, edit rng)
+  expect_every_page(explorer, pages)
+}
+
+test "once the cuts are restored in any order, every page is as it was" (seed: u64, sizes: Sizes) {
+  before = Pages.of(Model.random(seed, max_things, size_limit(sizes)))
+  var explorer = Explorer.new(before.model.text(), screen_size), rng = random.new(~seed)
+  var pages = copy before
+  cut_some(edit explorer, edit pages, edit rng)
+  for count in reverse 1..=pages.cuts.size {
+    _ = explorer.press("c{down.repeat(rng.below(count))}x\x1b")
+  }
+
+  expect_every_page(explorer, before)
+}
+
 test "a search lists the model's types" (seed: u64, sizes: Sizes) {
   pages = Pages.of(Model.random(seed, max_things, size_limit(sizes)))
   var explorer = Explorer.new(pages.model.text(), screen_size)
@@ -45,10 +81,9 @@ test "a search lists the model's types" (seed: u64, sizes: Sizes) {
 }
 
 // The keys come from the seed, since a generated list is usually too short to get deep in the tree.
-test "after any keys, the page and the selected row are the model's" (seed: u64, sizes: Sizes) {
+fn expect_the_models_walk(seed: u64, sizes: Sizes, keys: [Key]) {
   var walk = Walk.new(Pages.of(Model.random(seed, max_things, size_limit(sizes))))
   var explorer = Explorer.new(walk.pages.model.text(), screen_size), rng = random.new(~seed)
-  keys = Key.all[..] + [Key.right, :right, :left, :left]
   for _ in 0..80 {
     var typed = ""
     if rng.below(16) == 0 {
@@ -72,11 +107,21 @@ test "after any keys, the page and the selected row are the model's" (seed: u64,
   }
 }
 
+test "after any keys, the page and the selected row are the model's" (seed: u64, sizes: Sizes) {
+  keys = Key.all.filter(key => key is not :cut | :restore | :cuts)
+  expect_the_models_walk(seed, sizes, keys + [Key.right, :right, :left, :left])
+}
+
+test "so they are when the keys cut and restore too" (seed: u64, sizes: Sizes) {
+  often = [Key.cut, :cut, :cut, :enter, :home, :right, :right, :left, :left, :escape]
+  expect_the_models_walk(seed, sizes, Key.all[..] + often)
+}
+
 test "from 40 by 10 up, the selected row is shown after any keys and resizes" (seed: u64) {
   var rng = random.new(~seed)
   text = Model.random(seed, max_things, Int(10).pow(rng.below(18))).text()
   var short = Explorer.new(text, (40, 10)), tall = Explorer.new(text, (40, screen_size.1))
-  keys = Key.all.map(key => key.bytes) + ["/"]
+  keys = Key.all.map(key => key.bytes) + ["/", "\rx"]
   for _ in 0..40 {
     if rng.below(8) == 0 {
       width = 40 + rng.below(50)
