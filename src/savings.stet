@@ -86,12 +86,15 @@ fn visiting_order(analysis: Analysis) -> List<u32> {
     }
   })
 
+  // allow(slow-guard): it checks each start once, before a whole search.
   is_saved = garbage.reached(starts)
   components = garbage.strongly_connected_components()
   labels = components.labels
   outward = components.order.filter(id => is_saved[id]).reversed()
   var leaders = outward.map(id => Int(id)), is_listed = List.filled(objects.size, false)
   leaders.dedup_by(id => labels[id])
+
+  // allow(slow-guard): it checks each leader once, before a whole search.
   inward = garbage.reversed()
     .mark_reached(edit is_listed, leaders, (from, to) => labels[from] == labels[to])
 

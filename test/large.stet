@@ -30,5 +30,11 @@ fn main() {
   program.press("\x1b[Fs", "Held by Task task499998")
   program.press("gshape\r\t\x1b[F", "task499999")
   program.press("u", "0 bytes in 0 objects")
+  program.press("gtask250000\rx", "1 cut frees 2,500,000 bytes in 250,000 objects")
+  program.press("gtask0\rx", "2 cuts free 5,000,000 bytes in 500,001 objects")
+  program.press("gregistry\rx", "3 cuts free 5,500,000 bytes in 1,000,002 objects")
+  program.press("c", "2,750,000")
+  program.press("x", "2 cuts free 5,500,000 bytes in 1,000,002 objects")
+  program.press("z", "1 cut frees 5,000,000 bytes in 500,001 objects")
   _ = program.quit()
 }

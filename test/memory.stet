@@ -1,4 +1,4 @@
-// Browses long lists in the built program, and compares its peak memory with that after loading.
+// Browses long lists and repeats cuts in the built program, and checks that its peak memory holds.
 import ./driver { Driver }
 
 const right = "\x1b[C"
@@ -10,17 +10,21 @@ fn load(snapshot: Str) -> Driver {
   program
 }
 
-fn quit_and_check(take program: Driver, snapshot: Str, pages: Str) {
-  browsed = program.quit() else panic("the peak after browsing isn't known")
-  loaded = load(snapshot).quit() else panic("the peak after loading isn't known")
-  if browsed > loaded + loaded / 4 {
-    panic("{pages} took the peak from {loaded >> 20} MiB to {browsed >> 20} MiB")
+fn quit_and_check(take program: Driver, take baseline: Driver, work: Str) {
+  after = program.quit() else panic("the peak after {work} isn't known")
+  before = baseline.quit() else panic("the peak before {work} isn't known")
+  if after > before + before / 4 {
+    panic("{work} took the peak from {before >> 20} MiB to {after >> 20} MiB")
   }
 }
 
-fn alternate_between_two_lists() {
-  var snapshot = "object top 1 Top\nroot top\n"
+fn a_million_under_one_root() -> Text {
+  var snapshot = "object top 8 Top\nroot top\n"
   for at in 0..1_000_000 { snapshot.add("object n{at} 8 Node\nref top n{at}\n") }
+  snapshot
+}
+
+fn alternate_between_two_lists(snapshot: Str) {
   var program = load(snapshot)
   program.press(right, "Held by Top top")
   for _ in 0..50 {
@@ -33,7 +37,7 @@ fn alternate_between_two_lists() {
     program.press(escape, "Held by Top top")
   }
 
-  quit_and_check(program, snapshot, "f and s")
+  quit_and_check(program, load(snapshot), "f and s")
 }
 
 // Every list here is long enough that keeping the rows of any one of them would pass the limit.
@@ -56,10 +60,24 @@ fn leave_every_kind_of_list() {
     program.press("/\r", "Type Hub")
   }
 
-  quit_and_check(program, snapshot, "every kind of list")
+  quit_and_check(program, load(snapshot), "every kind of list")
+}
+
+fn cut_and_restore(snapshot: Str, times: Int) -> Driver {
+  var program = load(snapshot)
+  program.press("\r", "It's a root.")
+  for _ in 0..times {
+    program.press("x", "1 cut frees 8,000,008 bytes in 1,000,001 objects")
+    program.press("", "The cuts free it.")
+    program.press("z", "It retains 8,000,008 bytes")
+  }
+
+  program
 }
 
 fn main() {
   leave_every_kind_of_list()
-  alternate_between_two_lists()
+  million = a_million_under_one_root()
+  alternate_between_two_lists(million)
+  quit_and_check(cut_and_restore(million, 11), cut_and_restore(million, 1), "x and z")
 }
