@@ -1,6 +1,6 @@
 // What "alive" and "holds" mean, in the terms of SPEC.md. Only claims use these definitions, and
 // they call none of the code that they judge.
-import ./snapshot { Link, ObjectId, Snapshot, program }
+import ./snapshot { Link, ObjectId, Reference, Snapshot, program }
 
 // Some objects in order, of any length.
 pub spec data Route { objects: List<Int> }
@@ -137,6 +137,21 @@ pub spec fn unreachable_size(heap: Snapshot) -> Int {
 
 // ## What cuts free
 
+// Whether `loaded` is what a file without the cut lines gives: the same objects, no cuts, and just
+// the references that aren't cut in `heap`.
+pub spec fn lacks_what_is_cut(heap: Snapshot, loaded: Snapshot) -> Bool {
+  loaded.cuts.is_empty()
+    and loaded.objects.size == heap.objects.size
+    and every source, object in heap.objects {
+      spec same = loaded.objects[source]
+      same.size == object.size and same.type_id == object.type_id and every reference: Reference {
+        same.references.has(reference) == any index, kept in object.references {
+          kept == reference and not heap.cuts.has(Link { source, index, target: kept.target })
+        }
+      }
+    }
+}
+
 // `heap` is `file` with some cuts.
 pub spec fn is_freed(file: Snapshot, heap: Snapshot, id: Int) -> Bool {
   is_alive(file, id) and not is_alive(heap, id)
@@ -242,4 +257,71 @@ pub proof fn weak_references_alone_keep_nothing_alive(heap: Snapshot, id: Int) {
   }
 
   claim not is_alive(heap, id)
+}
+
+pub proof fn cuts_only_free(file: Snapshot, heap: Snapshot) {
+  require file.cuts.is_empty(), heap.objects == file.objects
+  claim retained_size(heap, program) == retained_size(file, program) - freed_size(file, heap)
+  claim retained_count(heap, program) == retained_count(file, program) - freed_count(file, heap)
+
+  prove every id in 0..file.objects.size {
+    if is_alive(heap, id) { is_alive(file, id) }
+  }
+
+  start = Route { objects: [program] }
+  prove leads_to(heap, start.objects, program)
+  every_byte_is_reachable_or_unreachable(file)
+  every_byte_is_reachable_or_unreachable(heap)
+}
+
+pub proof fn a_cut_is_as_good_as_a_missing_line(
+  heap: Snapshot,
+  loaded: Snapshot,
+  id: Int,
+  other: Int,
+  type_id: Int,
+) {
+  require lacks_what_is_cut(heap, loaded)
+  claim every route: Route {
+    leads_to(heap, route.objects, id) == leads_to(loaded, route.objects, id)
+  }
+
+  claim retained_size(heap, id) == retained_size(loaded, id)
+  claim retained_count(heap, id) == retained_count(loaded, id)
+  claim is_nearest_holder(heap, other, id) == is_nearest_holder(loaded, other, id)
+  claim type_total(heap, type_id) == type_total(loaded, type_id)
+
+  count = heap.objects.size
+  same_routes(heap, loaded, id)
+  same_routes(heap, loaded, other)
+  prove every end in 0..count {
+    every route: Route {
+      leads_to(heap, route.objects, end) == leads_to(loaded, route.objects, end)
+    }
+  } by {
+    same_routes(heap, loaded, end)
+  }
+
+  prove every end in 0..count {
+    is_alive(heap, end) == is_alive(loaded, end)
+      and holds(heap, id, end) == holds(loaded, id, end)
+      and size_of(heap, end) == size_of(loaded, end)
+  }
+
+  prove every end in 0..count {
+    is_held_by_type(heap, type_id, end) == is_held_by_type(loaded, type_id, end)
+  }
+}
+
+proof fn same_routes(heap: Snapshot, loaded: Snapshot, id: Int) {
+  require lacks_what_is_cut(heap, loaded)
+  claim every route: Route {
+    leads_to(heap, route.objects, id) == leads_to(loaded, route.objects, id)
+  }
+
+  prove every source in 0..heap.objects.size {
+    every target in 0..heap.objects.size {
+      refers_strongly(heap, source, target) == refers_strongly(loaded, source, target)
+    }
+  }
 }

@@ -4,8 +4,10 @@
 // search serves a batch of cuts, which have a bit each.
 import graph { Graph }
 import ./analysis { Analysis }
-import ./meaning { is_alive, is_saved_by, refers_strongly, saved_size }
-import ./snapshot { Link, ObjectId }
+import ./meaning { Route, is_alive, is_saved_by, leads_to, refers_strongly, saved_size, size_of }
+import ./snapshot { Link, ObjectId, Snapshot }
+
+part proofs/savings
 
 const batch_size = 64
 
@@ -19,14 +21,28 @@ pub fn of(analysis: Analysis) -> List<Int> {
   order = visiting_order(analysis)
   var sizes = List<Int>()
   while sizes.size < cuts.size {
-    batch = cuts[sizes.size..].first_items(batch_size)
-    shares = shares_of(analysis, search(analysis, batch, order))
-    for bit in 0..batch.size {
-      sizes.push(shares.sum(share => if ((share.mask >> bit) & 1) == 1 { share.size } else { 0 }))
-    }
+    invariant sizes.size <= cuts.size
+    invariant every at, size in sizes { size == saved_size(heap, cuts[at]) }
+
+    sizes.append(of_batch(analysis, cuts[sizes.size..].first_items(batch_size), order))
   }
 
   sizes
+}
+
+fn of_batch(analysis: Analysis, batch: [Link], order: [u32]) -> List<Int> {
+  spec heap = analysis.heap
+  proved require batch.size <= batch_size, every cut in batch { heap.cuts.has(cut) }
+  claim result.size == batch.size
+  claim every at, size in result { size == saved_size(heap, batch[at]) }
+
+  masks = search(analysis, batch, order)
+  shares = shares_of(analysis, masks)
+  prove every bit, cut in batch {
+    marked_size(heap, masks, bit, masks.size) == saved_size(heap, cut)
+  }
+
+  List.filled_by(batch.size, bit => total_with_bit(shares, bit))
 }
 
 // Only a cut that leads out of what's reachable can save anything.
@@ -36,6 +52,8 @@ fn leads_out(analysis: Analysis, cut: Link) -> Bool {
 
 // Returns the unreachable object that this reference would keep alive, if its source were.
 fn revived_by(analysis: Analysis, source: ObjectId, index: Size) -> ObjectId? {
+  require source < analysis.heap.objects.size, index < analysis.heap.objects[source].references.size
+
   reference = analysis.heap.objects[source].references[index]
   target = reference.target
   if reference.is_weak or analysis.is_reachable(target) { return none }
@@ -47,26 +65,85 @@ type Search { masks: List<u64>, passed: List<u64> }
 
 // Returns a mask for each object, of the cuts that save it.
 fn search(analysis: Analysis, batch: [Link], order: [u32]) -> List<u64> {
+  spec heap = analysis.heap
+  proved require batch.size <= batch_size, every cut in batch { heap.cuts.has(cut) }
+  claim result.size == heap.objects.size
+  claim every bit, cut in batch {
+    every id, mask in result { has_bit(mask, bit) == is_saved_by(heap, cut, id) }
+  }
+
   count = analysis.heap.objects.size
   var found = Search { masks: List.filled(count, 0), passed: List.filled(count, 0) }
+  proof zero_has_no_bits()
   for bit, cut in batch {
-    if leads_out(analysis, cut) { found.masks[cut.target] |= u64(1) << bit }
+    invariant found.masks.size == count
+    invariant every id, mask in found.masks { all_save(heap, batch, mask, id) }
+    invariant every done in 0..bit { is_started(heap, found.masks, batch[done], done) }
+
+    if not leads_out(analysis, cut) { continue }
+    proof cut_saves_its_target(heap, cut)
+    proof set_bit_if(found.masks[cut.target], bit, true)
+    found.masks[cut.target] |= u64(1) << bit
   }
 
   // One round is enough. Checking that keeps the answer from resting on the order, which is only
   // tested.
   while found.passed != found.masks {
-    for id in order { found.pass_on(analysis, id) }
+    invariant found.is_under_way(heap, batch)
+
+    for id in order {
+      invariant found.is_under_way(heap, batch)
+
+      prove every target in 0..count {
+        if refers_strongly(heap, id, target) and not is_alive(heap, target) {
+          all_save(heap, batch, found.masks[id], target)
+        }
+      } by {
+        saving_spreads(heap, batch, id, target)
+      }
+
+      if found.passed[id] != found.masks[id] { found.pass_on(analysis, id) }
+    }
+  }
+
+  prove every bit, cut in batch {
+    every id, mask in found.masks { has_bit(mask, bit) == is_saved_by(heap, cut, id) }
+  } by {
+    all_that_is_saved_is_marked(heap, found.masks, cut, bit)
   }
 
   found.masks
 }
 
 fn Search.pass_on(edit self, analysis: Analysis, source: ObjectId) {
+  spec heap = analysis.heap
+  require @masks.size == analysis.heap.objects.size,
+    @passed.size == @masks.size,
+    source < @masks.size
+  claim @passed == (old @passed).with_item_at(source, (old @masks)[source])
+  claim @masks.size == heap.objects.size and every id, after in @masks {
+    every bit in 0..batch_size {
+      has_bit(after, bit)
+        == (has_bit((old @masks)[id], bit)
+          or (has_bit((old @masks)[source], bit)
+            and refers_strongly(heap, source, id)
+            and not is_alive(heap, id)))
+    }
+  }
+
   mask = @masks[source]
-  if @passed[source] == mask { return }
   for index in 0..analysis.heap.objects[source].references.size {
-    if revived_by(analysis, source, index) is some(target) { @masks[target] |= mask }
+    invariant @masks.size == heap.objects.size and every id, after in @masks {
+      every bit in 0..batch_size {
+        has_bit(after, bit)
+          == (has_bit((old @masks)[id], bit)
+            or (has_bit(mask, bit) and revives(heap, source, index, id)))
+      }
+    }
+
+    target = revived_by(analysis, source, index) else continue
+    proof masks_join(@masks[target], mask)
+    @masks[target] |= mask
   }
 
   @passed[source] = mask
@@ -108,12 +185,29 @@ data Share { mask: u64, size: Int }
 
 // Joins neighbors that have the same mask, which usually leaves few shares to add up for each cut.
 fn shares_of(analysis: Analysis, masks: [u64]) -> List<Share> {
+  spec heap = analysis.heap
+  claim every bit in 0..batch_size {
+    shared_size(result, bit) == marked_size(heap, masks, bit, masks.size)
+  }
+
   var shares = List<Share>(), last = Share { mask: 0, size: 0 }
   for id, mask in masks {
+    invariant every bit in 0..batch_size {
+      shared_size(shares, bit) + (if has_bit(last.mask, bit) { last.size } else { 0 })
+        == marked_size(heap, masks, bit, id)
+    }
+
     if mask == 0 { continue }
     if mask != last.mask { shares.push(replace(edit last, Share { mask, size: 0 })) }
     last.size += analysis.heap.objects[id].size
   }
 
   shares + [last]
+}
+
+fn total_with_bit(shares: [Share], bit: Size) -> Int {
+  require bit < batch_size
+  claim result == shared_size(shares, bit)
+
+  shares.sum(share => if ((share.mask >> bit) & 1) == 1 { share.size } else { 0 })
 }

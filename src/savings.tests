@@ -55,7 +55,8 @@ test "one round passes every bit on, whatever the cycles" (seed: u64) {
   var model = Model.random(seed, max_things: 63)
   analysis = cut_some(edit model, seed)
   order = visiting_order(analysis)
-  var found = Search { masks: List.filled(64, 0), passed: List.filled(64, 0) }
+  count = analysis.heap.objects.size
+  var found = Search { masks: List.filled(count, 0), passed: List.filled(count, 0) }
   for id in order { found.masks[id] = u64(1) << id }
   for id in order { found.pass_on(analysis, id) }
   expect found.passed == found.masks

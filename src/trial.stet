@@ -57,11 +57,19 @@ pub fn Trial.frees(self, id: ObjectId) -> Bool {
 pub fn Trial.freed_size(self) -> Int {
   claim result == meaning.freed_size(@file, @analysis.heap)
 
+  proof meaning.cuts_only_free(@file, @analysis.heap)
   @size_before - @analysis.retained(program)
 }
 
 pub fn Trial.freed_count(self) -> Int {
   claim result == meaning.freed_count(@file, @analysis.heap)
 
+  proof meaning.cuts_only_free(@file, @analysis.heap)
   @count_before - @analysis.retained_count(program)
+}
+
+// So the figures are the file's again, in whatever order the cuts were made and restored.
+pub proof fn restoring_every_cut_gives_the_file(trial: Trial) {
+  require trial.analysis.heap.cuts.is_empty()
+  claim meaning.lacks_what_is_cut(trial.analysis.heap, trial.file)
 }
