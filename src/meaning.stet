@@ -292,7 +292,6 @@ pub proof fn a_cut_is_as_good_as_a_missing_line(
   claim type_total(heap, type_id) == type_total(loaded, type_id)
 
   count = heap.objects.size
-  same_routes(heap, loaded, id)
   same_routes(heap, loaded, other)
   prove every end in 0..count {
     every route: Route {

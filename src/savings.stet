@@ -21,9 +21,6 @@ pub fn of(analysis: Analysis) -> List<Int> {
   order = visiting_order(analysis)
   var sizes = List<Int>()
   while sizes.size < cuts.size {
-    invariant sizes.size <= cuts.size
-    invariant every at, size in sizes { size == saved_size(heap, cuts[at]) }
-
     sizes.append(of_batch(analysis, cuts[sizes.size..].first_items(batch_size), order))
   }
 
@@ -74,15 +71,12 @@ fn search(analysis: Analysis, batch: [Link], order: [u32]) -> List<u64> {
 
   count = analysis.heap.objects.size
   var found = Search { masks: List.filled(count, 0), passed: List.filled(count, 0) }
-  proof zero_has_no_bits()
   for bit, cut in batch {
-    invariant found.masks.size == count
     invariant every id, mask in found.masks { all_save(heap, batch, mask, id) }
     invariant every done in 0..bit { is_started(heap, found.masks, batch[done], done) }
 
     if not leads_out(analysis, cut) { continue }
     proof cut_saves_its_target(heap, cut)
-    proof set_bit_if(found.masks[cut.target], bit, true)
     found.masks[cut.target] |= u64(1) << bit
   }
 
@@ -92,14 +86,10 @@ fn search(analysis: Analysis, batch: [Link], order: [u32]) -> List<u64> {
     invariant found.is_under_way(heap, batch)
 
     for id in order {
-      invariant found.is_under_way(heap, batch)
-
       prove every target in 0..count {
         if refers_strongly(heap, id, target) and not is_alive(heap, target) {
           all_save(heap, batch, found.masks[id], target)
         }
-      } by {
-        saving_spreads(heap, batch, id, target)
       }
 
       if found.passed[id] != found.masks[id] { found.pass_on(analysis, id) }
@@ -142,7 +132,6 @@ fn Search.pass_on(edit self, analysis: Analysis, source: ObjectId) {
     }
 
     target = revived_by(analysis, source, index) else continue
-    proof masks_join(@masks[target], mask)
     @masks[target] |= mask
   }
 

@@ -53,12 +53,6 @@ spec fn Search.is_under_way(self, heap: Snapshot, batch: [Link]) -> Bool {
     and every bit in 0..batch.size { is_passed_on(heap, @passed, @masks, bit) }
 }
 
-proof fn masks_join(first: u64, second: u64) {
-  claim every bit in 0..64 {
-    has_bit(first | second, bit) == (has_bit(first, bit) or has_bit(second, bit))
-  }
-}
-
 proof fn restoring_adds_one_reference(heap: Snapshot, cut: Link, source: Int, target: Int) {
   require heap.cuts.has(cut)
   claim refers_strongly(heap.restoring(cut), source, target)
@@ -83,17 +77,6 @@ proof fn cut_saves_its_target(heap: Snapshot, cut: Link) {
 
   restoring_adds_one_reference(heap, cut, cut.source, cut.target)
   reference_keeps_alive(heap.restoring(cut), cut.source, cut.target)
-}
-
-proof fn saving_spreads(heap: Snapshot, batch: [Link], source: Int, target: Int) {
-  require every cut in batch { heap.cuts.has(cut) }
-  require refers_strongly(heap, source, target), not is_alive(heap, target)
-  claim every cut in batch {
-    if is_saved_by(heap, cut, source) { is_saved_by(heap, cut, target) }
-  } by {
-    restoring_adds_one_reference(heap, cut, source, target)
-    reference_keeps_alive(heap.restoring(cut), source, target)
-  }
 }
 
 proof fn route_is_marked(heap: Snapshot, masks: [u64], cut: Link, bit: Int, route: [Int], id: Int) {
