@@ -38,6 +38,9 @@ that they only share, so removing all of them can free more than the total.
 | f, s | Filter by the selected object's type, or show that object in the tree |
 | g | Go to an object by its ID |
 | u | List the unreachable objects |
+| x | On an open object or in the list of cuts, cut the selected root or reference, or restore it |
+| z | Restore the latest cut |
+| c | List the cuts, and what each one saves |
 | ?, q | List the keys, or quit |
 
 During a search, ↑ ↓ PgUp PgDn, Enter and Esc work as above, and the other keys edit its text.
@@ -47,6 +50,35 @@ has all of it. ↑ ↓ PgUp PgDn scroll the box, and Esc or `i` closes it.
 
 The terminal needs at least 40 columns by 10 rows. From that size up, every list shows its selected
 row, and legends, separators and sentences give way to it.
+
+## Trying a fix
+The document in examples/two-leaks.txt leaks in two ways. Press `g`, type `doc` and press Enter. Its
+chain ends in a listener's reference, `captured`. Press `x` to cut that, and the other leak shows:
+
+    1 cut frees 0 bytes in 0 objects
+    Its nearest holder is Element body.
+      Reference       Type        ID      Retained
+    ◆ root g_timers   TimerHeap   timers    51,520
+    ◆ → [0]           Closure     timer     51,320
+    ◆ → target        Element     body      51,300
+      → owner         Document    doc        1,000
+
+`target` is selected now. Press `x` again, and the page says "The cuts free it." `c` lists the cuts:
+
+    2 cuts free 51,300 bytes in 3 objects
+    Reference   From       To      Saves
+    captured    listener   doc    51,300
+    target      timer      body   51,300
+
+A cut *saves* the bytes that would be reachable again if it alone were restored. So both of these
+fixes are needed, and one that saves 0 can be skipped if you make all the others. In that list, `x`
+restores a cut, `i` shows both of its ends, and the other keys act on the object that it leads to.
+
+While there are cuts, every figure and chain is that of the file without those lines. A cut is of one
+line, so a repeat of it still holds, and a weak reference can't be cut. What's cut stays under
+"Referenced by" and "Refers to", marked `cut`. The selection stays on the same object, type or
+reference, or if that's gone, at the same position. Esc restores no cut. The file is never changed,
+and the cuts end when you quit.
 
 ## Snapshots
 A snapshot is UTF-8 text, whose lines end in LF or CR LF. They may come in any order, and blank ones
@@ -67,7 +99,9 @@ No last line is required, so a file that's cut short may load and mislead. The e
 lines load, and call its 13 MiB leak unreachable.
 
 Three million objects with nine million references took 14 seconds and 1.5 GB to load, and then no
-key took more than a second.
+key for browsing took more than a second. A cut or a restore repeats the analysis, which took a third
+of the time of loading, and the peak then stayed at 2.4 GB. The list of cuts takes a search for every
+64 cuts. With 200 that each lead to the same million objects, a restore there took a third too.
 
 ## What's proved
 **Reading,** for any file. src/grammar.stet defines what a file says, and src/format.stet and
@@ -95,6 +129,19 @@ claims.
 - It's right about which objects are roots, and which are held by another of their own type.
 - The unreachable total is exactly the bytes that no root keeps alive.
 
+**Cuts,** for any snapshot and any cuts. src/trial.stet, src/savings.stet and the end of
+src/meaning.stet have the claims.
+
+- What's proved of the analysis and the lists holds with cuts too, and no chain has a cut reference.
+- Retained sizes and counts, holders, types' totals and the paths to each object are those of a
+  snapshot that lacks the cut references. That deleting those lines gives such a snapshot, and the
+  same one of several shortest chains, is only tested.
+- The bytes and objects that the cuts free are exactly those that are reachable in the file and
+  aren't now.
+- Each cut saves exactly the bytes that are unreachable, and wouldn't be if it alone were restored.
+- Cutting or restoring a reference changes no object, reference or other cut. So once all are
+  restored, in any order, those figures are the file's again.
+
 **The lists,** for any snapshot. src/listing.stet has the claims.
 
 - A level of the tree, a type's objects and the unreachable objects are each exactly those that
@@ -104,33 +151,40 @@ claims.
 - An open object's tabs have its shortest chain, and every reference to it and from it, once each.
   The referrers that keep it alive come first.
 - An object is picked for ◆ exactly when it's another that all paths to the open, reachable one
-  cross. A reference is called a root, weak or dead exactly when it is one.
+  cross. A reference is called cut exactly when it is, and any other is called a root, weak or dead
+  exactly when it is one.
+- The list of cuts has each cut, oldest first, with what it saves.
 
 **Going back.** src/app.stet has the claims.
 
 - A step is added to the way back only by a move to a different list.
-- A step records which list was shown, its search and the number of its selected row. Going back
-  restores those from the last step, and removes just that step. That the list then has the rows it
-  had, and which keys add a step or go back, are only tested.
+- A step records which list was shown, its search and what was selected. Going back restores those
+  from the last step, removes just that step and changes no cut. If what was selected is no longer
+  listed, the row at its position is selected, or the last.
+- A cut or a restore keeps the list and the selection in the same way, and adds no step.
+- That the list's rows are then those under the present cuts, what each row stands for, and which
+  keys add a step or go back, are only tested.
 
 **Long names.** src/dialogs.stet claims that breaking a name into lines loses no character. Which
 names the box has, and that each line fits in it, are only tested.
 
 The proofs stop at those answers, and none is about the screen. They cover answers that are
-returned. That reading and the analysis finish is tested, and indexes, sums, and that no share is
-more than its whole are checked as the program runs.
+returned. That reading, the analysis and the search for what cuts save finish is tested. Indexes,
+sums, that no weak reference is cut and that no share is more than its whole are checked as the
+program runs.
 
 ## What's only tested
 - **The screen:** that each answer is drawn in the right row and column, the trail of holders, and
   what each share is of. Every kind of page is compared, line by line, with a slow model's on made-up
-  snapshots of up to 12 objects. What fits in a table, a trail, a title, a short page or the box of
-  names is tested on made-up names and sizes. Bars and the other dialogs have only examples, and
-  colors aren't tested.
-- **The keys:** which list each one opens, which row is selected and which tab is highlighted.
-  Made-up runs of keys are compared with the model too.
+  snapshots of up to 12 objects: with no cuts, with some, and after they're restored in any order.
+  What fits in a table, a trail, a title, a short page or the box of names is tested on made-up names
+  and sizes. Bars and the other dialogs have only examples, and colors aren't tested.
+- **The keys:** which list each one opens, what it cuts or restores, which row is selected and which
+  tab is highlighted. Made-up runs of keys are compared with the model too.
 - **Which chain is shown,** when several are shortest. The model says that as well.
 - **Memory.** A page that's left keeps no rows, so Esc lists them again. A script leaves hundreds of
-  long lists of every kind, and checks that the peak grows by at most a quarter.
+  long lists of every kind, and checks that the peak grows by at most a quarter. It checks the same
+  of cutting and restoring a million objects ten more times.
 - **A refusal's words,** and which line it names when several have mistakes.
 
 The analysis is also compared with the model, and a script runs the built program on a million
@@ -144,8 +198,9 @@ objects.
 | chains | The shortest chains |
 | live, dominators, tree | The dominator tree |
 | totals, groups | The sums for objects and for types |
+| trial, savings | What the cuts free, and what each one saves |
 | grammar, meaning, proofs/ | The definitions that the claims use, and the longer proofs |
 | listing, app | The lists, and moving between them |
-| view, object_lists, type_list, object_page, dialogs, panels, tables, cells | The screen and its keys |
+| view, object_lists, type_list, object_page, cut_list, dialogs, panels, tables, cells | The screen and its keys |
 | model, model_pages, model_keys, screens (.tests) | The slow model, and its comparison with the screen |
 | explorer.tests | Runs the screen with no terminal, for the other tests |
