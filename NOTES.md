@@ -21,6 +21,8 @@ None.
 13. The bytes that the cuts free, and that each one saves, are exact. Neither counts what was
     unreachable in the file.
 14. Once every cut is restored, in any order, every page has the rows and figures that it had before.
+15. A search's total is exact for the types that are listed under it, with any search and any cuts.
+    They count as one type, so no bytes count twice, even when objects of one hold those of another.
 
 ## Other rules
 - The top of the tree has the roots, and also each object that several roots share with no single
@@ -37,6 +39,8 @@ None.
   bytes, and in the list of types, of all that's reachable.
 - A search for a type matches any part of its name, in any case. An ID has to match exactly.
 - A search takes the place of a list of types that's on the screen, so Esc leaves both.
+- A search has a total whenever it has any text, even just a space, and lists a type. If that line is
+  too long, it's shortened at its end.
 - A key that asks for the page that's on the screen adds no step for Esc to go back through.
 - A root or a reference may be repeated. A `#` after the start of a line is ordinary text.
 - A line ends at LF or CR LF. A line with a CR inside it is refused, even a comment, since that
@@ -57,8 +61,8 @@ None.
   half of the room. A tab in the type shows as one space there.
 - A page with no room for its selected row leaves out its legend, then its separator, its note or
   trail, and its sentence of sizes, until one row fits. The title, the holder's line, the tabs, a
-  search and the table's headings always stay. A page with no rows leaves nothing out, unless there
-  are cuts. Then it makes room in the same way for the words that say that it's empty.
+  search, its total and the table's headings always stay. A page with no rows leaves nothing out,
+  unless there are cuts. Then it makes room in the same way for the words that say that it's empty.
 - When a cut or a restore gives rows to a list that had none, the first is selected.
 - On the level by which I came into the tree from another page, ← goes back to that page, even if the
   cuts have freed its object. If ← goes up to a level that isn't under that object, it goes on to the
