@@ -148,6 +148,24 @@ pub fn Analysis.retained_by_type(self, type_id: TypeId) -> Int {
   @type_totals[type_id]
 }
 
+// Returns the total that these types would have if they were one. That may be less than the sum of
+// their totals, since an object of one may hold an object of another.
+pub fn Analysis.retained_by_family(self, family: [TypeId]) -> Int {
+  var is_member = List.filled(@heap.type_names.size, false)
+  for type_id in family { is_member[type_id] = true }
+
+  // A node comes after its parent, so one pass finds all that are under an object of the family.
+  parents = @dominator_tree.parents
+  var is_held = List.filled(parents.size, false), total = 0
+  for node, id in @graph.objects {
+    object = @heap.objects[id]
+    is_held[node] = is_member[object.type_id] or is_held[parents[node]]
+    if is_held[node] { total += object.size }
+  }
+
+  total
+}
+
 // Whether another object of the same type retains this one, which so adds nothing to their total.
 pub fn Analysis.is_inside_own_type(self, id: ObjectId) -> Bool {
   require id < @heap.objects.size

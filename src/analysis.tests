@@ -90,6 +90,35 @@ test "type totals are the model's, and the outermost objects add up to them" (se
   }
 }
 
+const node_and_list: List<TypeId> = [1, 2]
+
+test "a family counts once what one of its types holds of another" {
+  analysis = four_objects("root a\nref a c\nref c d")
+  expect node_and_list.map(type_id => analysis.retained_by_type(type_id)) == [1101, 1100]
+  expect analysis.retained_by_family(node_and_list) == 1101
+}
+
+test "a family's total leaves out garbage, and what its objects only share" {
+  analysis = four_objects("object e 10000 Font\nroot a\nroot c\nref a e\nref c e")
+  expect analysis.retained_by_family(node_and_list) == 101
+}
+
+test "a family's total is the model's, and that of one type in their place" (seed: u64) {
+  var model = Model.random(seed), rng = random.new(~seed)
+  analysis = Analysis.of(format.parse(model.text()))
+  members = List.filled_by(1 + rng.below(3), _ => 1 + rng.below(model.things.size))
+  kinds = members.map(id => model.things[id - 1].kind)
+  total = analysis.retained_by_family(members.map(id => analysis.heap.objects[id].type_id))
+  expect total == model.total_of_all(kinds)
+
+  for edit thing in model.things {
+    if kinds.has(thing.kind) { thing.kind = kinds[0] }
+  }
+
+  renamed = Analysis.of(format.parse(model.text()))
+  expect total == renamed.retained_by_type(renamed.heap.objects[members[0]].type_id)
+}
+
 fn Analysis.chain_names(self, id: ObjectId) -> List<Text>? {
   @shortest_chain(id)?.map(link => copy @heap.objects[link.source].references[link.index].name)
 }

@@ -78,11 +78,13 @@ pub fn Model.saved_by(self, at: Int) -> Int {
   @size_of(restored.alive()) - @size_of(@alive())
 }
 
-// The bytes that some thing of this kind frees.
-pub fn Model.total_of(self, kind: Int) -> Int {
+pub fn Model.total_of(self, kind: Int) -> Int { @total_of_all([kind]) }
+
+// The bytes that some thing of one of these kinds frees.
+pub fn Model.total_of_all(self, kinds: [Int]) -> Int {
   var freed = Set<Int>()
   for at, thing in @things {
-    if thing.kind == kind { freed.extend(@freed_without(at + 1)) }
+    if kinds.has(thing.kind) { freed.extend(@freed_without(at + 1)) }
   }
 
   @size_of(freed.keys())
