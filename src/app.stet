@@ -174,14 +174,14 @@ fn object_page(analysis: Analysis, id: ObjectId, tab: Tab) -> Page {
 }
 
 pub fn App.list_types(edit self) {
-  if @page.listing is :types(_) { return }
+  if @page.listing is :types(_, _) { return }
   @visit(Page { listing: Frozen.of(listing.types(@trial.analysis, "")) })
 }
 
 // Lists the types that match, in place of any list of types that's on the screen.
 pub fn App.search_types(edit self, search: Str) {
   page = Page { listing: Frozen.of(listing.types(@trial.analysis, search)), search }
-  if @page.listing is :types(_) { @page = page } else { @visit(page) }
+  if @page.listing is :types(_, _) { @page = page } else { @visit(page) }
 }
 
 pub fn App.filter_by(edit self, type_id: TypeId) {

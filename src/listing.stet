@@ -17,7 +17,8 @@ pub type Listing =
   // The reachable objects of one type.
   | instances(type_id: TypeId, rows: List<ObjectId>)
   | unreachable(rows: List<ObjectId>)
-  | types(rows: List<TypeRow>)
+  // Only a search that has some text and finds a type has a total.
+  | types(rows: List<TypeRow>, total: FamilyTotal?)
   // One object, and the references on one of its tabs.
   | object(id: ObjectId, tab: Tab, rows: List<Link>)
   | cuts(rows: List<CutRow>)
@@ -36,6 +37,9 @@ pub type Item = object(ObjectId) | type_id(TypeId) | link(Link)
 
 // The count and the own size are those of the type's reachable objects.
 pub data TypeRow { type_id: TypeId, count: Int = 0, own_size: Int = 0 }
+
+// The figures that the listed types would have if they were one.
+pub data FamilyTotal { retained: Int, count: Int }
 
 pub data CutRow { link: Link, saves: Int }
 
@@ -161,7 +165,7 @@ pub fn cuts(analysis: Analysis) -> Listing {
 // Lists the types that have a reachable object, and whose names contain `search` in any case. Those
 // that retain most come first.
 pub fn types(analysis: Analysis, search: Str) -> Listing {
-  claim result is :types(rows)
+  claim result is :types(rows, _)
     and (every row in rows { is_type_row(analysis.heap, row) })
     and (every type_id, name in analysis.heap.type_names {
       (any row in rows { row.type_id == type_id })
@@ -196,7 +200,16 @@ pub fn types(analysis: Analysis, search: Str) -> Listing {
     analysis.retained_by_type(row.type_id) == type_total(heap, row.type_id)
   }
 
-  :types(rows)
+  if search.is_empty() or rows.is_empty() { return :types(rows, none) }
+  total = total_of(analysis, rows)
+  :types(rows, total)
+}
+
+fn total_of(analysis: Analysis, rows: [TypeRow]) -> FamilyTotal {
+  FamilyTotal {
+    retained: analysis.retained_by_family(rows.map(row => row.type_id)),
+    count: rows.sum(row => row.count),
+  }
 }
 
 spec fn is_type_row(heap: Snapshot, row: TypeRow) -> Bool {
@@ -323,7 +336,7 @@ pub fn Listing.subject(self) -> Subject {
     :holdings(holder, _) => :holdings(holder)
     :instances(type_id, _) => :instances(type_id)
     :unreachable(_) => :unreachable
-    :types(_) => :types
+    :types(_, _) => :types
     :object(id, tab, _) => :object(id, tab)
     :cuts(_) => :cuts
   }
@@ -332,7 +345,7 @@ pub fn Listing.subject(self) -> Subject {
 pub fn Listing.row_count(self) -> Size {
   match self {
     :holdings(_, rows) | :instances(_, rows) | :unreachable(rows) => rows.size
-    :types(rows) => rows.size
+    :types(rows, _) => rows.size
     :object(_, _, rows) => rows.size
     :cuts(rows) => rows.size
   }
@@ -342,7 +355,7 @@ pub fn Listing.row_count(self) -> Size {
 pub fn Listing.object_at(self, row: Size) -> ObjectId? {
   match self {
     :holdings(_, rows) | :instances(_, rows) | :unreachable(rows) => try rows.get(row)
-    :types(_) => none
+    :types(_, _) => none
     :object(_, tab, rows) => {
       id = tab.end_of(try rows.get(row))
       if id == program { none } else { id }
@@ -352,7 +365,7 @@ pub fn Listing.object_at(self, row: Size) -> ObjectId? {
 }
 
 pub fn Listing.type_at(self, row: Size) -> TypeId? {
-  if self is :types(rows) { rows.get(row)?.type_id } else { none }
+  if self is :types(rows, _) { rows.get(row)?.type_id } else { none }
 }
 
 pub fn Listing.row_of(self, id: ObjectId) -> Size? {
@@ -366,7 +379,7 @@ pub fn Listing.row_of(self, id: ObjectId) -> Size? {
 pub fn Listing.item_at(self, row: Size) -> Item? {
   match self {
     :holdings(_, rows) | :instances(_, rows) | :unreachable(rows) => :object(try rows.get(row))
-    :types(rows) => :type_id(try rows.get(row)?.type_id)
+    :types(rows, _) => :type_id(try rows.get(row)?.type_id)
     :object(_, _, rows) => :link(try rows.get(row))
     :cuts(rows) => :link(try rows.get(row)?.link)
   }

@@ -130,6 +130,13 @@ fn Pages.kind_rows(self, search: Str) -> List<Row> {
   })
 }
 
+fn Pages.total_line(self, search: Str) -> Text {
+  kinds = @kind_rows(search).map(row => row.subject)
+  bytes = counted(@model.total_of_all(kinds), "byte")
+  things = counted(@model.alive().count(thing => kinds.has(@kind_of(thing))), "object")
+  "Total: {bytes} retained by {things} of {counted(kinds.size, "type")}"
+}
+
 fn Pages.arrow_word(self, at: Int) -> Text {
   arrow = @model.arrows[at]
   if arrow.is_cut { return "cut" }
@@ -241,6 +248,7 @@ fn Pages.panel(self, place: Place) -> List<Text> {
       ]
       if search is some(text) {
         lines.push("Search: {if text.is_empty() { "part of a type's name" } else { text }}")
+        if not text.is_empty() and not rows.is_empty() { lines.push(@total_line(text)) }
       }
 
       if rows.is_empty() {

@@ -16,7 +16,7 @@ pub fn with_room(has_cuts: Bool, page: fn(Room)) {
 
 // What a page may have besides its table. The totals are a sentence that wraps, and each of the
 // others takes one line.
-pub type Part = legend | separator | note | totals | holder | tabs | search
+pub type Part = legend | separator | note | totals | holder | tabs | search | search_total
 
 // These are left out in this order, until the table has a row.
 const optional: List<Part> = [:legend, :separator, :note, :totals]

@@ -26,7 +26,9 @@ test "a page is whole if it has room, and otherwise keeps its row and what names
   tall = explorer.press(keys[rng.below(keys.size)])
   whole = filled_lines(tall)
   needed = whole.filter(
-    line => ["╭", "Search:", "Shortest", " Type ", "holder is"].any(word => line.contains(word))
+    line => ["╭", "Search:", "Total:", "Shortest", " Type ", "holder is"].any(
+      word => line.contains(word)
+    )
   )
   for height in 10..=16 {
     frame = explorer.resize((width, height))

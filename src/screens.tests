@@ -4,7 +4,7 @@ import extra/term_ui as ui
 import ./explorer { Explorer, box_lines, down, highlighted_tabs, page_lines, tidy }
 import ./model { Model }
 import ./model_keys { Key, Walk }
-import ./model_pages { Pages }
+import ./model_pages { Pages, Place }
 
 // The screen is large enough for every row and every trail of this many things.
 const max_things = 12
@@ -77,6 +77,31 @@ test "a search lists the model's types" (seed: u64, sizes: Sizes) {
   for search in ["", "t", "T1", "t2", "0", "1t"] {
     expect page_lines(explorer.press("/{search}")) == pages.lines(:kinds(search))
     expect page_lines(explorer.press("\x1b")) == pages.lines(:level(0))
+  }
+}
+
+test "a search's total is the model's at each letter, and as cuts change" (
+  seed: u64,
+  sizes: Sizes,
+) {
+  var model = Model.random(seed, max_things, size_limit(sizes)), rng = random.new(~seed)
+
+  // These names overlap, so that a search can find several types and leave others out.
+  for edit thing in model.things { thing.kind = [0, 1, 2, 10, 12, 21][rng.below(6)] }
+  var pages = Pages.of(model), explorer = Explorer.new(model.text(), screen_size)
+  cut_some(edit explorer, edit pages, edit rng)
+  for search in ["t12", "21", "0", "10", "root"] {
+    _ = explorer.press("/")
+    for end in 1..=search.size {
+      place = Place.kinds(search[..end])
+      expect page_lines(explorer.press(search[end - 1..end])) == pages.lines(place)
+      if not pages.rows(place).is_empty() and rng.below(2) == 0 and pages.cuts.last() is some(at) {
+        pages = pages.toggled(at)
+        expect page_lines(explorer.press("\rz\x1b")) == pages.lines(place)
+      }
+    }
+
+    _ = explorer.press("\x1b")
   }
 }
 

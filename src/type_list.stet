@@ -2,8 +2,8 @@
 import extra/term_ui as ui
 import ./analysis { Analysis }
 import ./app { App }
-import ./cells { muted }
-import ./listing { TypeRow }
+import ./cells { bytes_text, muted, objects_text }
+import ./listing { FamilyTotal, TypeRow }
 import ./panels { Part, Room }
 import ./snapshot { program }
 import ./tables { Layout, Widths }
@@ -13,10 +13,19 @@ const layout = Layout {
   optional: [:own_total, :share, :objects],
 }
 
-pub fn show(edit state: App, analysis: Analysis, widths: Widths, room: Room, rows: [TypeRow]) {
+pub fn show(
+  edit state: App,
+  analysis: Analysis,
+  widths: Widths,
+  room: Room,
+  rows: [TypeRow],
+  total: FamilyTotal?,
+) {
   note = "A type counts each byte once, but different types may hold the same bytes."
-  search: List<Part> = if state.page.search is none { [] } else { [:search] }
-  parts = room.fitting(search + [:note, :separator], rows.size)
+  var wanted: List<Part> = [:note, :separator]
+  if state.page.search is not none { wanted.push(:search) }
+  if total is not none { wanted.push(:search_total) }
+  parts = room.fitting(wanted, rows.size)
   ui.panel("Types", height: :fill, padding: (1, 0), () => {
     if parts.has(:note) { ui.label(note, style: muted) }
     var typed = copy state.page.search
@@ -28,6 +37,7 @@ pub fn show(edit state: App, analysis: Analysis, widths: Widths, room: Room, row
       })
     }
 
+    if total is some(family) { ui.label(total_text(family, rows.size)) }
     if parts.has(:separator) { ui.separator() }
     if rows.is_empty() {
       ui.label("There's no such type among the reachable objects.")
@@ -39,6 +49,11 @@ pub fn show(edit state: App, analysis: Analysis, widths: Widths, room: Room, row
     if typed != state.page.search and typed is some(text) { state.search_types(text) }
     if is_entered and state.selected_type() is some(type_id) { state.filter_by(type_id) }
   })
+}
+
+fn total_text(total: FamilyTotal, type_count: Size) -> Text {
+  types = type_count.with_noun("type", "types")
+  "Total: {bytes_text(total.retained)} retained by {objects_text(total.count)} of {types}"
 }
 
 fn type_table(
