@@ -1,12 +1,11 @@
-// Visits each page of the built program on a million objects.
-//
-// They're a queue of half a million tasks, each with a payload that a registry holds too, and a
-// reference to one shared object. So the tree is both very deep and very wide, and a simpler way of
-// building it would take quadratic time.
+// Runs the built program on a million objects.
 import ./driver { Driver }
 
 const task_count = 500_000
 
+// A queue of half a million tasks, each with a payload that a registry holds too, and a reference
+// to one shared object. So the tree is both very deep and very wide, and a simpler way of building
+// it would take quadratic time.
 fn snapshot() -> Text {
   var text = "object registry 0 Registry\nobject shape 0 Shape\nroot registry\nroot task0\n"
   for at in 0..task_count {
@@ -20,7 +19,7 @@ fn snapshot() -> Text {
   text
 }
 
-fn main() {
+fn visit_each_page() {
   var program = Driver.start(snapshot())
   program.press("", "They keep 5,500,000 bytes in 1,000,002 objects alive.")
   program.press("\x1b[C", "It retains 5,000,000 bytes in 500,001 objects")
@@ -37,4 +36,36 @@ fn main() {
   program.press("x", "2 cuts free 5,500,000 bytes in 1,000,002 objects")
   program.press("z", "1 cut frees 5,000,000 bytes in 500,001 objects")
   _ = program.quit()
+}
+
+fn total_a_thousand_types() {
+  var text = "object heap 0 Heap\nroot heap\n"
+  for at in 0..1_000_000 { text.add("object n{at} 8 Node{at % 1000}\nref heap n{at}\n") }
+
+  all = "Total: 8,000,000 bytes retained by 1,000,000 objects of 1,000 types"
+  var program = Driver.start(text)
+  program.press("", "Held by the roots")
+  program.press("/", "Search:")
+  for (search, total) in [
+    ("n", all),
+    ("no", all),
+    ("nod", all),
+    ("node", all),
+    ("node9", "Total: 888,000 bytes retained by 111,000 objects of 111 types"),
+    ("node99", "Total: 88,000 bytes retained by 11,000 objects of 11 types"),
+  ] {
+    start = Clock.monotonic()
+    program.press(search.last_bytes(1), "Search: {search}")
+    program.press("", total)
+    elapsed = Clock.monotonic() - start
+    if elapsed > 1s { panic("the last letter of {search} took {elapsed}") }
+  }
+
+  program.press("\r", "Type Node99")
+  _ = program.quit()
+}
+
+fn main() {
+  visit_each_page()
+  total_a_thousand_types()
 }
