@@ -4,8 +4,9 @@ import ./dominators { is_dominator_tree }
 import ./groups { is_covered, weight_covered }
 import ./live { LiveGraph, numbers_what_is_alive, routes_stay_inside }
 import ./meaning {
-  Route, holds, is_alive, is_chain, is_held_by_type, is_inside_own_type, is_nearest_holder,
-  leads_to, retained_count, retained_size, size_of, type_total,
+  Route, family_total, holds, is_alive, is_chain, is_held_by_family, is_held_by_type,
+  is_inside_own_type, is_nearest_holder, leads_to, retained_count, retained_size, size_of,
+  type_total,
 }
 import ./snapshot { Link, ObjectId, Snapshot, TypeId, program }
 import ./totals { weight_under }
@@ -151,18 +152,30 @@ pub fn Analysis.retained_by_type(self, type_id: TypeId) -> Int {
 // Returns the total that these types would have if they were one. That may be less than the sum of
 // their totals, since an object of one may hold an object of another.
 pub fn Analysis.retained_by_family(self, family: [TypeId]) -> Int {
+  claim result == family_total(@heap, family)
+
   var is_member = List.filled(@heap.type_names.size, false)
   for type_id in family { is_member[type_id] = true }
+  prove every type_id, flag in is_member { flag == family.has(type_id) }
 
   // A node comes after its parent, so one pass finds all that are under an object of the family.
   parents = @dominator_tree.parents
   var is_held = List.filled(parents.size, false), total = 0
   for node, id in @graph.objects {
+    invariant is_held.size == parents.size
+    invariant every at, flag in is_held {
+      flag == (at < node and is_held_by_family(@heap, family, @graph.objects[at]))
+    }
+
+    invariant total == family_weight(@graph, family, node)
+
+    proof family_holds_from_above(@graph, parents, family, node)
     object = @heap.objects[id]
     is_held[node] = is_member[object.type_id] or is_held[parents[node]]
     if is_held[node] { total += object.size }
   }
 
+  proof weight_is_family_total(@graph, family)
   total
 }
 

@@ -2,9 +2,9 @@
 import unicode
 import ./analysis { Analysis }
 import ./meaning {
-  Route, are_links_from, are_links_to, holds, instance_count, instance_size, is_alive, is_chain,
-  is_link, is_nearest_holder, is_ranked, is_strong_link, keeps_alive, leads_to, retained_size,
-  saved_size, size_of, type_ranks_before, type_total,
+  Route, are_links_from, are_links_to, family_total, holds, instance_count, instance_size, is_alive,
+  is_chain, is_link, is_nearest_holder, is_ranked, is_strong_link, keeps_alive, leads_to,
+  retained_size, saved_size, size_of, type_ranks_before, type_total,
 }
 import ./savings
 import ./snapshot { Link, ObjectId, Snapshot, TypeId, program }
@@ -178,6 +178,10 @@ pub fn types(analysis: Analysis, search: Str) -> Listing {
       }
     }
 
+  claim result is :types(rows, total)
+    and (total is none) == (search.is_empty() or rows.is_empty())
+    and if total is some(figures) { is_total_of(analysis.heap, rows, figures) }
+
   heap = analysis.heap
   var rows = count_types(analysis)
   wanted = unicode.fold_simple(search)
@@ -206,10 +210,17 @@ pub fn types(analysis: Analysis, search: Str) -> Listing {
 }
 
 fn total_of(analysis: Analysis, rows: [TypeRow]) -> FamilyTotal {
+  claim is_total_of(analysis.heap, rows, result)
+
   FamilyTotal {
     retained: analysis.retained_by_family(rows.map(row => row.type_id)),
     count: rows.sum(row => row.count),
   }
+}
+
+spec fn is_total_of(heap: Snapshot, rows: [TypeRow], total: FamilyTotal) -> Bool {
+  total.retained == family_total(heap, rows.map(row => row.type_id))
+    and total.count == rows.sum(row => row.count)
 }
 
 spec fn is_type_row(heap: Snapshot, row: TypeRow) -> Bool {

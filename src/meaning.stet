@@ -1,6 +1,6 @@
 // What "alive" and "holds" mean, in the terms of SPEC.md. Only claims use these definitions, and
 // they call none of the code that they judge.
-import ./snapshot { Link, ObjectId, Reference, Snapshot, program }
+import ./snapshot { Link, ObjectId, Reference, Snapshot, TypeId, program }
 
 // Some objects in order, of any length.
 pub spec data Route { objects: List<Int> }
@@ -106,6 +106,20 @@ pub spec fn is_held_by_type(heap: Snapshot, type_id: Int, id: Int) -> Bool {
 pub spec fn type_total(heap: Snapshot, type_id: Int) -> Int {
   range_list(0, heap.objects.size)
     .sum(id => if is_alive(heap, id) and is_held_by_type(heap, type_id, id) {
+      size_of(heap, id)
+    } else {
+      0
+    })
+}
+
+// A family is some types that are taken as one.
+pub spec fn is_held_by_family(heap: Snapshot, family: [TypeId], id: Int) -> Bool {
+  any holder, object in heap.objects { family.has(object.type_id) and holds(heap, holder, id) }
+}
+
+pub spec fn family_total(heap: Snapshot, family: [TypeId]) -> Int {
+  range_list(0, heap.objects.size)
+    .sum(id => if is_alive(heap, id) and is_held_by_family(heap, family, id) {
       size_of(heap, id)
     } else {
       0
@@ -246,6 +260,16 @@ pub proof fn every_byte_is_reachable_or_unreachable(heap: Snapshot) {
 pub proof fn a_type_retains_as_much_as_any_of_its_objects(heap: Snapshot, id: Int) {
   require 0 <= id < heap.objects.size
   claim retained_size(heap, id) <= type_total(heap, heap.objects[id].type_id)
+}
+
+pub proof fn a_family_retains_as_much_as_any_of_its_types(
+  heap: Snapshot,
+  family: [TypeId],
+  member: TypeId,
+) {
+  require family.has(member)
+  claim type_total(heap, member) <= family_total(heap, family) <= reachable_size(heap)
+  claim if family == [member] { family_total(heap, family) == type_total(heap, member) }
 }
 
 pub proof fn weak_references_alone_keep_nothing_alive(heap: Snapshot, id: Int) {

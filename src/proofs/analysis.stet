@@ -190,3 +190,54 @@ proof fn covered_is_type_total(
     .map(id => if is_held_by_type(heap, type_id, id) { size_of(heap, id) } else { 0 })
   sum_over_nodes(graph, by_node, by_object, sizes.size)
 }
+
+proof fn family_holds_from_above(graph: LiveGraph, parents: [Size], family: [TypeId], node: Int) {
+  require graph.is_complete(), is_dominator_tree(graph, parents), 0 <= node < parents.size
+  require node == 0 or parents[node] < node
+
+  spec id = graph.objects[node]
+  claim is_held_by_family(graph.heap, family, id)
+    == (family.has(graph.heap.objects[id].type_id)
+      or (node > 0 and is_held_by_family(graph.heap, family, graph.objects[parents[node]])))
+
+  above = graph.objects[if node > 0 { parents[node] } else { 0 }]
+  numbers_what_is_alive(graph, id)
+  numbers_what_is_alive(graph, above)
+  prove every holder in 0..graph.nodes.size {
+    holds(graph.heap, holder, id)
+      == (holder == id or (node > 0 and holds(graph.heap, holder, above)))
+  } by {
+    holders_are_alive(graph, holder, id)
+    holders_are_alive(graph, holder, above)
+  }
+}
+
+// The bytes that the family holds among the first `count` nodes.
+spec fn family_weight(graph: LiveGraph, family: [TypeId], count: Int) -> Int {
+  range_list(0, count)
+    .sum(
+      node => if graph.objects.get(node) is some(id) and is_held_by_family(graph.heap, family, id) {
+        size_of(graph.heap, id)
+      } else {
+        0
+      }
+    )
+}
+
+proof fn weight_is_family_total(graph: LiveGraph, family: [TypeId]) {
+  require graph.is_complete()
+  claim family_weight(graph, family, graph.objects.size) == family_total(graph.heap, family)
+
+  heap = graph.heap
+  count = graph.objects.size
+  prove every id in 0..graph.nodes.size {
+    is_among_first(graph, count, id) == is_alive(heap, id)
+  } by {
+    numbers_what_is_alive(graph, id)
+  }
+
+  by_object = range_list(0, graph.nodes.size)
+    .map(id => if is_held_by_family(heap, family, id) { size_of(heap, id) } else { 0 })
+  by_node = range_list(0, count).map(node => by_object[graph.objects[node]])
+  sum_over_nodes(graph, by_node, by_object, count)
+}
