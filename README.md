@@ -44,12 +44,22 @@ that they only share, so removing all of them can free more than the total.
 | ?, q | List the keys, or quit |
 
 During a search, ↑ ↓ PgUp PgDn, Enter and Esc work as above, and the other keys edit its text.
+Once it has some text and finds a type, a line gives one total for all the types that it lists:
+
+    Search: listener
+    Total: 13,666,576 bytes retained by 3 objects of 2 types
+      Retained       Share        Own Objects Type
+    13,666,576 ████▊   80%        256       1 Vector<Listener>
+    13,666,320 ████▊   80%        128       2 Listener
+
+That's the total that they'd have if they were one type, under the present cuts. So it can be less
+than the sum of the rows. Here the vector holds both listeners, and their bytes count once.
 
 A name that's too long for its row ends in …, as in examples/long-names.txt, and `i` opens a box that
 has all of it. ↑ ↓ PgUp PgDn scroll the box, and Esc or `i` closes it.
 
 The terminal needs at least 40 columns by 10 rows. From that size up, every list shows its selected
-row, and legends, separators and sentences give way to it.
+row and a search shows its total. Legends, separators and other sentences give way to them.
 
 ## Trying a fix
 The document in examples/two-leaks.txt leaks in two ways. Press `g`, type `doc` and press Enter. Its
@@ -148,6 +158,9 @@ src/meaning.stet have the claims.
   belong there, once each and largest first, with ties as NOTES.md says.
 - The list of types is exactly those that match the search and have a reachable object, once each
   and largest total first, with the right counts and own sizes.
+- A search has a total exactly when it has some text and lists a type. Its bytes are exactly those
+  that at least one object of a listed type retains, each counted once, and its objects are the sum
+  of the rows' counts. The bytes are never less than a row's, or more than all that's reachable.
 - An open object's tabs have its shortest chain, and every reference to it and from it, once each.
   The referrers that keep it alive come first.
 - An object is picked for ◆ exactly when it's another that all paths to the open, reachable one
@@ -162,8 +175,8 @@ src/meaning.stet have the claims.
   from the last step, removes just that step and changes no cut. If what was selected is no longer
   listed, the row at its position is selected, or the last.
 - A cut or a restore keeps the list and the selection in the same way, and adds no step.
-- That the list's rows are then those under the present cuts, what each row stands for, and which
-  keys add a step or go back, are only tested.
+- That the list's rows and a search's total are then those under the present cuts, what each row
+  stands for, and which keys add a step or go back, are only tested.
 
 **Long names.** src/dialogs.stet claims that breaking a name into lines loses no character. Which
 names the box has, and that each line fits in it, are only tested.
@@ -181,6 +194,9 @@ program runs.
   and sizes. Bars and the other dialogs have only examples, and colors aren't tested.
 - **The keys:** which list each one opens, what it cuts or restores, which row is selected and which
   tab is highlighted. Made-up runs of keys are compared with the model too.
+- **The line of a search's total:** its words, its number of types, that it follows each letter and
+  that it fits on a small screen. A script checks that a letter takes at most a second on a million
+  objects.
 - **Which chain is shown,** when several are shortest. The model says that as well.
 - **Memory.** A page that's left keeps no rows, so Esc lists them again. A script leaves hundreds of
   long lists of every kind, and checks that the peak grows by at most a quarter. It checks the same
