@@ -122,7 +122,7 @@ src/snapshot.stet have the claims.
 - A file is refused exactly when it has one of the mistakes above, and the number is that of a line
   with a mistake.
 - A line with a CR inside it is a mistake, so no line can hide behind one.
-- Any ID that a line declares reads the same in a root or a reference that's written as in the table.
+- Any ID that can be declared can also be used in a `root`, `ref` or `weak` line.
 - An ID finds the one object that has it. Objects have the same type exactly when its name is the
   same.
 
@@ -136,7 +136,7 @@ claims.
   references, starts at a root, and no chain is shorter.
 - Weak references keep nothing alive, and none is in a chain.
 - A type's total is exactly the bytes that at least one of its objects retains, each counted once.
-- It's right about which objects are roots, and which are held by another of their own type.
+- An object is called a root, or held by another of its own type, exactly when it is.
 - The unreachable total is exactly the bytes that no root keeps alive.
 
 **Cuts,** for any snapshot and any cuts. src/trial.stet, src/savings.stet and the end of
@@ -144,13 +144,13 @@ src/meaning.stet have the claims.
 
 - What's proved of the analysis and the lists holds with cuts too, and no chain has a cut reference.
 - Retained sizes and counts, holders, types' totals and the paths to each object are those of a
-  snapshot that lacks the cut references. That deleting those lines gives such a snapshot, and the
-  same one of several shortest chains, is only tested.
+  snapshot that lacks the cut references. It's only tested that deleting those lines from the file
+  gives that snapshot, and shows the same chain when several are shortest.
 - The bytes and objects that the cuts free are exactly those that are reachable in the file and
   aren't now.
 - Each cut saves exactly the bytes that are unreachable, and wouldn't be if it alone were restored.
 - Cutting or restoring a reference changes no object, reference or other cut. So once all are
-  restored, in any order, those figures are the file's again.
+  restored, in any order, the sizes, holders and totals are the file's again.
 
 **The lists,** for any snapshot. src/listing.stet has the claims.
 
@@ -163,28 +163,34 @@ src/meaning.stet have the claims.
   of the rows' counts. The bytes are never less than a row's, or more than all that's reachable.
 - An open object's tabs have its shortest chain, and every reference to it and from it, once each.
   The referrers that keep it alive come first.
-- An object is picked for ◆ exactly when it's another that all paths to the open, reachable one
-  cross. A reference is called cut exactly when it is, and any other is called a root, weak or dead
-  exactly when it is one.
+- ◆ goes to exactly the other objects that all paths to the open one cross, and to none if the open
+  one is unreachable.
+- A reference is called cut exactly when it is. Any other is called a root, weak or dead exactly when
+  it is one. A dead one is a strong reference from an unreachable object.
 - The list of cuts has each cut, oldest first, with what it saves.
 
-**Going back.** src/app.stet has the claims.
+**Going back.** When you leave a page, the program keeps a bookmark of its list, its search and what
+was selected. src/app.stet has the claims.
 
-- A step is added to the way back only by a move to a different list.
-- A step records which list was shown, its search and what was selected. Going back restores those
-  from the last step, removes just that step and changes no cut. If what was selected is no longer
-  listed, the row at its position is selected, or the last.
-- A cut or a restore keeps the list and the selection in the same way, and adds no step.
-- That the list's rows and a search's total are then those under the present cuts, what each row
-  stands for, and which keys add a step or go back, are only tested.
+- Only a move to a different list adds a bookmark.
+- Going back opens the list, search and selection that the last bookmark names. It removes just that
+  bookmark, and changes no cut. If what was selected is no longer listed, the row at its position is
+  selected, or else the last row.
+- A cut or a restore reopens the page from a bookmark in the same way, and leaves the way back as it
+  was.
+
+It's only tested that a bookmark has the right list, search and selection in the first place, so your
+place isn't proved to be kept. It's also only tested that a reopened page has the rows and total of
+the present cuts, which object, type or reference each row stands for, and which keys add a bookmark
+or go back.
 
 **Long names.** src/dialogs.stet claims that breaking a name into lines loses no character. Which
 names the box has, and that each line fits in it, are only tested.
 
-The proofs stop at those answers, and none is about the screen. They cover answers that are
-returned. That reading, the analysis and the search for what cuts save finish is tested. Indexes,
-sums, that no weak reference is cut and that no share is more than its whole are checked as the
-program runs.
+No proof is about the screen. The proofs say that an answer is right if the program gives one. It's
+only tested that it finishes reading a file, analyzing it and working out what cuts save. As it runs,
+it checks that no index is out of range, no sum overflows, no weak reference is cut and no share is
+more than its whole.
 
 ## What's only tested
 - **The screen:** that each answer is drawn in the right row and column, the trail of holders, and
