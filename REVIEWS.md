@@ -1,5 +1,51 @@
 # Reviews
 
+## 2027-01-08, at 2938d7e
+**One bug was found, in the keys.** No figure was wrong. I looked where the review below didn't, on
+the built program in tmux.
+
+### Bug: while the program is busy, Esc and the key after it are both lost
+**Input.** This prints the closed tab with three million more objects, the size that README.md times.
+A cut takes 4.5 s on it. Run it from the project's top, and load what it prints.
+
+    import random
+    random.seed(1)
+    n = 3_000_000
+    print(open("examples/closed-tab.txt").read(), "root n0", sep="")
+    for i in range(n): print(f"object n{i} 8 Node")
+    for i in range(3 * n): print(f"ref n{i % n} n{random.randrange(n)}")
+
+1. Go to news-doc with `g`. Press `x`, Esc and `t`, half a second apart.
+2. Or go to on-resize, and then to mail-doc. Press `x`, Esc, ↑ and `x`, half a second apart.
+
+**The right answer.** README.md says that Esc goes back to the page before. So 1 ends on the list of
+types, and 2 on the page of on-resize, with "2 cuts free 14,816,224 bytes in 18 objects". Both do on
+examples/closed-tab.txt alone, and 2 does on the large file too with ← in place of Esc.
+
+**What it did.** 1 stayed on the page of news-doc. 2 stayed on that of mail-doc, with "1 cut frees
+428,752 bytes in 3 objects", both times that I tried. Nothing says that keys were dropped, and those
+that follow act on the page that the user meant to leave. On a million objects, with keys a quarter of
+a second apart, the last `x` of `x`, Esc, ↓, `x` made a cut there. `z` undoes it, once she notices.
+
+### What else I tried
+- Every visible row, and not just the selected one, against a separate brute-force model: 43,000 rows
+  after 8,400 random keys and resizes, on 12 snapshots of 120 to 260 objects, with cuts, scrolled
+  lists and sizes of 1 to 12 digits. Their figures, shares, marks and order all agreed.
+- Ctrl-Z and `fg`, being stopped from outside, SIGHUP, SIGINT, SIGQUIT and closing the terminal. Other
+  terminals' codes for Home, End and Enter, `TERM=dumb`, `NO_COLOR`, `LC_ALL=C` and no environment.
+  Ctrl-H doesn't go back as Backspace does, which matters only where that key sends it.
+- Editing in the middle of a search, and undo. The list of keys at 40 by 10 scrolls by PgDn, not by ↓.
+- Emoji, flags, Hindi, Thai, Korean, Hebrew and invisible characters in IDs and types, found by `g`
+  and `/`, typed and pasted. A name with U+2028 and U+0085 was found only by pasting.
+- Refusals of a folder, a gzipped file, and IDs with escape codes or of 5 MB. Each was short and safe
+  to print. A file of 4.4 GB was read to its end.
+- A million types with long C++ or Russian names: at most 0.6 s for a letter of a search. A chain of
+  three million objects, a million repeats of one root and one reference, and a million objects in a
+  ladder with cycles: under a second for each key. 300 cuts in a DOM of a million nodes: 0.75 s each,
+  and 2.3 s for `c`.
+
+I have no gap to add to the two below.
+
 ## 2027-01-08, at c170567
 **No bug was found.** Everything below was tried on the built program, in a real terminal.
 
