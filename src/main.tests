@@ -2,6 +2,8 @@
 import sockets { FakeSignals }
 import system { FakeDisk, FakeEnv, FakeLog, FakeStdin, FakeStdout }
 import unix { FakeTerminal }
+import extra/tui { Frame }
+import ./explorer { closed_tab, down, enter, escape, page_lines, up }
 
 fn disk_with_snapshot() -> FakeDisk {
   var disk = FakeDisk.new()
@@ -54,4 +56,55 @@ test "it says so if the file is missing" {
   run_as_written()
   Fs.files.clear()
   expect main() == 1 and Log.lines == [`whatholds: "heap.txt": no such file or folder`]
+}
+
+// Runs main on the closed tab, and returns its last screen. The keys of a burst arrive together,
+// and the bursts are seconds apart.
+fn screen_after(bursts: [Text]) -> Frame {
+  run_as_written()
+  Fs.files["heap.txt"] = copy closed_tab
+  Stdout.out.clear()
+  for at, keys in bursts { Stdin.after(2s * (at + 1), keys) }
+  Stdin.after(2s * (bursts.size + 1), "\x03")
+  expect main() == 130
+
+  (drawn, _) = Stdout.out.cut_bytes(leave_full_screen)
+  var pane = tui.Pane.new(80, 24, 0)
+  _ = pane.push(drawn)
+  pane.frame(0)
+}
+
+const leave_full_screen = "\x1b[?1049l"
+
+test "the keys that come with Esc act on the page that it goes back to" {
+  lines = page_lines(screen_after(["gnews-doc{enter}", "gmail-doc{enter}", "{escape}{up}xc"]))
+  expect lines[1] == "1 cut frees 13,666,192 bytes in 11 objects"
+  expect lines.last() == "callback on-resize relayout 13,666,192"
+}
+
+test "Esc closes a box or a search, and the letter that comes with it is a command" {
+  frame = screen_after([each("i", "?", "gne", "/text"), "{escape}u"])
+  expect ui.highlighted_text(frame).contains("old-logo")
+  expect frame.text() == screen_after(["u"]).text()
+}
+
+test "Esc goes back to a search, and the letter that comes with it is typed there" {
+  lines = page_lines(screen_after(["/text{enter}", "{escape}u"]))
+  expect lines.has("Search: textu")
+  expect lines.has("Total: 1,024 bytes retained by 1 object of 1 type")
+}
+
+test "Esc and q together leave a search and quit" {
+  run_as_written()
+  Fs.files["heap.txt"] = copy closed_tab
+  Stdin.after(1s, "/text{enter}")
+  Stdin.after(2s, "{escape}u")
+  Stdin.after(3s, "{escape}q")
+  Stdin.after(4s, "\x03")
+  expect main() == 0
+}
+
+test "each Esc of several goes back a page" {
+  frame = screen_after(["t", "u", "{escape}{escape}{down}{enter}"])
+  expect page_lines(frame)[1] == "Compositor gpu"
 }

@@ -1,6 +1,9 @@
 // Runs the built program on a million objects.
+import random
+import tasks
 import ./driver { Driver }
 
+const closed_tab: Str = embed "../examples/closed-tab.txt"
 const task_count = 500_000
 
 // A queue of half a million tasks, each with a payload that a registry holds too, and a reference
@@ -65,7 +68,32 @@ fn total_a_thousand_types() {
   _ = program.quit()
 }
 
+fn type_ahead_of_a_cut() {
+  node_count = 1_000_000
+  var text = "{closed_tab}root n0\n", rng = random.new(1)
+  for at in 0..node_count {
+    text.add("object n{at} 8 Node\n")
+    for _ in 0..3 { text.add("ref n{at} n{rng.below(node_count)}\n") }
+  }
+
+  var program = Driver.start(text)
+  program.press("", "Held by the roots")
+  program.press("gon-resize\rgmail-doc\r", "Its nearest holder is Tab mail-tab.")
+
+  // These are x, Esc and ↑. They're typed apart, but the cut outlasts the pauses.
+  for key in ["x", "\x1b", "\x1b[A"] {
+    program.press(key, "")
+    _ = tasks.sleep(100ms)
+  }
+
+  program.press("x", "2 cuts free 14,816,224 bytes in 18 objects")
+  program.press("", "╭ Listener on-resize")
+  program.press("", "The cuts free it.")
+  _ = program.quit()
+}
+
 fn main() {
   visit_each_page()
   total_a_thousand_types()
+  type_ahead_of_a_cut()
 }
