@@ -1,9 +1,13 @@
 // These tests run the real main on a fake terminal. Time is simulated, so waiting takes no time.
+import random
 import sockets { FakeSignals }
 import system { FakeDisk, FakeEnv, FakeLog, FakeStdin, FakeStdout }
 import unix { FakeTerminal }
-import extra/tui { Frame }
-import ./explorer { closed_tab, down, enter, escape, page_lines, up }
+import extra/tui { Event, Frame, MouseEvent }
+import ./explorer {
+  Explorer, closed_tab, down, end, enter, escape, home, left, page_down, page_lines, page_up, right,
+  tab, up,
+}
 
 fn disk_with_snapshot() -> FakeDisk {
   var disk = FakeDisk.new()
@@ -107,4 +111,99 @@ test "Esc and q together leave a search and quit" {
 test "each Esc of several goes back a page" {
   frame = screen_after(["t", "u", "{escape}{escape}{down}{enter}"])
   expect page_lines(frame)[1] == "Compositor gpu"
+}
+
+// What the terminal sends, and what the user meant by it.
+data Input { bytes: Text, event: Event }
+
+fn key(bytes: Str, meaning: tui.Key) -> Input { Input { bytes, event: :key(meaning, :plain) } }
+
+fn letters(text: Str) -> List<Input> { text.char_list().map(c => key("{c}", :char(c))) }
+
+fn paste(text: Str) -> Input {
+  Input { bytes: "\x1b[200~{text}\x1b[201~", event: :paste(text) }
+}
+
+fn mouse(button: Int, act: tui.MouseAction) -> Input {
+  event = MouseEvent { act, column: 9, row: 7, mods: :plain }
+  Input { bytes: "\x1b[<{button};10;8M", event: :mouse(event) }
+}
+
+// Each of these begins with the byte that Esc sends.
+const sequences: List<Input> = [
+  key(up, :up),
+  key(down, :down),
+  key(left, :left),
+  key(right, :right),
+  key("\x1bOB", :down),
+  key(home, :home),
+  key(end, :end),
+  key("\x1b[1~", :home),
+  key("\x1bOF", :end),
+  key(page_up, :page_up),
+  key(page_down, :page_down),
+  paste("t"),
+  paste("\x1bu\x1b]1"),
+  mouse(0, :press(:left)),
+  mouse(65, :scroll_down),
+]
+
+// The view that main is compared with gets one event at a time, and never sees their bytes.
+fn expect_each_to_act(bursts: [List<Input>]) {
+  var explorer = Explorer.new(closed_tab)
+  for input in bursts.join([]) {
+    explorer.session.send_event(input.event)
+    _ = explorer.frame()
+  }
+
+  typed = bursts.map(burst => burst.map(input => input.bytes).join(""))
+  shown = screen_after(typed)
+  expected = explorer.frame()
+  expect shown.text() == expected.text()
+  expect ui.highlighted_text(shown) == ui.highlighted_text(expected)
+}
+
+// These keys leave a search, which Esc goes back to.
+const past_a_search: List<Input> = letters("/e") + [key(enter, :enter)]
+
+test "no other key, paste or click counts as Esc, or takes the Esc before it" {
+  escapes = List.filled(each(0..=1), key(escape, :escape))
+  expect_each_to_act([past_a_search, escapes + [sequences[each(0..sequences.size)]]])
+}
+
+test "any character but [ and O can come with Esc" {
+  printable = List.filled_by(95, at => Char(u8(32 + at))) + ['é', '型']
+  characters = printable.filter(c => c is not '[' | 'O')
+  text = "{characters[each(0..characters.size)]}"
+  expect_each_to_act([past_a_search, [key(escape, :escape)] + letters(text)])
+}
+
+// After Esc, these look like the start of a terminal's reply to a question.
+const reply_starts = ["P2P", "P>", "]1", "_G"]
+
+test "text that comes with Esc isn't taken for a terminal's reply" {
+  text = reply_starts[each(0..reply_starts.size)]
+  expect_each_to_act([past_a_search, [key(escape, :escape)] + letters(text)])
+}
+
+test "any keys do the same, however many of them are typed ahead" (seed: u64) {
+  singles = sequences
+    + letters("itfsuxxzc/g?")
+    + [key(enter, :enter), key(tab, :tab), key("\x7f", :backspace)]
+  var rng = random.new(seed), bursts = List<List<Input>>()
+  for _ in 0..4 {
+    var burst = List<Input>()
+    for _ in 0..=rng.below(15) {
+      burst.append(match rng.below(10) {
+        0 | 1 => [key(escape, :escape)]
+        2 => letters(reply_starts[rng.below(reply_starts.size)])
+        3 => letters(["gnews-doc", "gmail-doc", "/text"][rng.below(3)]) + [key(enter, :enter)]
+        else => [singles[rng.below(singles.size)]]
+      })
+    }
+
+    bursts.push(burst)
+  }
+
+  expect_each_to_act(bursts)
 }
