@@ -42,7 +42,7 @@ pub fn Explorer.frame(edit self) -> Frame {
 }
 
 pub fn Explorer.press(edit self, keys: Str) -> Frame {
-  @session.send_keys(keys)
+  @session.send_keys(keys, uses_alt: false)
   @frame()
 }
 

@@ -24,8 +24,11 @@ const time_to_stop = 5s
 fn explore(take trial: Trial) -> ui.Ending {
   widths = Widths.of(trial.analysis)
   var state = App.new(trial)
+
+  // Keys that are typed ahead arrive together, and Esc with a letter then looks just like Alt.
+  options = ui.Options { uses_alt: false }
   (ending, received) = terminal.full_screen(time_to_stop, screen => with ScreenIo = screen.io() {
-    ui.run(edit state, (edit draft, edit provider) => with ui.View = edit provider {
+    ui.run(edit state, options, (edit draft, edit provider) => with ui.View = edit provider {
       view.show(edit draft, widths)
     })
   })
