@@ -23,6 +23,8 @@ None.
 14. Once every cut is restored, in any order, every page has the rows and figures that it had before.
 15. A search's total is exact for the types that are listed under it, with any search and any cuts.
     They count as one type, so no bytes count twice, even when objects of one hold those of another.
+16. Keys that I type ahead leave the same page, selection and cuts as when I wait for each one, except
+    that Esc and then `[` or O may be read as the start of another key.
 
 ## Other rules
 - The top of the tree has the roots, and also each object that several roots share with no single
@@ -69,3 +71,5 @@ None.
   top of the tree before it goes back. From an unreachable object it selects the top's first row.
 - A cut that's restored and made again is the latest.
 - In the list of cuts, `i` shows `root` in place of the type and ID that a root is from.
+- The arrows, PgUp, PgDn, Home, End, a paste and the mouse never count as Esc.
+- The program asks the terminal nothing, so a late reply to another program may be read as keys.

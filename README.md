@@ -43,6 +43,10 @@ that they only share, so removing all of them can free more than the total.
 | c | List the cuts, and what each one saves |
 | ?, q | List the keys, or quit |
 
+You can type ahead while the program is busy, and each key acts in its turn. There are two limits,
+which come from what a terminal sends. Alt with a letter counts as Esc and then that letter. And Esc
+that's followed at once by `[` or a capital O may be read as the start of a key such as an arrow.
+
 During a search, ↑ ↓ PgUp PgDn, Enter and Esc work as above, and the other keys edit its text.
 Once it has some text and finds a type, a line gives one total for all the types that it lists:
 
@@ -200,6 +204,8 @@ more than its whole.
   and sizes. Bars and the other dialogs have only examples, and colors aren't tested.
 - **The keys:** which list each one opens, what it cuts or restores, which row is selected and which
   tab is highlighted. Made-up runs of keys are compared with the model too.
+- **Typing ahead.** Made-up runs of keys, pastes and clicks are sent to the whole program in bursts,
+  and have to leave the same screen as they do one at a time. A script types during a long cut.
 - **The line of a search's total:** its words, its number of types, that it follows each letter and
   that it fits on a small screen. A script checks that a letter takes at most a second on a million
   objects.
@@ -224,5 +230,6 @@ objects.
 | grammar, meaning, proofs/ | The definitions that the claims use, and the longer proofs |
 | listing, app | The lists, and moving between them |
 | view, object_lists, type_list, object_page, cut_list, dialogs, panels, tables, cells | The screen and its keys |
+| keyboard | Keeps text that follows Esc from being read as a terminal's reply |
 | model, model_pages, model_keys, screens (.tests) | The slow model, and its comparison with the screen |
 | explorer.tests | Runs the screen with no terminal, for the other tests |

@@ -8,6 +8,7 @@ import terminal
 import extra/term_ui as ui
 import ./app { App }
 import ./format
+import ./keyboard { Keyboard }
 import ./tables { Widths }
 import ./trial { Trial }
 import ./view
@@ -28,9 +29,11 @@ fn explore(take trial: Trial) -> ui.Ending {
   // Keys that are typed ahead arrive together, and Esc with a letter then looks just like Alt.
   options = ui.Options { uses_alt: false }
   (ending, received) = terminal.full_screen(time_to_stop, screen => with ScreenIo = screen.io() {
-    ui.run(edit state, options, (edit draft, edit provider) => with ui.View = edit provider {
-      view.show(edit draft, widths)
-    })
+    with keyboard.Typing = keyboard.Stream.new(), ScreenIo = Keyboard {} {
+      ui.run(edit state, options, (edit draft, edit provider) => with ui.View = edit provider {
+        view.show(edit draft, widths)
+      })
+    }
   })
 
   // If a signal stopped the program, it exits by that signal once main has returned.
