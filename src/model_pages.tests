@@ -242,10 +242,7 @@ fn Pages.panel(self, place: Place) -> List<Text> {
       ]
     }
     :kinds(search) => {
-      lines = [
-        "Types",
-        "A type counts each byte once, but different types may hold the same bytes.",
-      ]
+      lines = ["Types", "A total leaves out what its objects only share. Two totals may overlap."]
       if search is some(text) {
         lines.push("Search: {if text.is_empty() { "part of a type's name" } else { text }}")
         if not text.is_empty() and not rows.is_empty() { lines.push(@total_line(text)) }

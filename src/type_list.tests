@@ -53,6 +53,23 @@ test "the total leaves out what's unreachable, and what the types only share" {
   expect total_for("vector") == "Total: 14,096,096 bytes retained by 2 objects of 2 types"
 }
 
+test "the note says what a total leaves out, with a search or without" {
+  note = "A total leaves out what its objects only share. Two totals may overlap."
+  var explorer = Explorer.new("""
+    object a 8 DivElement
+    object b 8 SpanElement
+    object s 1000000 Style
+    root a
+    root b
+    ref a s
+    ref b s
+    """)
+  expect page_lines(explorer.press("t"))[2] == note
+  frame = explorer.press("/element")
+  expect page_lines(frame)[2] == note
+  expect line_under_search(frame) == "Total: 16 bytes retained by 2 objects of 2 types"
+}
+
 test "the total counts once what one listed type holds of another" {
   expect total_for("listener") == "Total: 13,666,576 bytes retained by 3 objects of 2 types"
   largest = "object a 1 Ta\nobject b 9223372036854775806 Tb\nroot a\nref a b"
@@ -96,7 +113,7 @@ test "the smallest screen has the line of cuts, the search, its total and the se
   expect page_lines(frame)[1..] == [
     "1 cut frees 13,666,096 bytes in 10 obj…",
     "Types",
-    "A type counts each byte once, but d…",
+    "A total leaves out what its objects…",
     "Search: text",
     "Total: 411,024 bytes retained by 2 …",
     "Retained Objects Type",

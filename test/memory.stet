@@ -55,7 +55,7 @@ fn leave_every_kind_of_list() {
     program.press("ghub\r\t", "inward")
     program.press("ghub\r\t\t", "outward")
     program.press("s", "Held by Hub hub")
-    program.press("t", "A type counts each byte once")
+    program.press("t", "A total leaves out")
     program.press("u", "No root keeps these alive")
     program.press("/\r", "Type Hub")
   }
