@@ -21,7 +21,7 @@ pub fn show(
   rows: [TypeRow],
   total: FamilyTotal?,
 ) {
-  note = "A type counts each byte once, but different types may hold the same bytes."
+  note = "A total leaves out what its objects only share. Two totals may overlap."
   var wanted: List<Part> = [:note, :separator]
   if state.page.search is not none { wanted.push(:search) }
   if total is not none { wanted.push(:search_total) }
