@@ -2,7 +2,7 @@ import random
 import extra/tui { Frame }
 import ./explorer {
   Explorer, box_lines, closed_tab, down, end, enter, escape, long_names, page_down, page_up,
-  random_name, tab, up,
+  random_name, tab, tidy, up,
 }
 
 const backing = "blink::HeapHashTableBacking<WTF::HashTable<blink::"
@@ -107,4 +107,64 @@ test "an open box wraps again when the screen is resized" {
   _ = resized.press("{enter}i")
   expect box_lines(resized.resize(to)) == box_lines(fresh.press("{enter}i"))
   expect resized.press(escape).runs() == fresh.press(escape).runs()
+}
+
+const every_key = """
+  ↑ ↓    Select a row (also PgUp, PgDn, Home and End)
+  →      Descend into what the selected object holds
+  ←      Go up a level, or back
+  Esc    Go back to the page before
+  Enter  Open the selected object, and see its chain
+  Tab    On an open object, see its other references
+  i      Show the selected row's names in full
+  t      List the types
+  /      Search the types
+  f      Filter by the selected object's type
+  s      Show the selected object in the tree
+  g      Go to an object by its ID
+  u      List the unreachable objects
+  x      Cut the selected reference, or restore it
+  z      Restore the latest cut
+  c      List the cuts, and what each one saves
+  q      Quit
+  """
+
+// The lines that are in view in the list of keys, without any scroll bar.
+fn key_lines(frame: Frame) -> List<Text> {
+  lines = frame.text().lines()
+  top = lines.find_where(line => line.contains("╭ Keys")) else panic("no list of keys is open")
+  (before, some(after)) = lines[top].cut_text("╭ Keys") else panic("that line has the title")
+  start = before.char_count()
+  width = "╭ Keys{after.cut_text("╮").0}".char_count()
+  rows = lines[top + 1..].map(line => line.char_list().map(c => "{c}"))
+  bottom = rows.find_where(row => row[start] == "╰") else panic("the box has no bottom")
+  inside = rows[..bottom].map(row => row[start + 2..start + width].join(""))
+  inside.map(line => Text(line.replace("│", "").replace("┃", "").trim_end()))
+}
+
+// Opens the list of keys, and reads it by pressing ↓ until it stops moving.
+fn Explorer.read_keys(edit self) -> Text {
+  var shown = key_lines(@press("?")), lines = copy shown
+  loop {
+    next = key_lines(@press(down))
+    if next == shown { return lines.join("\n") }
+    lines.extend(next.last_items(1))
+    shown = next
+  }
+}
+
+test "at 80 by 24, the list of keys has a line for each and nothing to scroll" {
+  var explorer = Explorer.new(closed_tab)
+  frame = explorer.press("?")
+  expect key_lines(frame).join("\n") == every_key and not frame.text().contains("┃")
+  expect frame.text().lines()[2].starts_with("│ The roots╭ Keys {"─".repeat(50)}╮")
+  expect explorer.press("{down}{page_down}").runs() == frame.runs()
+}
+
+test "on a small screen, ↓ shows every word of the list of keys, and ↑ leads back" {
+  var explorer = Explorer.new(closed_tab, each((40, 10), (50, 24), (80, 12)))
+  top = explorer.frame().runs()
+  expect tidy(explorer.read_keys()) == tidy(every_key)
+  expect key_lines(explorer.press(up.repeat(30)))[0].starts_with("↑ ↓    Select a row")
+  expect explorer.press(escape).runs() == top and explorer.state.page.selected == 0
 }
