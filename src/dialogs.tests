@@ -168,3 +168,30 @@ test "on a small screen, ↓ shows every word of the list of keys, and ↑ leads
   expect key_lines(explorer.press(up.repeat(30)))[0].starts_with("↑ ↓    Select a row")
   expect explorer.press(escape).runs() == top and explorer.state.page.selected == 0
 }
+
+test "from 40 by 10 up, the list of keys can be read whole over any page" (seed: u64) {
+  var rng = random.new(seed)
+  var explorer = Explorer.new(closed_tab, (40 + rng.below(25), 10 + rng.below(25)))
+  keys = ["", "t", "f", "u", "gnews-doc{enter}{up}{up}", "{enter}xc"][rng.below(6)]
+  selected = ui.highlighted_text(explorer.press(keys + down))
+  text = explorer.read_keys()
+  expect tidy(text) == tidy(every_key)
+
+  lines = text.lines().map(line => Text(line))
+  top = key_lines(explorer.press([up, page_up][rng.below(2)].repeat(lines.size)))
+  expect top == lines.first_items(explorer.frame().rows - 2)
+  expect key_lines(explorer.press(page_down.repeat(5))) == lines.last_items(top.size)
+
+  closed = explorer.press([escape, enter, "?", "q"][rng.below(4)])
+  expect explorer.state.dialog is none and not explorer.session.has_quit()
+  expect ui.highlighted_text(closed) == selected
+  expect key_lines(explorer.press("?")) == top
+}
+
+test "an open list of keys wraps again at each width" {
+  var explorer = Explorer.new(closed_tab)
+  _ = explorer.press("?")
+  for width in 40..=60 {
+    expect tidy(key_lines(explorer.resize((width, 40))).join("\n")) == tidy(every_key)
+  }
+}
