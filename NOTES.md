@@ -25,6 +25,7 @@ None.
     They count as one type, so no bytes count twice, even when objects of one hold those of another.
 16. Keys that I type ahead leave the same page, selection and cuts as when I wait for each one, except
     that Esc and then `[` or O may be read as the start of another key.
+17. From 40 by 10 up, I can read all of the list of keys.
 
 ## Other rules
 - The top of the tree has the roots, and also each object that several roots share with no single
@@ -58,6 +59,7 @@ None.
 - The box of names breaks a name where the line is full, even inside a word. It shows a tab as one
   space. As in a row, a control character shows as ?, and a mark of text direction isn't drawn.
 - The page's keys, even q, do nothing while the box is open.
+- The list of keys opens at its top, and scrolling it doesn't move the selection behind it.
 - In a title and in the "nearest holder" line, the type is shortened to keep the ID whole. From 60
   columns up, that leaves room for an ID of 18 cells. If the ID can't be whole, the type gets at most
   half of the room. A tab in the type shows as one space there.

@@ -63,7 +63,8 @@ A name that's too long for its row ends in …, as in examples/long-names.txt, a
 has all of it. ↑ ↓ PgUp PgDn scroll the box, and Esc or `i` closes it.
 
 The terminal needs at least 40 columns by 10 rows. From that size up, every list shows its selected
-row and a search shows its total. Legends, separators and other sentences give way to them.
+row and a search shows its total. Legends, separators and other sentences give way to them. The list
+of keys wraps its descriptions, and ↑ ↓ PgUp PgDn scroll it. Esc, Enter, `?` or `q` closes it.
 
 ## Trying a fix
 The document in examples/two-leaks.txt leaks in two ways. Press `g`, type `doc` and press Enter. Its
@@ -201,7 +202,8 @@ more than its whole.
   what each share is of. Every kind of page is compared, line by line, with a slow model's on made-up
   snapshots of up to 12 objects: with no cuts, with some, and after they're restored in any order.
   What fits in a table, a trail, a title, a short page or the box of names is tested on made-up names
-  and sizes. Bars and the other dialogs have only examples, and colors aren't tested.
+  and sizes, and so is reading the whole list of keys. Bars and the box that `g` opens have only
+  examples, and colors aren't tested.
 - **The keys:** which list each one opens, what it cuts or restores, which row is selected and which
   tab is highlighted. Made-up runs of keys are compared with the model too.
 - **Typing ahead.** Made-up runs of keys, pastes and clicks are sent to the whole program in bursts,

@@ -38,12 +38,14 @@ pub fn show(edit state: App, analysis: Analysis) {
 
 fn key_list(edit state: App) {
   ui.dialog("keys", "Keys", width: :fixed(58), () => {
-    for (key, action) in keys {
-      ui.row(() => {
-        ui.label(key, style: Style { bold: true }, width: :fixed(7))
-        ui.label(action)
-      })
-    }
+    ui.scroll("lines", height: :fit, () => {
+      for (key, action) in keys {
+        ui.row(() => {
+          ui.label(key, style: Style { bold: true }, width: :fixed(7))
+          ui.text(action, width: :fill)
+        })
+      }
+    })
 
     if [tui.Key.escape, :enter, :char('?'), :char('q')].any(key => ui.is_pressed(key)) {
       state.dialog = none
