@@ -22,6 +22,8 @@ pub const page_up = "\x1b[5~"
 pub const page_down = "\x1b[6~"
 pub const enter = "\r"
 pub const tab = "\t"
+pub const backspace = "\x7f"
+pub const ctrl_h = "\x08"
 pub const escape = "\x1b"
 
 pub data Explorer { widths: Widths, state: App, session: ui.Session }

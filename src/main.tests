@@ -5,8 +5,8 @@ import system { FakeDisk, FakeEnv, FakeLog, FakeStdin, FakeStdout }
 import unix { FakeTerminal }
 import extra/tui { Event, Frame, MouseEvent }
 import ./explorer {
-  Explorer, closed_tab, down, end, enter, escape, home, left, page_down, page_lines, page_up, right,
-  tab, up,
+  Explorer, backspace, closed_tab, down, end, enter, escape, home, left, page_down, page_lines,
+  page_up, right, tab, up,
 }
 
 fn disk_with_snapshot() -> FakeDisk {
@@ -189,7 +189,7 @@ test "text that comes with Esc isn't taken for a terminal's reply" {
 test "any keys do the same, however many of them are typed ahead" (seed: u64) {
   singles = sequences
     + letters("itfsuxxzc/g?")
-    + [key(enter, :enter), key(tab, :tab), key("\x7f", :backspace)]
+    + [key(enter, :enter), key(tab, :tab), key(backspace, :backspace)]
   var rng = random.new(seed), bursts = List<List<Input>>()
   for _ in 0..4 {
     var burst = List<Input>()

@@ -1,8 +1,9 @@
 // A search's total, from the keys to the screen.
 import extra/tui { Frame }
-import ./explorer { Explorer, closed_tab, down, enter, escape, left, page_down, page_lines, tidy }
+import ./explorer {
+  Explorer, backspace, closed_tab, down, enter, escape, left, page_down, page_lines, tidy,
+}
 
-const backspace = "\x7f"
 const cut_the_leak = "gnews-doc{enter}x"
 const text_total = "Total: 2,069,888 bytes retained by 4 objects of 3 types"
 const text_total_after_cut = "Total: 411,024 bytes retained by 2 objects of 2 types"

@@ -1,8 +1,8 @@
 import random
 import extra/tui { Frame }
 import ./explorer {
-  Explorer, closed_tab, down, enter, escape, highlighted_tabs, home, left, long_names, random_name,
-  right, tab,
+  Explorer, closed_tab, ctrl_h, down, enter, escape, highlighted_tabs, home, left, long_names,
+  random_name, right, tab,
 }
 import ./model { Model }
 
@@ -223,6 +223,14 @@ test "going back undoes each step, and returns to the row that was selected" {
   expect selected_after(start + [right, right, left, left]) == selected_after(start)
   expect selected_after(start + [right, right, escape]) == selected_after(start)
   expect screen_after([to_document, enter, enter, tab, left]) == screen_after([to_document])
+}
+
+test "Ctrl-H goes back or up a level, and in a search it deletes a letter" {
+  keys = ["gnews-doc", enter, ctrl_h, right, ctrl_h, "/textq", ctrl_h]
+  expect screen_after(keys[..3]) == screen_after([])
+  expect screen_after(keys[..5]) == screen_after([])
+  expect selected_after(keys[..5]).ends_with("EventBus events")
+  expect screen_after(keys).contains("\nSearch: text\n")
 }
 
 test "types are listed by their totals, which count nested objects once" {
