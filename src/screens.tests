@@ -1,7 +1,9 @@
 // Compares whole screens with the model's pages, on made-up snapshots.
 import random
 import extra/term_ui as ui
-import ./explorer { Explorer, box_lines, down, highlighted_tabs, page_lines, tidy }
+import ./explorer {
+  Explorer, backspace, box_lines, closed_tab, ctrl_h, down, highlighted_tabs, page_lines, tidy,
+}
 import ./model { Model }
 import ./model_keys { Key, Walk }
 import ./model_pages { Pages, Place }
@@ -159,5 +161,14 @@ test "from 40 by 10 up, the selected row is shown after any keys and resizes" (s
     }
 
     expect tidy(ui.highlighted_text(short.frame())) == tidy(ui.highlighted_text(tall.frame()))
+  }
+}
+
+test "Ctrl-H does what Backspace does, on any page, in a search and in each box" (seed: u64) {
+  var rng = random.new(seed), usual = Explorer.new(closed_tab), other = Explorer.new(closed_tab)
+  keys = Key.all.map(key => key.bytes) + ["/text", "gne", "gnews-doc\r", "i", "?"]
+  for _ in 0..20 {
+    typed = List.filled_by(rng.below(4), _ => keys[rng.below(keys.size)]).join("")
+    expect other.press(typed + ctrl_h).runs() == usual.press(typed + backspace).runs()
   }
 }
