@@ -43,6 +43,8 @@ that they only share, so removing all of them can free more than the total.
 | c | List the cuts, and what each one saves |
 | ?, q | List the keys, or quit |
 
+Ctrl-H does just what Backspace does, since some terminals send it for that key.
+
 You can type ahead while the program is busy, and each key acts in its turn. There are two limits,
 which come from what a terminal sends. Alt with a letter counts as Esc and then that letter. And Esc
 that's followed at once by `[` or a capital O may be read as the start of a key such as an arrow.

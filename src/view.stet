@@ -98,7 +98,7 @@ fn handle_keys(edit state: App, analysis: Analysis) {
     }
   }
 
-  if ui.is_pressed(:left, help: "back") or ui.is_pressed(:backspace) { state.step_back() }
+  if ui.is_pressed(:left, help: "back") or is_backspace_pressed() { state.step_back() }
   if ui.is_pressed(:escape) { state.close_page() }
   if ui.is_pressed(:char('t'), help: "types") { state.list_types() }
   search_help = if state.page.listing is :types(_, _) { "search" } else { "" }
@@ -113,4 +113,9 @@ fn handle_keys(edit state: App, analysis: Analysis) {
   // These come last, since they leave `analysis` out of date.
   if ui.is_pressed(:char('x')) { state.toggle_selected() }
   if ui.is_pressed(:char('z')) { state.restore_latest() }
+}
+
+// Some terminals send Backspace as Ctrl-H.
+fn is_backspace_pressed() -> Bool {
+  ui.is_pressed(:backspace) or ui.is_pressed(:char('h'), mods: :ctrl)
 }
