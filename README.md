@@ -22,6 +22,9 @@ An object's *retained* size is the bytes that would become unreachable without i
 Each object is listed under its nearest *holder*, which is an object that all paths to it cross, and
 ◆ marks the holders in a chain. The Holds column counts the other objects that it retains.
 
+Among an object's referrers, those that keep it alive come first. The others are marked `weak`, `cut`,
+or `dead` for an uncut strong reference from an unreachable object.
+
 A type's *total* is the bytes that at least one of its objects retains alone. It leaves out memory
 that they only share, so removing all of them can free more than the total.
 
@@ -109,8 +112,11 @@ and those that begin with `#` are skipped.
 | `weak FROM TO [NAME]` | A weak reference, which keeps nothing alive |
 
 An ID is any one word, such as an address. A TYPE or a NAME is the rest of the line, so it may have
-spaces. A file with a malformed line, an ID that's declared twice or never, or sizes that add up to
-2^63 bytes is refused with the line's number, and the exit code is 1.
+spaces. A root or a reference may be repeated.
+
+A file with a malformed line, an ID that's declared twice or never, or sizes that add up to 2^63 bytes
+is refused with the line's number, and the exit code is 1. A line with a CR inside it is malformed,
+even if it's a comment, since it may be two lines.
 
 No last line is required, so a file that's cut short may load and mislead. The example's first 55
 lines load, and call its 13 MiB leak unreachable.
