@@ -1,10 +1,8 @@
 // Trials, from the keys to the screen.
 import extra/term_ui as ui
 import extra/tui { Frame }
-import ./explorer {
-  Explorer, box_lines, closed_tab, down, enter, escape, home, left, page_lines, right, tab, tidy,
-  two_leaks,
-}
+import /test/keys { down, enter, escape, home, left, right, tab }
+import ./explorer { Explorer, box_lines, closed_tab, page_lines, tidy, two_leaks }
 
 fn second_line(frame: Frame) -> Text { page_lines(frame)[1] }
 

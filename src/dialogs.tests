@@ -1,9 +1,7 @@
 import random
 import extra/tui { Frame }
-import ./explorer {
-  Explorer, box_lines, closed_tab, down, end, enter, escape, long_names, page_down, page_up,
-  random_name, tab, tidy, up,
-}
+import /test/keys { down, end, enter, escape, page_down, page_up, tab, up }
+import ./explorer { Explorer, box_lines, closed_tab, long_names, random_name, tidy }
 
 const backing = "blink::HeapHashTableBacking<WTF::HashTable<blink::"
 

@@ -12,20 +12,6 @@ pub const closed_tab: [u8] = embed "../examples/closed-tab.txt"
 pub const long_names: [u8] = embed "../examples/long-names.txt"
 pub const two_leaks: [u8] = embed "../examples/two-leaks.txt"
 
-pub const up = "\x1b[A"
-pub const down = "\x1b[B"
-pub const right = "\x1b[C"
-pub const left = "\x1b[D"
-pub const home = "\x1b[H"
-pub const end = "\x1b[F"
-pub const page_up = "\x1b[5~"
-pub const page_down = "\x1b[6~"
-pub const enter = "\r"
-pub const tab = "\t"
-pub const backspace = "\x7f"
-pub const ctrl_h = "\x08"
-pub const escape = "\x1b"
-
 pub data Explorer { widths: Widths, state: App, session: ui.Session }
 
 pub fn Explorer.new(text: [u8], size: (Int, Int) = (80, 24)) -> Explorer {

@@ -4,10 +4,10 @@ import sockets { FakeSignals }
 import system { FakeDisk, FakeEnv, FakeLog, FakeStdin, FakeStdout }
 import unix { FakeTerminal }
 import extra/tui { Event, Frame, MouseEvent }
-import ./explorer {
-  Explorer, backspace, closed_tab, down, end, enter, escape, home, left, page_down, page_lines,
-  page_up, right, tab, up,
+import /test/keys {
+  backspace, ctrl_c, down, end, enter, escape, home, left, page_down, page_up, right, tab, up,
 }
+import ./explorer { Explorer, closed_tab, page_lines }
 
 fn disk_with_snapshot() -> FakeDisk {
   var disk = FakeDisk.new()
@@ -33,7 +33,7 @@ test "the snapshot is shown, q quits, and the terminal is put back" {
 
 test "Ctrl-C isn't a success" {
   run_as_written()
-  Stdin.after(1s, "\x03")
+  Stdin.after(1s, ctrl_c)
   expect main() == 130
 }
 
@@ -69,7 +69,7 @@ fn screen_after(bursts: [Text]) -> Frame {
   Fs.files["heap.txt"] = copy closed_tab
   Stdout.out.clear()
   for at, keys in bursts { Stdin.after(2s * (at + 1), keys) }
-  Stdin.after(2s * (bursts.size + 1), "\x03")
+  Stdin.after(2s * (bursts.size + 1), ctrl_c)
   expect main() == 130
 
   (drawn, _) = Stdout.out.cut_bytes(leave_full_screen)
@@ -104,7 +104,7 @@ test "Esc and q together leave a search and quit" {
   Stdin.after(1s, "/text{enter}")
   Stdin.after(2s, "{escape}u")
   Stdin.after(3s, "{escape}q")
-  Stdin.after(4s, "\x03")
+  Stdin.after(4s, ctrl_c)
   expect main() == 0
 }
 

@@ -1,17 +1,18 @@
 // Where each key should take the user, going by README.md. It shares no code with the program.
+import /test/keys
 import ./model_pages { Pages, Place, Row }
 
 pub table Key | bytes: Str {
-  down        | "\x1b[B"
-  up          | "\x1b[A"
-  home        | "\x1b[H"
-  end         | "\x1b[F"
-  right       | "\x1b[C"
-  left        | "\x1b[D"
-  backspace   | "\x7f"
-  escape      | "\x1b"
-  enter       | "\r"
-  tab         | "\t"
+  down        | keys.down
+  up          | keys.up
+  home        | keys.home
+  end         | keys.end
+  right       | keys.right
+  left        | keys.left
+  backspace   | keys.backspace
+  escape      | keys.escape
+  enter       | keys.enter
+  tab         | keys.tab
   types       | "t"
   filter      | "f"
   in_tree     | "s"

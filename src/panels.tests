@@ -1,6 +1,7 @@
 import random
 import extra/tui { Frame }
-import ./explorer { Explorer, closed_tab, enter, escape, home, right, tab, two_leaks }
+import /test/keys { enter, escape, home, right, tab }
+import ./explorer { Explorer, closed_tab, two_leaks }
 
 test "a terminal of ten rows shows the selected row of a chain" {
   var explorer = Explorer.new(closed_tab, (each(80, 40), 10))

@@ -1,9 +1,8 @@
 // Compares whole screens with the model's pages, on made-up snapshots.
 import random
 import extra/term_ui as ui
-import ./explorer {
-  Explorer, backspace, box_lines, closed_tab, ctrl_h, down, highlighted_tabs, page_lines, tidy,
-}
+import /test/keys { backspace, ctrl_h, down, enter, escape, tab }
+import ./explorer { Explorer, box_lines, closed_tab, highlighted_tabs, page_lines, tidy }
 import ./model { Model }
 import ./model_keys { Key, Walk }
 import ./model_pages { Pages, Place }
@@ -27,11 +26,11 @@ fn expect_every_page(take explorer: Explorer, pages: Pages) {
   expect page_lines(explorer.press("c")) == pages.lines(:cuts)
   expect page_lines(explorer.press("t")) == pages.lines(:kinds(none))
   for thing in pages.things() {
-    expect page_lines(explorer.press("go{thing}\r")) == pages.lines(:thing(thing, :chain))
-    expect page_lines(explorer.press("\t")) == pages.lines(:thing(thing, :referrers))
-    expect page_lines(explorer.press("\t")) == pages.lines(:thing(thing, :references))
+    expect page_lines(explorer.press("go{thing}{enter}")) == pages.lines(:thing(thing, :chain))
+    expect page_lines(explorer.press(tab)) == pages.lines(:thing(thing, :referrers))
+    expect page_lines(explorer.press(tab)) == pages.lines(:thing(thing, :references))
     if pages.holder(thing) is some(holder) {
-      expect page_lines(explorer.press("\ts")) == pages.lines(:level(holder))
+      expect page_lines(explorer.press("{tab}s")) == pages.lines(:level(holder))
       expect page_lines(explorer.press("f")) == pages.lines(:kind(pages.kind_of(thing)))
     }
   }
@@ -49,7 +48,7 @@ fn cut_some(edit explorer: Explorer, edit pages: Pages, edit rng: random.Rng) {
     arrow = pages.model.arrows[at]
     row = pages.rows(:thing(arrow.to, :referrers)).find_where(row => row.arrow == at)
       else panic("every arrow is listed")
-    _ = explorer.press("go{arrow.to}\r\t{down.repeat(row)}x\x1b")
+    _ = explorer.press("go{arrow.to}{enter}{tab}{down.repeat(row)}x{escape}")
     if not arrow.is_weak { pages = pages.toggled(at) }
   }
 }
@@ -67,7 +66,7 @@ test "once the cuts are restored in any order, every page is as it was" (seed: u
   var pages = copy before
   cut_some(edit explorer, edit pages, edit rng)
   for count in reverse 1..=pages.cuts.size {
-    _ = explorer.press("c{down.repeat(rng.below(count))}x\x1b")
+    _ = explorer.press("c{down.repeat(rng.below(count))}x{escape}")
   }
 
   expect_every_page(explorer, before)
@@ -78,7 +77,7 @@ test "a search lists the model's types" (seed: u64, sizes: Sizes) {
   var explorer = Explorer.new(pages.model.text(), screen_size)
   for search in ["", "t", "T1", "t2", "0", "1t"] {
     expect page_lines(explorer.press("/{search}")) == pages.lines(:kinds(search))
-    expect page_lines(explorer.press("\x1b")) == pages.lines(:level(0))
+    expect page_lines(explorer.press(escape)) == pages.lines(:level(0))
   }
 }
 
@@ -94,16 +93,16 @@ test "a search's total is the model's at each letter, and as cuts change" (
   cut_some(edit explorer, edit pages, edit rng)
   for search in ["t12", "21", "0", "10", "root"] {
     _ = explorer.press("/")
-    for end in 1..=search.size {
-      place = Place.kinds(search[..end])
-      expect page_lines(explorer.press(search[end - 1..end])) == pages.lines(place)
+    for typed in 1..=search.size {
+      place = Place.kinds(search[..typed])
+      expect page_lines(explorer.press(search[typed - 1..typed])) == pages.lines(place)
       if not pages.rows(place).is_empty() and rng.below(2) == 0 and pages.cuts.last() is some(at) {
         pages = pages.toggled(at)
-        expect page_lines(explorer.press("\rz\x1b")) == pages.lines(place)
+        expect page_lines(explorer.press("{enter}z{escape}")) == pages.lines(place)
       }
     }
 
-    _ = explorer.press("\x1b")
+    _ = explorer.press(escape)
   }
 }
 
@@ -116,7 +115,7 @@ fn expect_the_models_walk(seed: u64, sizes: Sizes, keys: [Key]) {
     if rng.below(16) == 0 {
       thing = 1 + rng.below(walk.pages.things().size)
       walk.open(thing)
-      typed = "go{thing}\r"
+      typed = "go{thing}{enter}"
     } else {
       key = keys[rng.below(keys.size)]
       walk.press(key)
@@ -148,7 +147,7 @@ test "from 40 by 10 up, the selected row is shown after any keys and resizes" (s
   var rng = random.new(~seed)
   text = Model.random(seed, max_things, Int(10).pow(rng.below(18))).text()
   var short = Explorer.new(text, (40, 10)), tall = Explorer.new(text, (40, screen_size.1))
-  keys = Key.all.map(key => key.bytes) + ["/", "\rx"]
+  keys = Key.all.map(key => key.bytes) + ["/", "{enter}x"]
   for _ in 0..40 {
     if rng.below(8) == 0 {
       width = 40 + rng.below(50)
@@ -166,7 +165,7 @@ test "from 40 by 10 up, the selected row is shown after any keys and resizes" (s
 
 test "Ctrl-H does what Backspace does, on any page, in a search and in each box" (seed: u64) {
   var rng = random.new(seed), usual = Explorer.new(closed_tab), other = Explorer.new(closed_tab)
-  keys = Key.all.map(key => key.bytes) + ["/text", "gne", "gnews-doc\r", "i", "?"]
+  keys = Key.all.map(key => key.bytes) + ["/text", "gne", "gnews-doc{enter}", "i", "?"]
   for _ in 0..20 {
     typed = List.filled_by(rng.below(4), _ => keys[rng.below(keys.size)]).join("")
     expect other.press(typed + ctrl_h).runs() == usual.press(typed + backspace).runs()

@@ -1,8 +1,7 @@
 // A search's total, from the keys to the screen.
 import extra/tui { Frame }
-import ./explorer {
-  Explorer, backspace, closed_tab, down, enter, escape, left, page_down, page_lines, tidy,
-}
+import /test/keys { backspace, down, enter, escape, left, page_down }
+import ./explorer { Explorer, closed_tab, page_lines, tidy }
 
 const cut_the_leak = "gnews-doc{enter}x"
 const text_total = "Total: 2,069,888 bytes retained by 4 objects of 3 types"

@@ -1,9 +1,7 @@
 import random
 import extra/tui { Frame }
-import ./explorer {
-  Explorer, closed_tab, ctrl_h, down, enter, escape, highlighted_tabs, home, left, long_names,
-  random_name, right, tab,
-}
+import /test/keys { backspace, ctrl_h, down, enter, escape, home, left, right, tab }
+import ./explorer { Explorer, closed_tab, highlighted_tabs, long_names, random_name }
 import ./model { Model }
 
 fn frame_after(keys: [Str], text: [u8] = closed_tab, size: (Int, Int) = (80, 24)) -> Frame {
@@ -267,7 +265,7 @@ test "a search ignores case, and takes the letters that are otherwise commands" 
   expect selected_after(["/", "TEXT", down]).ends_with("Text")
   expect screen_after(["/", "TEXT", down, enter]).contains("Type Text\n")
   expect screen_after(["/qft", enter]).contains("There's no such type")
-  expect screen_after(["/fonx\x7ft", enter]).contains("Type Font")
+  expect screen_after(["/fonx{backspace}t", enter]).contains("Type Font")
   expect screen_after([each("", "t"), "/qft", escape]) == screen_after([])
 }
 
@@ -324,7 +322,23 @@ test "no keys or clicks move the selection off the list" (seed: u64, choices: Li
 }
 
 test "each page can be drawn at any size" (columns: u8, rows: u8, page: u8) {
-  keys = ["", right, enter, "\r\t", "t", "/e", "f", "u", "g", "?", "i", "c", "\rx", "\rxc", "\rxci"]
+  keys = [
+    "",
+    right,
+    enter,
+    "{enter}{tab}",
+    "t",
+    "/e",
+    "f",
+    "u",
+    "g",
+    "?",
+    "i",
+    "c",
+    "{enter}x",
+    "{enter}xc",
+    "{enter}xci",
+  ]
   _ = frame_after([keys[page % keys.size]], size: (Int(columns), Int(rows)))
 }
 

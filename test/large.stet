@@ -2,6 +2,7 @@
 import random
 import tasks
 import ./driver { Driver }
+import ./keys { end, enter, escape, home, right, tab, up }
 
 const closed_tab: Str = embed "../examples/closed-tab.txt"
 const task_count = 500_000
@@ -25,16 +26,16 @@ fn snapshot() -> Text {
 fn visit_each_page() {
   var program = Driver.start(snapshot())
   program.press("", "They keep 5,500,000 bytes in 1,000,002 objects alive.")
-  program.press("\x1b[C", "It retains 5,000,000 bytes in 500,001 objects")
-  program.press("/task\r", "It has 500,000 objects, and a total of 5,000,000 bytes retained.")
-  program.press("\x1b[F\r", "Its nearest holder is Task task499998.")
-  program.press("\x1b[H", "4,999,990")
-  program.press("\x1b[Fs", "Held by Task task499998")
-  program.press("gshape\r\t\x1b[F", "task499999")
+  program.press(right, "It retains 5,000,000 bytes in 500,001 objects")
+  program.press("/task{enter}", "It has 500,000 objects, and a total of 5,000,000 bytes retained.")
+  program.press("{end}{enter}", "Its nearest holder is Task task499998.")
+  program.press(home, "4,999,990")
+  program.press("{end}s", "Held by Task task499998")
+  program.press("gshape{enter}{tab}{end}", "task499999")
   program.press("u", "0 bytes in 0 objects")
-  program.press("gtask250000\rx", "1 cut frees 2,500,000 bytes in 250,000 objects")
-  program.press("gtask0\rx", "2 cuts free 5,000,000 bytes in 500,001 objects")
-  program.press("gregistry\rx", "3 cuts free 5,500,000 bytes in 1,000,002 objects")
+  program.press("gtask250000{enter}x", "1 cut frees 2,500,000 bytes in 250,000 objects")
+  program.press("gtask0{enter}x", "2 cuts free 5,000,000 bytes in 500,001 objects")
+  program.press("gregistry{enter}x", "3 cuts free 5,500,000 bytes in 1,000,002 objects")
   program.press("c", "2,750,000")
   program.press("x", "2 cuts free 5,500,000 bytes in 1,000,002 objects")
   program.press("z", "1 cut frees 5,000,000 bytes in 500,001 objects")
@@ -64,7 +65,7 @@ fn total_a_thousand_types() {
     if elapsed > 1s { panic("the last letter of {search} took {elapsed}") }
   }
 
-  program.press("\r", "Type Node99")
+  program.press(enter, "Type Node99")
   _ = program.quit()
 }
 
@@ -78,10 +79,10 @@ fn type_ahead_of_a_cut() {
 
   var program = Driver.start(text)
   program.press("", "Held by the roots")
-  program.press("gon-resize\rgmail-doc\r", "Its nearest holder is Tab mail-tab.")
+  program.press("gon-resize{enter}gmail-doc{enter}", "Its nearest holder is Tab mail-tab.")
 
-  // These are x, Esc and ↑. They're typed apart, but the cut outlasts the pauses.
-  for key in ["x", "\x1b", "\x1b[A"] {
+  // These are typed apart, but the cut outlasts the pauses.
+  for key in ["x", escape, up] {
     program.press(key, "")
     _ = tasks.sleep(100ms)
   }

@@ -1,8 +1,6 @@
 // Browses long lists and repeats cuts in the built program, and checks that its peak memory holds.
 import ./driver { Driver }
-
-const right = "\x1b[C"
-const escape = "\x1b"
+import ./keys { enter, escape, right, tab }
 
 fn load(snapshot: Str) -> Driver {
   var program = Driver.start(snapshot)
@@ -50,14 +48,14 @@ fn leave_every_kind_of_list() {
 
   var program = load(snapshot)
   for _ in 0..100 {
-    program.press("gn100000\r", "holder is Node n99999.")
+    program.press("gn100000{enter}", "holder is Node n99999.")
     program.press("f", "Type Node")
-    program.press("ghub\r\t", "inward")
-    program.press("ghub\r\t\t", "outward")
+    program.press("ghub{enter}{tab}", "inward")
+    program.press("ghub{enter}{tab}{tab}", "outward")
     program.press("s", "Held by Hub hub")
     program.press("t", "A total leaves out")
     program.press("u", "No root keeps these alive")
-    program.press("/\r", "Type Hub")
+    program.press("/{enter}", "Type Hub")
   }
 
   quit_and_check(program, load(snapshot), "every kind of list")
@@ -65,7 +63,7 @@ fn leave_every_kind_of_list() {
 
 fn cut_and_restore(snapshot: Str, times: Int) -> Driver {
   var program = load(snapshot)
-  program.press("\r", "It's a root.")
+  program.press(enter, "It's a root.")
   for _ in 0..times {
     program.press("x", "1 cut frees 8,000,008 bytes in 1,000,001 objects")
     program.press("", "The cuts free it.")
