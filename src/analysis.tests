@@ -1,6 +1,7 @@
 import random
 import ./format
 import ./model { Model }
+import ./samples { link_of }
 
 // The sizes are powers of ten, so a total's digits show which objects it counts.
 fn four_objects(references: Str) -> Analysis {
@@ -130,8 +131,7 @@ test "with any cuts, the analysis is that of the file without those lines" (seed
     at = rng.below(model.arrows.size)
     arrow = model.arrows[at]
     if arrow.is_weak { continue }
-    index = model.arrows[..at].count(earlier => earlier.from == arrow.from)
-    link = Link { source: arrow.from, index, target: arrow.to }
+    link = link_of(model, at)
     heap = if arrow.is_cut { heap.restoring(link) } else { heap.cutting(link) }
     model.arrows[at].is_cut = not arrow.is_cut
 

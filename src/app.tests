@@ -1,27 +1,15 @@
 // Trials, from the keys to the screen.
-import extra/term_ui as ui
 import extra/tui { Frame }
 import /test/keys { down, enter, escape, home, left, right, tab }
-import ./explorer { Explorer, box_lines, closed_tab, page_lines, tidy, two_leaks }
+import ./explorer { Explorer }
+import ./frames { box_lines, page_lines, selected_row, table_rows }
+import ./samples { closed_tab, cut_both_leaks, cut_the_leak, two_leaks }
 
 fn second_line(frame: Frame) -> Text { page_lines(frame)[1] }
 
-fn selected_row(frame: Frame) -> Text { tidy(ui.highlighted_text(frame)) }
-
-// The lines below the table's headings, without any legend.
-fn rows(frame: Frame) -> List<Text> {
-  lines = page_lines(frame).filter(line => not line.starts_with("◆ Every path"))
-  is_heading =
-    lines.map(line => ["Reference ", "Retained ", "Own "].any(word => line.starts_with(word)))
-  headings = is_heading.find(true) else return []
-  lines[headings + 1..]
-}
-
-const cut_both_leaks = "gdoc{enter}xx"
-
 test "cutting one leak shows the other, and cutting both frees the document" {
   var explorer = Explorer.new(two_leaks)
-  expect rows(explorer.press("gdoc{enter}")) == [
+  expect table_rows(explorer.press("gdoc{enter}")) == [
     "root g_bus EventBus bus 110",
     "→ resize Closure listener 10",
     "→ captured Document doc 1,000",
@@ -29,24 +17,24 @@ test "cutting one leak shows the other, and cutting both frees the document" {
 
   var frame = explorer.press("x")
   expect second_line(frame) == "1 cut frees 0 bytes in 0 objects"
-  expect rows(frame) == [
+  expect table_rows(frame) == [
     "◆ root g_timers TimerHeap timers 51,520",
     "◆ → [0] Closure timer 51,320",
     "◆ → target Element body 51,300",
     "→ owner Document doc 1,000",
   ]
   expect page_lines(frame).has("Its nearest holder is Element body.")
-  expect selected_row(frame) == rows(frame)[2]
+  expect selected_row(frame) == table_rows(frame)[2]
 
   frame = explorer.press("x")
   expect second_line(frame) == "2 cuts free 51,300 bytes in 3 objects"
-  expect rows(frame).is_empty() and page_lines(frame).has("The cuts free it.")
+  expect table_rows(frame).is_empty() and page_lines(frame).has("The cuts free it.")
 }
 
 test "a cut stays among the referrers, where x restores it and does nothing to a weak one" {
   var explorer = Explorer.new(two_leaks)
   var frame = explorer.press(cut_both_leaks + tab)
-  expect rows(frame) == [
+  expect table_rows(frame) == [
     "weak last TimerHeap timers 220",
     "cut captured Closure listener 10",
     "dead owner Element body 0",
@@ -56,13 +44,13 @@ test "a cut stays among the referrers, where x restores it and does nothing to a
 
   frame = explorer.press("{down}x")
   expect second_line(frame) == "1 cut frees 0 bytes in 0 objects"
-  expect rows(frame) == [
+  expect table_rows(frame) == [
     "◆ → captured Closure listener 51,310",
     "→ owner Element body 50,300",
     "weak last TimerHeap timers 220",
     "dead stale Text junk 0",
   ]
-  expect selected_row(frame) == rows(frame)[0]
+  expect selected_row(frame) == table_rows(frame)[0]
   expect frame.text().contains("It retains 51,300 bytes in 3 objects")
 }
 
@@ -70,25 +58,24 @@ test "a dead reference can be cut, and keeps its place among its object's refere
   var explorer = Explorer.new(two_leaks)
   frame = explorer.press("{cut_both_leaks}gbody{enter}{tab}{tab}x")
   expect second_line(frame) == "3 cuts free 51,300 bytes in 3 objects"
-  expect rows(frame) == ["cut owner Document doc 0", "dead image Bitmap image 0"]
+  expect table_rows(frame) == ["cut owner Document doc 0", "dead image Bitmap image 0"]
 }
 
 test "every list follows a cut, until z restores it" {
   var explorer = Explorer.new(closed_tab)
   top = explorer.frame().runs()
-  expect second_line(explorer.press("gnews-doc{enter}x"))
-    == "1 cut frees 13,666,096 bytes in 10 objects"
+  expect second_line(explorer.press(cut_the_leak)) == "1 cut frees 13,666,096 bytes in 10 objects"
 
   frame = explorer.press(escape)
-  expect rows(frame) == [
+  expect table_rows(frame) == [
     "2,078,720 64% 4,096 2 ▸ Compositor gpu",
     "1,152,560 35% 2,048 7 ▸ Browser browser",
     "992 <1% 512 4 ▸ EventBus events",
   ]
-  expect selected_row(frame) == rows(frame)[2]
+  expect selected_row(frame) == table_rows(frame)[2]
   expect page_lines(explorer.press("gfont{enter}")).has("Its nearest holder is Document mail-doc.")
-  expect rows(explorer.press("t")).has("2,073,600 64% 2,073,600 1 Bitmap")
-  expect rows(explorer.press("u")).size == 11
+  expect table_rows(explorer.press("t")).has("2,073,600 64% 2,073,600 1 Bitmap")
+  expect table_rows(explorer.press("u")).size == 11
   expect page_lines(explorer.press("gold-logo{enter}")).has("It's unreachable, so it can be freed.")
 
   for _ in 0..4 { _ = explorer.press(escape) }
@@ -112,8 +99,8 @@ test "a level whose object is freed says that it's empty, and ← leads to the t
   expect second_line(frame) == "1 cut frees 13,667,088 bytes in 15 objects"
   frame = explorer.press(escape)
   expect page_lines(frame)[2] == "Held by Document news-doc"
-  expect rows(frame).is_empty() and page_lines(frame).has("It holds nothing.")
-  expect rows(explorer.press(left))
+  expect table_rows(frame).is_empty() and page_lines(frame).has("It holds nothing.")
+  expect table_rows(explorer.press(left))
     == ["2,078,720 64% 4,096 2 ▸ Compositor gpu", "1,152,560 35% 2,048 7 ▸ Browser browser"]
 }
 
@@ -121,7 +108,8 @@ test "a type's list that has lost its rows says so" {
   var explorer = Explorer.new(two_leaks)
   before = explorer.press("/bitmap{enter}").runs()
   frame = explorer.press(cut_both_leaks + escape)
-  expect rows(frame).is_empty() and page_lines(frame).has("No object of this type is reachable.")
+  expect table_rows(frame).is_empty()
+    and page_lines(frame).has("No object of this type is reachable.")
   expect explorer.press("zz").runs() == before
 }
 
@@ -137,16 +125,16 @@ test "← follows the new holders, when they pass by the object that led into th
 
 test "the list of cuts says what each saves, and x and z restore them there" {
   var explorer = Explorer.new(two_leaks)
-  expect rows(explorer.press("{cut_both_leaks}c"))
+  expect table_rows(explorer.press("{cut_both_leaks}c"))
     == ["captured listener doc 51,300", "target timer body 51,300"]
   expect second_line(explorer.press("glistener{enter}x")) == "3 cuts free 51,310 bytes in 4 objects"
-  expect rows(explorer.press(escape))
+  expect table_rows(explorer.press(escape))
     == ["captured listener doc 0", "target timer body 51,300", "resize bus listener 10"]
 
   var frame = explorer.press("{down}x")
   expect second_line(frame) == "2 cuts free 10 bytes in 1 object"
   expect selected_row(frame) == "resize bus listener 10"
-  expect rows(explorer.press("z")) == ["captured listener doc 0"]
+  expect table_rows(explorer.press("z")) == ["captured listener doc 0"]
   frame = explorer.press("z")
   expect page_lines(frame)[1..] == ["Cuts", "There are no cuts."]
   expect explorer.press(each("z", "x", "i", "c")).runs() == frame.runs()
@@ -158,18 +146,18 @@ test "a cut is of one line, so a repeat of it still holds" {
   expect second_line(explorer.press("gb{enter}x")) == "1 cut frees 0 bytes in 0 objects"
   expect second_line(explorer.press("x")) == "2 cuts free 2 bytes in 1 object"
   expect second_line(explorer.press("ga{enter}xx")) == "4 cuts free 3 bytes in 2 objects"
-  expect rows(explorer.press(tab)) == ["cut (roots)", "cut (roots)"]
+  expect table_rows(explorer.press(tab)) == ["cut (roots)", "cut (roots)"]
   top = explorer.press(left + left)
-  expect rows(top).is_empty() and page_lines(top).has("Nothing is reachable.")
-  expect rows(explorer.press("t")).is_empty()
-  expect rows(explorer.press("c")) == ["f a b 0", "f a b 0", "root a 1", "root a 1"]
+  expect table_rows(top).is_empty() and page_lines(top).has("Nothing is reachable.")
+  expect table_rows(explorer.press("t")).is_empty()
+  expect table_rows(explorer.press("c")) == ["f a b 0", "f a b 0", "root a 1", "root a 1"]
 }
 
 test "i shows a cut's name and both of its ends" {
   var explorer = Explorer.new(two_leaks)
-  expect box_lines(explorer.press("gdoc{enter}x{home}xci"))?.join("|")
+  expect box_lines(explorer.press("gdoc{enter}x{home}xci"), "Full names")?.join("|")
     == "Reference|captured|From: Type|Closure|From: ID|listener|To: Type|Document|To: ID|doc"
-  expect box_lines(explorer.press("i{down}i"))?.join("|")
+  expect box_lines(explorer.press("i{down}i"), "Full names")?.join("|")
     == "Reference|g_timers|From|root|To: Type|TimerHeap|To: ID|timers"
 }
 

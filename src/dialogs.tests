@@ -1,18 +1,22 @@
 import random
 import extra/tui { Frame }
 import /test/keys { down, end, enter, escape, page_down, page_up, tab, up }
-import ./explorer { Explorer, box_lines, closed_tab, long_names, random_name, tidy }
+import ./explorer { Explorer }
+import ./frames { box_lines, tidy }
+import ./samples { closed_tab, long_names, random_name }
 
 const backing = "blink::HeapHashTableBacking<WTF::HashTable<blink::"
 
-fn box_text(frame: Frame) -> Text? { box_lines(frame)?.join("") }
+fn name_lines(frame: Frame) -> List<Text>? { box_lines(frame, "Full names") }
+
+fn name_text(frame: Frame) -> Text? { name_lines(frame)?.join("") }
 
 // Opens the box, and reads it by pressing ↓ until its last line has this ending.
 fn Explorer.read_box(edit self, ending: Str) -> Text {
-  var text = box_text(@press("i")) else panic("no box is open")
+  var text = name_text(@press("i")) else panic("no box is open")
   for _ in 0..200 {
     if text.ends_with(ending) { break }
-    text.add(box_lines(@press(down))?.last() else panic("the box has closed"))
+    text.add(name_lines(@press(down))?.last() else panic("the box has closed"))
   }
 
   text
@@ -22,7 +26,7 @@ test "i shows a row of a chain whole, and Esc leaves everything as it was" {
   var explorer = Explorer.new(long_names)
   top = explorer.frame().runs()
   chain = explorer.press("g0x7f3a00003000{enter}{up}").runs()
-  expect box_lines(explorer.press("i")) == [
+  expect name_lines(explorer.press("i")) == [
     "Type",
     "{backing}Member<blink::Element>>>",
     "ID",
@@ -30,25 +34,26 @@ test "i shows a row of a chain whole, and Esc leaves everything as it was" {
     "Reference",
     "backing_store_for_event_listeners",
   ]
+  expect explorer.frame().text().contains("\n╭ Full names ")
   expect explorer.press(escape).runs() == chain and explorer.state.page.selected == 1
   expect explorer.press(escape).runs() == top
 }
 
 test "i shows a type whole and closes again, but is a letter in a search or an ID" {
   var explorer = Explorer.new(long_names)
-  expect box_text(explorer.press("t{end}i")) == "Type{backing}WeakMember<blink::Document>>>"
-  expect box_text(explorer.press("i/i")) is none and explorer.state.page.search == "i"
+  expect name_text(explorer.press("t{end}i")) == "Type{backing}WeakMember<blink::Document>>>"
+  expect name_text(explorer.press("i/i")) is none and explorer.state.page.search == "i"
   _ = explorer.press(escape)
-  expect box_text(explorer.press("gi")) is none and explorer.state.dialog == :go_to("i", false)
+  expect name_text(explorer.press("gi")) is none and explorer.state.dialog == :go_to("i", false)
 }
 
 test "a name that's taller than the screen scrolls, down to its last character" {
   name = "A".repeat(3000) + "漢".repeat(100) + "Z"
   var explorer = Explorer.new("object only 1 {name}\nroot only")
-  first = box_lines(explorer.press("i"))
-  expect box_text(explorer.press(page_down.repeat(2)))?.ends_with("漢ZIDonly") == true
-  expect box_text(explorer.press(up))?.ends_with("漢ZID") == true
-  expect box_lines(explorer.press(page_up.repeat(2))) == first
+  first = name_lines(explorer.press("i"))
+  expect name_text(explorer.press(page_down.repeat(2)))?.ends_with("漢ZIDonly") == true
+  expect name_text(explorer.press(up))?.ends_with("漢ZID") == true
+  expect name_lines(explorer.press(page_up.repeat(2))) == first
 
   // It opens at its top again, wherever it was closed.
   _ = explorer.press("{page_down}i")
@@ -57,7 +62,7 @@ test "a name that's taller than the screen scrolls, down to its last character" 
 
 test "on an empty tab i shows the open object, and on another empty list nothing" {
   var explorer = Explorer.new(closed_tab)
-  expect box_lines(explorer.press("u{enter}i")) == ["Type", "Bitmap", "ID", "old-logo"]
+  expect name_lines(explorer.press("u{enter}i")) == ["Type", "Bitmap", "ID", "old-logo"]
   explorer = Explorer.new(long_names)
   expect explorer.press("u").runs() == explorer.press("i").runs()
   explorer = Explorer.new("object a 1 A")
@@ -66,7 +71,7 @@ test "on an empty tab i shows the open object, and on another empty list nothing
 
 test "the row for the roots has only its reference's name, if it has one" {
   var explorer = Explorer.new("object a 1 A\nroot a g_first\nroot a")
-  expect box_lines(explorer.press("{enter}{tab}i")) == ["Reference", "g_first"]
+  expect name_lines(explorer.press("{enter}{tab}i")) == ["Reference", "g_first"]
   expect explorer.press("i{down}").runs() == explorer.press("i").runs()
 }
 
@@ -103,7 +108,7 @@ test "an open box wraps again when the screen is resized" {
   (from, to) = each(((80, 24), (40, 10)), ((40, 10), (80, 24)))
   var resized = Explorer.new(long_names, from), fresh = Explorer.new(long_names, to)
   _ = resized.press("{enter}i")
-  expect box_lines(resized.resize(to)) == box_lines(fresh.press("{enter}i"))
+  expect name_lines(resized.resize(to)) == name_lines(fresh.press("{enter}i"))
   expect resized.press(escape).runs() == fresh.press(escape).runs()
 }
 
@@ -127,17 +132,8 @@ const every_key = """
   q      Quit
   """
 
-// The lines that are in view in the list of keys, without any scroll bar.
 fn key_lines(frame: Frame) -> List<Text> {
-  lines = frame.text().lines()
-  top = lines.find_where(line => line.contains("╭ Keys")) else panic("no list of keys is open")
-  (before, some(after)) = lines[top].cut_text("╭ Keys") else panic("that line has the title")
-  start = before.char_count()
-  width = "╭ Keys{after.cut_text("╮").0}".char_count()
-  rows = lines[top + 1..].map(line => line.char_list().map(c => "{c}"))
-  bottom = rows.find_where(row => row[start] == "╰") else panic("the box has no bottom")
-  inside = rows[..bottom].map(row => row[start + 2..start + width].join(""))
-  inside.map(line => Text(line.replace("│", "").replace("┃", "").trim_end()))
+  box_lines(frame, "Keys") else panic("no list of keys is open")
 }
 
 // Opens the list of keys, and reads it by pressing ↓ until it stops moving.

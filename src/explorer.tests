@@ -1,16 +1,13 @@
 // Runs the view with no terminal, for tests that look at the screen between keys.
-import random
 import extra/term_ui as ui
 import extra/tui { Frame }
 import ./app { App }
 import ./format
+import ./frames { screen_lines }
+import ./samples { closed_tab }
 import ./tables { Widths }
 import ./trial { Trial }
 import ./view
-
-pub const closed_tab: [u8] = embed "../examples/closed-tab.txt"
-pub const long_names: [u8] = embed "../examples/long-names.txt"
-pub const two_leaks: [u8] = embed "../examples/two-leaks.txt"
 
 pub data Explorer { widths: Widths, state: App, session: ui.Session }
 
@@ -39,36 +36,12 @@ pub fn Explorer.resize(edit self, size: (Int, Int)) -> Frame {
   @frame()
 }
 
-// Drops the padding, and the words that are borders or bars.
-pub fn tidy(line: Str) -> Text {
-  line.words().filter(word => not word.char_list().all(c => c is '─'..='▟')).join(" ")
+pub fn frame_after(keys: [Str], text: [u8] = closed_tab, size: (Int, Int) = (80, 24)) -> Frame {
+  var explorer = Explorer.new(text, size)
+  for key in keys { _ = explorer.press(key) }
+  explorer.frame()
 }
 
-// The lines above the help.
-pub fn page_lines(frame: Frame) -> List<Text> {
-  lines = frame.text().lines().map(line => tidy(line))
-  lines[..lines.size - 1].filter(line => not line.is_empty())
-}
-
-// The titles that stand out from the others, in an open object's row of tabs.
-pub fn highlighted_tabs(frame: Frame) -> List<Text> {
-  rows = frame.runs()
-  titles = rows.first_where(runs => runs.any(run => run.text.contains("Shortest"))) else return []
-  titles.filter(run => run.style.bold and run.style.underline).map(run => run.text)
-}
-
-// The lines that are in view in the box of names, or none if it isn't open.
-pub fn box_lines(frame: Frame) -> List<Text>? {
-  lines = frame.text().lines()
-  below_title = lines[(try lines.find_where(line => line.starts_with("╭ Full names"))) + 1..]
-  inside = below_title[..try below_title.find_where(line => line.starts_with("╰"))]
-  inside.map(line => Text(line.replace("│", "").replace("┃", "").trim()))
-}
-
-// Makes up a name from pieces that are narrow, wide, accented or joined.
-pub fn random_name(edit rng: random.Rng, piece_limit: Int, has_spaces: Bool = false) -> Text {
-  var pieces: List<Text> = ["T", "::", "<", "é", "e\u{301}", "型", "👩\u{200d}🔬"], name = "n"
-  if has_spaces { pieces.append([", x", "\tx"]) }
-  for _ in 0..rng.below(piece_limit) { name.add(pieces[rng.below(pieces.size)]) }
-  name
+pub fn screen_after(keys: [Str], text: [u8] = closed_tab) -> Text {
+  screen_lines(frame_after(keys, text)).join("\n")
 }

@@ -7,7 +7,9 @@ import extra/tui { Event, Frame, MouseEvent }
 import /test/keys {
   backspace, ctrl_c, down, end, enter, escape, home, left, page_down, page_up, right, tab, up,
 }
-import ./explorer { Explorer, closed_tab, page_lines }
+import ./explorer { Explorer }
+import ./frames { page_lines, selected_row }
+import ./samples { closed_tab }
 
 fn disk_with_snapshot() -> FakeDisk {
   var disk = FakeDisk.new()
@@ -64,7 +66,7 @@ test "it says so if the file is missing" {
 
 // Runs main on the closed tab, and returns its last screen. The keys of a burst arrive together,
 // and the bursts are seconds apart.
-fn screen_after(bursts: [Text]) -> Frame {
+fn last_frame_of_main(bursts: [Text]) -> Frame {
   run_as_written()
   Fs.files["heap.txt"] = copy closed_tab
   Stdout.out.clear()
@@ -81,19 +83,19 @@ fn screen_after(bursts: [Text]) -> Frame {
 const leave_full_screen = "\x1b[?1049l"
 
 test "the keys that come with Esc act on the page that it goes back to" {
-  lines = page_lines(screen_after(["gnews-doc{enter}", "gmail-doc{enter}", "{escape}{up}xc"]))
+  lines = page_lines(last_frame_of_main(["gnews-doc{enter}", "gmail-doc{enter}", "{escape}{up}xc"]))
   expect lines[1] == "1 cut frees 13,666,192 bytes in 11 objects"
   expect lines.last() == "callback on-resize relayout 13,666,192"
 }
 
 test "Esc closes a box or a search, and the letter that comes with it is a command" {
-  frame = screen_after([each("i", "?", "gne", "/text"), "{escape}u"])
-  expect ui.highlighted_text(frame).contains("old-logo")
-  expect frame.text() == screen_after(["u"]).text()
+  frame = last_frame_of_main([each("i", "?", "gne", "/text"), "{escape}u"])
+  expect selected_row(frame).contains("old-logo")
+  expect frame.text() == last_frame_of_main(["u"]).text()
 }
 
 test "Esc goes back to a search, and the letter that comes with it is typed there" {
-  lines = page_lines(screen_after(["/text{enter}", "{escape}u"]))
+  lines = page_lines(last_frame_of_main(["/text{enter}", "{escape}u"]))
   expect lines.has("Search: textu")
   expect lines.has("Total: 1,024 bytes retained by 1 object of 1 type")
 }
@@ -109,7 +111,7 @@ test "Esc and q together leave a search and quit" {
 }
 
 test "each Esc of several goes back a page" {
-  frame = screen_after(["t", "u", "{escape}{escape}{down}{enter}"])
+  frame = last_frame_of_main(["t", "u", "{escape}{escape}{down}{enter}"])
   expect page_lines(frame)[1] == "Compositor gpu"
 }
 
@@ -157,7 +159,7 @@ fn expect_each_to_act(bursts: [List<Input>]) {
   }
 
   typed = bursts.map(burst => burst.map(input => input.bytes).join(""))
-  shown = screen_after(typed)
+  shown = last_frame_of_main(typed)
   expected = explorer.frame()
   expect shown.text() == expected.text()
   expect ui.highlighted_text(shown) == ui.highlighted_text(expected)

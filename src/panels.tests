@@ -1,12 +1,14 @@
 import random
 import extra/tui { Frame }
 import /test/keys { enter, escape, home, right, tab }
-import ./explorer { Explorer, closed_tab, two_leaks }
+import ./explorer { Explorer }
+import ./frames { selected_row }
+import ./samples { closed_tab, cut_both_leaks, cut_the_leak, two_leaks }
 
 test "a terminal of ten rows shows the selected row of a chain" {
   var explorer = Explorer.new(closed_tab, (each(80, 40), 10))
-  expect ui.highlighted_text(explorer.press("gnews-doc{enter}")).contains("→ captured docu")
-  expect ui.highlighted_text(explorer.press(home)).contains("root g_event_bus")
+  expect selected_row(explorer.press("gnews-doc{enter}")).contains("→ captured docu")
+  expect selected_row(explorer.press(home)).contains("root g_event_bus")
 }
 
 // The lines that have something in them, without any scroll bar.
@@ -44,21 +46,21 @@ test "the smallest screen has both the line of cuts and the selected row" {
   var explorer = Explorer.new(two_leaks, (40, 10))
   frame = explorer.press("gdoc{enter}x")
   expect frame.text().lines()[1] == " 1 cut frees 0 bytes in 0 objects"
-  expect ui.highlighted_text(frame).contains("→ target")
+  expect selected_row(frame).contains("→ target")
 }
 
 test "the line of cuts is shortened at its end" {
   var explorer = Explorer.new(closed_tab, (40, 10))
-  expect explorer.press("gnews-doc{enter}x").text().lines()[1]
+  expect explorer.press(cut_the_leak).text().lines()[1]
     == " 1 cut frees 13,666,096 bytes in 10 obj…"
 }
 
 test "a page that the cuts have emptied says so, however short the screen" {
   (keys, words) = each(
-    ("gdoc{enter}xx", "The cuts free it."),
-    ("gdoc{enter}xx", "No chain of strong references"),
-    ("{right}gdoc{enter}xx{escape}", "It holds nothing."),
-    ("/bitmap{enter}gdoc{enter}xx{escape}", "No object of this type is reachable."),
+    (cut_both_leaks, "The cuts free it."),
+    (cut_both_leaks, "No chain of strong references"),
+    ("{right}{cut_both_leaks}{escape}", "It holds nothing."),
+    ("/bitmap{enter}{cut_both_leaks}{escape}", "No object of this type is reachable."),
     ("gbus{enter}xgtimers{enter}xt", "There's no such type"),
   )
   var explorer = Explorer.new(two_leaks, (each(40, 80), each(10..=12)))

@@ -1,12 +1,7 @@
 import random
 import ./format
 import ./model { Model }
-
-fn link_of(model: Model, at: Int) -> Link {
-  arrow = model.arrows[at]
-  index = model.arrows[..at].count(earlier => earlier.from == arrow.from)
-  Link { source: arrow.from, index, target: arrow.to }
-}
+import ./samples { link_of }
 
 // Cuts some of the model's strong arrows, in the order of their lines.
 fn cut_some(edit model: Model, seed: u64) -> Analysis {

@@ -1,11 +1,12 @@
 // Compares whole screens with the model's pages, on made-up snapshots.
 import random
-import extra/term_ui as ui
 import /test/keys { backspace, ctrl_h, down, enter, escape, tab }
-import ./explorer { Explorer, box_lines, closed_tab, highlighted_tabs, page_lines, tidy }
+import ./explorer { Explorer }
+import ./frames { box_lines, highlighted_tabs, page_lines, selected_row }
 import ./model { Model }
 import ./model_keys { Key, Walk }
 import ./model_pages { Pages, Place }
+import ./samples { closed_tab }
 
 // The screen is large enough for every row and every trail of this many things.
 const max_things = 12
@@ -124,10 +125,10 @@ fn expect_the_models_walk(seed: u64, sizes: Sizes, keys: [Key]) {
 
     frame = explorer.press(typed)
     expect page_lines(frame) == walk.pages.lines(walk.place())
-    expect tidy(ui.highlighted_text(frame)) == (walk.selected_row()?.line else "")
+    expect selected_row(frame) == (walk.selected_row()?.line else "")
     expect highlighted_tabs(frame) == walk.place().highlighted_tabs()
     if rng.below(4) == 0 {
-      expect box_lines(explorer.press("i")) == walk.box_lines()
+      expect box_lines(explorer.press("i"), "Full names") == walk.box_lines()
       expect explorer.press("i").runs() == frame.runs()
     }
   }
@@ -159,7 +160,7 @@ test "from 40 by 10 up, the selected row is shown after any keys and resizes" (s
       tall.session.send_keys(key)
     }
 
-    expect tidy(ui.highlighted_text(short.frame())) == tidy(ui.highlighted_text(tall.frame()))
+    expect selected_row(short.frame()) == selected_row(tall.frame())
   }
 }
 

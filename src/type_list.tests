@@ -1,22 +1,19 @@
 // A search's total, from the keys to the screen.
 import extra/tui { Frame }
 import /test/keys { backspace, down, enter, escape, left, page_down }
-import ./explorer { Explorer, closed_tab, page_lines, tidy }
+import ./explorer { Explorer }
+import ./frames { page_lines, screen_lines, selected_row, table_rows }
+import ./samples { closed_tab, cut_the_leak }
 
-const cut_the_leak = "gnews-doc{enter}x"
 const text_total = "Total: 2,069,888 bytes retained by 4 objects of 3 types"
 const text_total_after_cut = "Total: 411,024 bytes retained by 2 objects of 2 types"
 
 fn line_under_search(frame: Frame) -> Text? {
-  lines = frame.text().lines()
-  tidy(lines[(try lines.find_where(line => line.contains("Search:"))) + 1])
+  lines = screen_lines(frame)
+  lines[(try lines.find_where(line => line.contains("Search:"))) + 1]
 }
 
 fn has_total(frame: Frame) -> Bool { frame.text().contains("Total:") }
-
-fn selected_type(frame: Frame) -> Text? {
-  Text(try tidy(ui.highlighted_text(frame)).words().last())
-}
 
 fn total_for(search: Str, text: [u8] = closed_tab) -> Text? {
   var explorer = Explorer.new(text)
@@ -28,7 +25,7 @@ test "a search has a total once it has some text" {
   expect not has_total(explorer.press("t"))
   expect not has_total(explorer.press("/"))
   frame = explorer.press("text")
-  expect line_under_search(frame) == text_total and selected_type(frame) == "ScriptContext"
+  expect line_under_search(frame) == text_total and selected_row(frame) == table_rows(frame)[0]
   expect page_lines(frame).last_items(4) == [
     "Retained Share Own Objects Type",
     "1,572,864 9% 1,572,864 1 ScriptContext",
@@ -103,13 +100,13 @@ test "the total is under the present cuts when the user comes back to the search
   expect line_under_search(explorer.press("{cut_the_leak}/text")) == text_total_after_cut
   expect page_lines(explorer.press(enter)).has("Type Text")
   frame = explorer.press("z{each(escape, left)}")
-  expect line_under_search(frame) == text_total and selected_type(frame) == "Text"
+  expect line_under_search(frame) == text_total and selected_row(frame).ends_with(" Text")
 }
 
 test "the smallest screen has the line of cuts, the search, its total and the selected row" {
   var explorer = Explorer.new(closed_tab, (40, 10))
   frame = explorer.press("{cut_the_leak}/text{down}")
-  expect selected_type(frame) == "TextureCache"
+  expect selected_row(frame) == "1,024 1 TextureCache"
   expect page_lines(frame)[1..] == [
     "1 cut frees 13,666,096 bytes in 10 obj…",
     "Types",
@@ -122,14 +119,15 @@ test "the smallest screen has the line of cuts, the search, its total and the se
 }
 
 test "from 40 by 10 up, the total and the selected row are both shown" {
-  (keys, total) = each(("", text_total), (cut_the_leak, text_total_after_cut))
+  (keys, total, second_type) =
+    each(("", text_total, "Text"), (cut_the_leak, text_total_after_cut, "TextureCache"))
   var explorer = Explorer.new(closed_tab)
-  selected = selected_type(explorer.press("{keys}/text{down}"))
+  expect selected_row(explorer.press("{keys}/text{down}")).ends_with(" {second_type}")
   for width in 40..=60 {
     for height in 10..=13 {
       frame = explorer.resize((width, height))
       expect line_under_search(frame) == tui.truncate(total, width - 4)
-      expect selected is not none and selected_type(frame) == selected
+      expect selected_row(frame).ends_with(" {second_type}")
     }
   }
 }
@@ -139,5 +137,5 @@ test "a search that's wider than the screen leaves room for the total and the ro
   var explorer = Explorer.new("object a 1 {name}\nroot a\nroot a", (40, 10))
   frame = explorer.press("{enter}x/{name}")
   expect line_under_search(frame) == "Total: 1 byte retained by 1 object …"
-  expect ui.highlighted_text(frame).contains("TTT")
+  expect selected_row(frame).contains("TTT")
 }

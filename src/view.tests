@@ -1,36 +1,19 @@
 import random
-import extra/tui { Frame }
+import extra/tui
 import /test/keys { backspace, ctrl_h, down, enter, escape, home, left, right, tab }
-import ./explorer { Explorer, closed_tab, highlighted_tabs, long_names, random_name }
+import ./explorer { Explorer, frame_after, screen_after }
+import ./frames { highlighted_tabs, page_lines, selected_row }
 import ./model { Model }
-
-fn frame_after(keys: [Str], text: [u8] = closed_tab, size: (Int, Int) = (80, 24)) -> Frame {
-  var explorer = Explorer.new(text, size)
-  for key in keys { _ = explorer.press(key) }
-  explorer.frame()
-}
-
-// A row's text without its bar, its border or its padding.
-fn tidy(line: Str) -> Text {
-  line.words().filter(word => word.bytes.any(byte => byte < 128) or word == "◆").join(" ")
-}
-
-fn screen_after(keys: [Str], text: [u8] = closed_tab) -> Text {
-  frame_after(keys, text).text().lines().map(line => tidy(line)).join("\n")
-}
-
-fn selected_after(keys: [Str], text: [u8] = closed_tab) -> Text {
-  tidy(ui.highlighted_text(frame_after(keys, text)))
-}
+import ./samples { closed_tab, long_names, random_name, to_document }
 
 test "it starts at the top of the tree, with the largest first" {
-  expect screen_after([]).contains("27 objects 16.1 MiB reachable 64.0 KiB unreachable")
+  expect screen_after([]).contains("27 objects · 16.1 MiB reachable · 64.0 KiB unreachable")
   expect screen_after([]).contains("""
     Retained Share Own Holds Type ID
-    13,667,088 80% 512 14 EventBus events
-    2,078,720 12% 4,096 2 Compositor gpu
+    13,667,088 80% 512 14 ▸ EventBus events
+    2,078,720 12% 4,096 2 ▸ Compositor gpu
     720,896 4% 720,896 Font font
-    431,664 2% 2,048 6 Browser browser
+    431,664 2% 2,048 6 ▸ Browser browser
 
     """)
 }
@@ -44,7 +27,7 @@ test "descending by the largest leads to the closed tab's document" {
   keys = [right, right, right, right, right]
   expect frame_after(keys).text().contains("(roots) › EventBus › Vector<Listener> › Listener ›")
   expect screen_after(keys).contains("It retains 13,666,096 bytes in 10 objects")
-  expect selected_after(keys) == "12,068,016 88% 320 6 Element news-body"
+  expect selected_row(frame_after(keys)) == "12,068,016 88% 320 6 ▸ Element news-body"
 }
 
 test "a trail that's too long keeps its end" {
@@ -78,12 +61,12 @@ test "a trail is as much of its end as fits" (seed: u64) {
 }
 
 test "going up selects the object that was left, and stops at the top" {
-  expect selected_after([down, right, down, left]).ends_with("Compositor gpu")
-  expect selected_after([down, left, left]).ends_with("Compositor gpu")
+  expect selected_row(frame_after([down, right, down, left])).ends_with("Compositor gpu")
+  expect selected_row(frame_after([down, left, left])).ends_with("Compositor gpu")
 }
 
 test "there's no descending into an object that holds nothing" {
-  expect selected_after([down, down, right]).ends_with("Font font")
+  expect selected_row(frame_after([down, down, right])).ends_with("Font font")
 }
 
 test "objects that retain the same go by own size, and then by their order in the file" {
@@ -97,7 +80,7 @@ test "objects that retain the same go by own size, and then by their order in th
     root b
     ref a d
     """
-  expect screen_after([], text).contains("2 33% 2 A b\n2 33% 2 A c\n2 33% 1 1 A a")
+  expect screen_after([], text).contains("2 33% 2 A b\n2 33% 2 A c\n2 33% 1 1 ▸ A a")
 }
 
 test "a snapshot may have no roots, or no objects" {
@@ -109,17 +92,14 @@ test "a name can't send a control character to the terminal" {
   expect not frame_after([each("", right)], text).text().contains("\x1b")
 }
 
-// These keys select the closed tab's document.
-const to_document = right.repeat(4)
-
 test "opening an object shows its chain from a root, and which objects on it hold it" {
   expect screen_after([to_document, enter]).contains("Its nearest holder is Closure relayout.")
   expect screen_after([to_document, enter]).contains("""
     ◆ root g_event_bus EventBus events 13,667,088
-    ◆ listeners Vector<Listener> listeners 13,666,576
-    ◆ [0] Listener on-resize 13,666,256
-    ◆ callback Closure relayout 13,666,192
-    captured document Document news-doc 13,666,096
+    ◆ → listeners Vector<Listener> listeners 13,666,576
+    ◆ → [0] Listener on-resize 13,666,256
+    ◆ → callback Closure relayout 13,666,192
+    → captured document Document news-doc 13,666,096
 
     """)
 }
@@ -127,7 +107,7 @@ test "opening an object shows its chain from a root, and which objects on it hol
 test "the chain to a shared object marks nothing as its holder" {
   screen = screen_after([down, down, enter])
   expect screen.contains("Several roots keep it alive") and screen.count("◆") == 1
-  expect screen.contains("\nroot g_browser Browser") and screen.contains("\nfont Font font")
+  expect screen.contains("\nroot g_browser Browser") and screen.contains("\n→ font Font font")
 }
 
 test "one side of a diamond isn't marked, however much it retains" {
@@ -143,9 +123,9 @@ test "one side of a diamond isn't marked, however much it retains" {
     ref right bottom via-right
     """
   expect screen_after(["gbottom", enter], text)
-    .contains("\n◆ root A top 1,111\nl A left 1,000\nvia-left A bottom 10\n")
+    .contains("\n◆ root A top 1,111\n→ l A left 1,000\n→ via-left A bottom 10\n")
   expect screen_after(["gbottom", enter, tab], text)
-    .contains("\nvia-left A left 1,000\nvia-right A right 100\n")
+    .contains("\n→ via-left A left 1,000\n→ via-right A right 100\n")
 }
 
 test "the highlighted tab is the one whose rows are shown" {
@@ -154,18 +134,18 @@ test "the highlighted tab is the one whose rows are shown" {
   expect highlighted_tabs(frame_after(keys[..3])) == ["Referenced by"]
   expect screen_after(keys[..3]).contains("""
     Retained
-    document Tab news-tab 640
-    owner Element news-body 12,068,016
-    ◆ captured document Closure relayout 13,666,192
+    → document Tab news-tab 640
+    → owner Element news-body 12,068,016
+    ◆ → captured document Closure relayout 13,666,192
 
     """)
   expect highlighted_tabs(frame_after(keys)) == ["Refers to"]
   expect screen_after(keys).contains("""
     Retained
-    tab Tab news-tab 640
-    body Element news-body 12,068,016
-    context ScriptContext scripts 1,572,864
-    font Font font 720,896
+    → tab Tab news-tab 640
+    → body Element news-body 12,068,016
+    → context ScriptContext scripts 1,572,864
+    → font Font font 720,896
 
     """)
 }
@@ -174,10 +154,10 @@ test "a root says so" { expect screen_after([enter]).contains("It's a root.") }
 
 test "a weak reference isn't in the chain, and is marked among the referrers" {
   to_tab = "{to_document}{right}{down}{down}"
-  expect selected_after([to_tab]).ends_with("Tab news-tab")
+  expect selected_row(frame_after([to_tab])).ends_with("Tab news-tab")
   expect not screen_after([to_tab, enter]).contains("RecentlyClosed")
   expect screen_after([to_tab, enter, tab]).contains("""
-    ◆ tab Document news-doc 13,666,096
+    ◆ → tab Document news-doc 13,666,096
     weak [0] RecentlyClosed recent 96
     """)
 }
@@ -203,7 +183,7 @@ test "a referrer that keeps the object alive comes before a dead or a weak one" 
     ref owner it z
     """
   expect screen_after(["git", enter, tab], text)
-    .contains("\n◆ z A owner 12\ndead x A garbage 0\nweak y A cache 2\n")
+    .contains("\n◆ → z A owner 12\ndead x A garbage 0\nweak y A cache 2\n")
 }
 
 test "an object that nothing refers to says so" {
@@ -217,9 +197,11 @@ test "the row for the roots can't be opened" {
 test "going back undoes each step, and returns to the row that was selected" {
   start = [to_document, enter, home]
   expect screen_after(start + [enter]).contains("It's a root.")
-  expect selected_after(start + [enter, left]) == selected_after(start)
-  expect selected_after(start + [right, right, left, left]) == selected_after(start)
-  expect selected_after(start + [right, right, escape]) == selected_after(start)
+  expect selected_row(frame_after(start + [enter, left])) == selected_row(frame_after(start))
+  expect selected_row(frame_after(start + [right, right, left, left]))
+    == selected_row(frame_after(start))
+  expect selected_row(frame_after(start + [right, right, escape]))
+    == selected_row(frame_after(start))
   expect screen_after([to_document, enter, enter, tab, left]) == screen_after([to_document])
 }
 
@@ -227,7 +209,7 @@ test "Ctrl-H goes back or up a level, and in a search it deletes a letter" {
   keys = ["gnews-doc", enter, ctrl_h, right, ctrl_h, "/textq", ctrl_h]
   expect screen_after(keys[..3]) == screen_after([])
   expect screen_after(keys[..5]) == screen_after([])
-  expect selected_after(keys[..5]).ends_with("EventBus events")
+  expect selected_row(frame_after(keys[..5])).ends_with("EventBus events")
   expect screen_after(keys).contains("\nSearch: text\n")
 }
 
@@ -262,7 +244,7 @@ test "from a type, the user descends into an object and comes back" {
 }
 
 test "a search ignores case, and takes the letters that are otherwise commands" {
-  expect selected_after(["/", "TEXT", down]).ends_with("Text")
+  expect selected_row(frame_after(["/", "TEXT", down])).ends_with("Text")
   expect screen_after(["/", "TEXT", down, enter]).contains("Type Text\n")
   expect screen_after(["/qft", enter]).contains("There's no such type")
   expect screen_after(["/fonx{backspace}t", enter]).contains("Type Font")
@@ -275,7 +257,7 @@ test "a search is still there after a look at one of its types" {
 
 test "f filters by the selected object's type, and keeps it selected" {
   expect screen_after([down, right, "f"]).contains("It has 3 objects")
-  expect selected_after([down, right, "f"]).ends_with("Bitmap screen")
+  expect selected_row(frame_after([down, right, "f"])).ends_with("Bitmap screen")
 }
 
 test "one Esc goes back, however often f or s was pressed" {
@@ -284,7 +266,7 @@ test "one Esc goes back, however often f or s was pressed" {
 }
 
 test "u lists what's unreachable, which can be opened but isn't in the tree" {
-  expect selected_after(["u"]) == "65,536 100% Bitmap old-logo"
+  expect selected_row(frame_after(["u"])) == "65,536 100% Bitmap old-logo"
   expect screen_after(["u", enter, tab]).contains("weak [logo.png] TextureCache textures")
   expect screen_after(["u", "u", "s", "f", right]) == screen_after(["u"])
   expect screen_after(["u", "u", left]) == screen_after([])
@@ -343,9 +325,9 @@ test "each page can be drawn at any size" (columns: u8, rows: u8, page: u8) {
 }
 
 test "a narrow screen keeps the type, and cuts no size short" {
-  screen = frame_after([right], size: (50, 24)).text()
-  expect screen.lines().any(line => tidy(line) == "13,666,576 13 Vector<Listener> listeners")
-  expect screen.contains("its own size is 512.")
+  frame = frame_after([right], size: (50, 24))
+  expect page_lines(frame).has("13,666,576 13 ▸ Vector<Listener> listeners")
+  expect frame.text().contains("its own size is 512.")
 }
 
 test "a gigabyte and a long ID leave room for the type, and aren't cut short" {
@@ -354,7 +336,7 @@ test "a gigabyte and a long ID leave room for the type, and aren't cut short" {
     object 3f2504e0-4f89-11d3-9a0c-0305e82c3301 1 Blob
     root 0x00007f3a5c001000 g_frame
     """
-  row = ui.highlighted_text(frame_after([each("", "t", enter)], text, (each(80, 50, 40), 24)))
+  row = selected_row(frame_after([each("", "t", enter)], text, (each(80, 50, 40), 24)))
   expect row.contains("blink::Document") and not row.contains("…")
   expect frame_after(["u"], text, (160, 24)).text().contains("0305e82c3301")
 }
@@ -400,7 +382,7 @@ test "an ID that can't be whole shares the room with the type" {
 fn row_after_resize(keys: Str, text: Str, from: Int, to: Int) -> Text {
   var explorer = Explorer.new(text, (from, 24))
   _ = explorer.press(keys)
-  ui.highlighted_text(explorer.resize((to, 24)))
+  selected_row(explorer.resize((to, 24)))
 }
 
 test "every table shows whole sizes and names, or leaves a column out" (seed: u64) {
@@ -430,7 +412,7 @@ test "every table shows whole sizes and names, or leaves a column out" (seed: u6
 test "no column is added before there's room for it, at any width" {
   var text = "object listeners 1000000 Vector<Listener>\nroot listeners g_the_frame\n"
   for at in 0..1000 { text.add("object {at} 0 Part\nref listeners {at}\n") }
-  row = ui.highlighted_text(frame_after([each("", "t", enter)], text, (each(40..=80), 24)))
+  row = selected_row(frame_after([each("", "t", enter)], text, (each(40..=80), 24)))
   expect row.contains("Vector<Listener>") and not row.contains("…")
 }
 
