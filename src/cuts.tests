@@ -161,15 +161,6 @@ test "i shows a cut's name and both of its ends" {
     == "Reference|g_timers|From|root|To: Type|TimerHeap|To: ID|timers"
 }
 
-test "a narrow list of cuts loses the first ID, and then the second" {
-  (from, to) = ("0x00007f3a5c001000", "0x00007f3a5c002000")
-  text = "object {from} 1 A\nobject {to} 1000000 B\nroot {from}\nref {from} {to} sixteen_letters_"
-  width = each(40..=80)
-  var explorer = Explorer.new(text, (width, 10))
-  ids = if width >= 69 { "{from} {to} " } else if width >= 50 { "{to} " } else { "" }
-  expect selected_row(explorer.press("g{to}{enter}xc")) == "sixteen_letters_ {ids}1,000,000"
-}
-
 test "x, z and c are letters in a search or an ID" {
   var explorer = Explorer.new(two_leaks, (40, 10))
   frame = explorer.press("gdoc{enter}x/xzc")

@@ -1,3 +1,4 @@
+// The box of full names, and the list of keys.
 import random
 import extra/tui { Frame }
 import /test/keys { down, end, enter, escape, page_down, page_up, tab, up }

@@ -1,8 +1,11 @@
+// What a page keeps, and what it leaves out, on a short screen.
 import random
 import extra/tui { Frame }
 import /test/keys { enter, escape, home, right, tab }
 import ./explorer { Explorer }
 import ./frames { selected_row }
+import ./model { Model }
+import ./model_keys { Key }
 import ./samples { closed_tab, cut_both_leaks, cut_the_leak, two_leaks }
 
 test "a terminal of ten rows shows the selected row of a chain" {
@@ -65,4 +68,26 @@ test "a page that the cuts have emptied says so, however short the screen" {
   )
   var explorer = Explorer.new(two_leaks, (each(40, 80), each(10..=12)))
   expect explorer.press(keys).text().contains(words)
+}
+
+test "from 40 by 10 up, the selected row is shown after any keys and resizes" (seed: u64) {
+  // The tall screen has room for every row.
+  tall_height = 36
+  var rng = random.new(~seed)
+  text = Model.random(seed, max_things: 12, size_limit: Int(10).pow(rng.below(18))).text()
+  var short = Explorer.new(text, (40, 10)), tall = Explorer.new(text, (40, tall_height))
+  keys = Key.all.map(key => key.bytes) + ["/", "{enter}x"]
+  for _ in 0..40 {
+    if rng.below(8) == 0 {
+      width = 40 + rng.below(50)
+      short.session.resize((width, 10 + rng.below(5)))
+      tall.session.resize((width, tall_height))
+    } else {
+      key = keys[rng.below(keys.size)]
+      short.session.send_keys(key)
+      tall.session.send_keys(key)
+    }
+
+    expect selected_row(short.frame()) == selected_row(tall.frame())
+  }
 }

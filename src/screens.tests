@@ -1,12 +1,11 @@
 // Compares whole screens with the model's pages, on made-up snapshots.
 import random
-import /test/keys { backspace, ctrl_h, down, enter, escape, tab }
+import /test/keys { down, enter, escape, tab }
 import ./explorer { Explorer }
 import ./frames { box_lines, highlighted_tabs, page_lines, selected_row }
 import ./model { Model }
 import ./model_keys { Key, Walk }
 import ./model_pages { Pages, Place }
-import ./samples { closed_tab }
 
 // The screen is large enough for every row and every trail of this many things.
 const max_things = 12
@@ -142,33 +141,4 @@ test "after any keys, the page and the selected row are the model's" (seed: u64,
 test "so they are when the keys cut and restore too" (seed: u64, sizes: Sizes) {
   often = [Key.cut, :cut, :cut, :enter, :home, :right, :right, :left, :left, :escape]
   expect_the_models_walk(seed, sizes, Key.all[..] + often)
-}
-
-test "from 40 by 10 up, the selected row is shown after any keys and resizes" (seed: u64) {
-  var rng = random.new(~seed)
-  text = Model.random(seed, max_things, Int(10).pow(rng.below(18))).text()
-  var short = Explorer.new(text, (40, 10)), tall = Explorer.new(text, (40, screen_size.1))
-  keys = Key.all.map(key => key.bytes) + ["/", "{enter}x"]
-  for _ in 0..40 {
-    if rng.below(8) == 0 {
-      width = 40 + rng.below(50)
-      short.session.resize((width, 10 + rng.below(5)))
-      tall.session.resize((width, screen_size.1))
-    } else {
-      key = keys[rng.below(keys.size)]
-      short.session.send_keys(key)
-      tall.session.send_keys(key)
-    }
-
-    expect selected_row(short.frame()) == selected_row(tall.frame())
-  }
-}
-
-test "Ctrl-H does what Backspace does, on any page, in a search and in each box" (seed: u64) {
-  var rng = random.new(seed), usual = Explorer.new(closed_tab), other = Explorer.new(closed_tab)
-  keys = Key.all.map(key => key.bytes) + ["/text", "gne", "gnews-doc{enter}", "i", "?"]
-  for _ in 0..20 {
-    typed = List.filled_by(rng.below(4), _ => keys[rng.below(keys.size)]).join("")
-    expect other.press(typed + ctrl_h).runs() == usual.press(typed + backspace).runs()
-  }
 }

@@ -1,7 +1,7 @@
-// A search's total, from the keys to the screen.
+// The list of types, its search and the search's total, from the keys to the screen.
 import extra/tui { Frame }
 import /test/keys { backspace, down, enter, escape, left, page_down }
-import ./explorer { Explorer }
+import ./explorer { Explorer, frame_after, screen_after }
 import ./frames { page_lines, screen_lines, selected_row, table_rows }
 import ./samples { closed_tab, cut_the_leak }
 
@@ -18,6 +18,30 @@ fn has_total(frame: Frame) -> Bool { frame.text().contains("Total:") }
 fn total_for(search: Str, text: [u8] = closed_tab) -> Text? {
   var explorer = Explorer.new(text)
   line_under_search(explorer.press("/{search}"))
+}
+
+test "types are listed by their totals, which count nested objects once" {
+  expect screen_after(["t"])
+    .contains("14,094,848 83% 43,008 2 Document\n14,054,400 83% 14,054,400 3 Bitmap")
+  expect screen_after(["t"]).contains("12,478,336 73% 1,536 5 Element")
+  expect not screen_after(["t"]).contains("(roots)")
+}
+
+test "types with the same total are in the order that they first appear" {
+  text = "object b 1 B\nobject c 1 C\nobject a 1 A\nobject d 2 D\nroot a\nroot b\nroot c\nroot d"
+  expect screen_after(["t"], text).contains("1 D\n1 20% 1 1 B\n1 20% 1 1 C\n1 20% 1 1 A\n")
+}
+
+test "a search ignores case, and takes the letters that are otherwise commands" {
+  expect selected_row(frame_after(["/", "TEXT", down])).ends_with("Text")
+  expect screen_after(["/", "TEXT", down, enter]).contains("Type Text\n")
+  expect screen_after(["/qft", enter]).contains("There's no such type")
+  expect screen_after(["/fonx{backspace}t", enter]).contains("Type Font")
+  expect screen_after([each("", "t"), "/qft", escape]) == screen_after([])
+}
+
+test "a search is still there after a look at one of its types" {
+  expect screen_after(["/TEXT", down, enter, left]) == screen_after(["/TEXT", down])
 }
 
 test "a search has a total once it has some text" {
