@@ -87,12 +87,6 @@ test "x does nothing in a list of objects or types, or on an empty tab" {
   expect explorer.press(each("", "f", "t", "u", "u{enter}")).runs() == explorer.press("x").runs()
 }
 
-test "? lists the keys of a trial" {
-  var explorer = Explorer.new(two_leaks)
-  screen = page_lines(explorer.press("?")).join("\n")
-  expect ["x Cut", "z Restore", "c List the cuts", "q Quit"].all(words => screen.contains(words))
-}
-
 test "a level whose object is freed says that it's empty, and ← leads to the top" {
   var explorer = Explorer.new(closed_tab)
   var frame = explorer.press("{right.repeat(5)}{enter}{home}x")

@@ -2,7 +2,7 @@
 import random
 import extra/tui { Frame }
 import /test/keys { down, end, enter, escape, page_down, page_up, tab, up }
-import ./explorer { Explorer }
+import ./explorer { Explorer, frame_after }
 import ./frames { box_lines, tidy }
 import ./samples { closed_tab, long_names, random_name }
 
@@ -154,6 +154,10 @@ test "at 80 by 24, the list of keys has a line for each and nothing to scroll" {
   expect key_lines(frame).join("\n") == every_key and not frame.text().contains("┃")
   expect frame.text().lines()[2].starts_with("│ The roots╭ Keys {"─".repeat(50)}╮")
   expect explorer.press("{down}{page_down}").runs() == frame.runs()
+}
+
+test "closing the list of keys leaves the screen as it was" {
+  expect frame_after(["?", each(escape, enter, "?", "q")]).runs() == frame_after([]).runs()
 }
 
 test "on a small screen, ↓ shows every word of the list of keys, and ↑ leads back" {

@@ -1,6 +1,6 @@
 // What holds on every page, whichever keys led there.
 import random
-import /test/keys { backspace, ctrl_h, enter, escape, right, tab }
+import /test/keys { backspace, ctrl_h, enter, right, tab }
 import ./explorer { Explorer, frame_after, screen_after }
 import ./frames { selected_row }
 import ./model { Model }
@@ -10,12 +10,6 @@ import ./samples { closed_tab }
 test "a name can't send a control character to the terminal" {
   text = "object a\x1b[2J 1 A\x1b[2J\nobject b 1 B\nroot a\x1b[2J\nref a\x1b[2J b"
   expect not frame_after([each("", right)], text).text().contains("\x1b")
-}
-
-test "? lists the keys, until it's closed" {
-  expect screen_after(["?"]).contains("Go to an object by its ID")
-  expect screen_after(["?"]).contains("i Show the selected row's names in full")
-  expect screen_after(["?", each(escape, "?", "q")]) == screen_after([])
 }
 
 test "no keys or clicks move the selection off the list" (seed: u64, choices: List<u8>) {
