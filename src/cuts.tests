@@ -135,6 +135,32 @@ test "the list of cuts says what each saves, and x and z restore them there" {
   expect second_line(explorer.press(escape)) == "Document doc"
 }
 
+test "in the list of cuts, the other keys act on the object that a cut leads to" {
+  var explorer = Explorer.new(two_leaks)
+  cuts = explorer.press("gdoc{enter}xc").runs()
+  var frame = explorer.press(enter)
+  expect page_lines(frame)[2] == "Document doc"
+  expect page_lines(frame).has("Its nearest holder is Element body.")
+
+  frame = explorer.press("{escape}s")
+  expect page_lines(frame)[2] == "Held by Element body"
+  expect table_rows(frame) == ["50,000 97% 50,000 Bitmap image", "1,000 1% 1,000 Document doc"]
+  expect selected_row(frame) == table_rows(frame)[1]
+  expect page_lines(explorer.press("{escape}f"))[2] == "Type Document"
+
+  // The document holds nothing.
+  expect explorer.press(escape + right).runs() == cuts
+}
+
+test "a cut that's restored and made again is the latest" {
+  var explorer = Explorer.new(two_leaks)
+  expect table_rows(explorer.press("{cut_both_leaks}{tab}{down}xxc"))
+    == ["target timer body 51,300", "captured listener doc 51,300"]
+  frame = explorer.press("z")
+  expect table_rows(frame) == ["target timer body 0"]
+  expect second_line(frame) == "1 cut frees 0 bytes in 0 objects"
+}
+
 test "a cut is of one line, so a repeat of it still holds" {
   var explorer = Explorer.new("object a 1 A\nobject b 2 B\nroot a\nroot a\nref a b f\nref a b f")
   expect second_line(explorer.press("gb{enter}x")) == "1 cut frees 0 bytes in 0 objects"

@@ -2,13 +2,14 @@
 import random
 import sockets { FakeSignals }
 import system { FakeDisk, FakeEnv, FakeLog, FakeStdin, FakeStdout }
+import tasks
 import unix { FakeTerminal }
 import extra/tui { Event, Frame, MouseEvent }
 import /test/keys {
   backspace, ctrl_c, down, end, enter, escape, home, left, page_down, page_up, right, tab, up,
 }
 import ./explorer { Explorer }
-import ./frames { page_lines, selected_row }
+import ./frames { page_lines, screen_lines, selected_row }
 import ./samples { closed_tab }
 
 fn disk_with_snapshot() -> FakeDisk {
@@ -64,6 +65,32 @@ test "it says so if the file is missing" {
   expect main() == 1 and Log.lines == [`whatholds: "heap.txt": no such file or folder`]
 }
 
+test "a refusal repeats only the start of a long word" {
+  run_as_written()
+  Fs.files["heap.txt"] = copy "k".repeat(100).bytes
+  expect main() == 1
+  expect Log.lines
+    == ["whatholds: line 1: expected object, root, ref or weak, but found {"k".repeat(40)}"]
+}
+
+test "it takes exactly one snapshot" {
+  run_as_written()
+  (count, mistake) = each((0, "too few"), (2, "too many"))
+  Env.arguments = List.filled(count, "heap.txt")
+  expect main() == 2
+  expect Log.lines == ["whatholds: {mistake} arguments for SNAPSHOT: expected 1 (see --help)"]
+}
+
+test "--help prints the usage" {
+  run_as_written()
+  Env.arguments = ["--help"]
+
+  // It quits without returning from main, so it needs a task of its own.
+  tasks.each_index(1, _ => { _ = main() })
+  expect tasks.Exit.quit.calls.map(call => call.args.code) == [0]
+  expect Stdout.out.starts_with("usage: whatholds SNAPSHOT\n")
+}
+
 // Runs main on the closed tab, and returns its last screen. The keys of a burst arrive together,
 // and the bursts are seconds apart.
 fn last_frame_of_main(bursts: [Text]) -> Frame {
@@ -81,6 +108,24 @@ fn last_frame_of_main(bursts: [Text]) -> Frame {
 }
 
 const leave_full_screen = "\x1b[?1049l"
+
+fn pasted(text: Str) -> Text { "\x1b[200~{text}\x1b[201~" }
+
+test "a paste is no command, but may be an ID" {
+  expect last_frame_of_main([pasted("tq")]).runs() == last_frame_of_main([]).runs()
+  opened = last_frame_of_main([pasted("tq"), "g", pasted(" news-doc "), enter])
+  expect page_lines(opened)[1] == "Document news-doc"
+}
+
+// A terminal counts columns and rows from 1, and a frame from 0.
+fn mouse_at(button: Int, column: Int, row: Int) -> Text { "\x1b[<{button};{column + 1};{row + 1}M" }
+
+test "a click selects a row, and opens nothing" {
+  row = screen_lines(last_frame_of_main([])).find_where(line => line.ends_with("Font font"))
+    else panic("the font is at the top of the tree")
+  frame = last_frame_of_main([mouse_at(0, 9, row)])
+  expect selected_row(frame).ends_with("Font font") and page_lines(frame)[1] == "Held by the roots"
+}
 
 test "the keys that come with Esc act on the page that it goes back to" {
   lines = page_lines(last_frame_of_main(["gnews-doc{enter}", "gmail-doc{enter}", "{escape}{up}xc"]))
@@ -122,13 +167,11 @@ fn key(bytes: Str, meaning: tui.Key) -> Input { Input { bytes, event: :key(meani
 
 fn letters(text: Str) -> List<Input> { text.char_list().map(c => key("{c}", :char(c))) }
 
-fn paste(text: Str) -> Input {
-  Input { bytes: "\x1b[200~{text}\x1b[201~", event: :paste(text) }
-}
+fn paste(text: Str) -> Input { Input { bytes: pasted(text), event: :paste(text) } }
 
 fn mouse(button: Int, act: tui.MouseAction) -> Input {
   event = MouseEvent { act, column: 9, row: 7, mods: :plain }
-  Input { bytes: "\x1b[<{button};10;8M", event: :mouse(event) }
+  Input { bytes: mouse_at(button, event.column, event.row), event: :mouse(event) }
 }
 
 // Each of these begins with the byte that Esc sends.

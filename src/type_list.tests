@@ -40,6 +40,20 @@ test "a search ignores case, and takes the letters that are otherwise commands" 
   expect screen_after([each("", "t"), "/qft", escape]) == screen_after([])
 }
 
+test "a search ignores case in any alphabet, but not accents" {
+  text = "object a 10 Документ\nobject b 200 Élément\nobject c 3000 Element\nroot a\nroot b\nroot c"
+  (search, found, bytes) =
+    each(("ДОК", "Документ", "10"), ("ÉLÉ", "Élément", "200"), ("ele", "Element", "3,000"))
+  frame = frame_after(["/{search}"], text)
+  expect table_rows(frame).size == 1 and selected_row(frame).ends_with(" {found}")
+  expect line_under_search(frame) == "Total: {bytes} bytes retained by 1 object of 1 type"
+}
+
+test "in a search, ← moves through the text" {
+  frame = frame_after(["/tet", left, "x"])
+  expect page_lines(frame).has("Search: text") and line_under_search(frame) == text_total
+}
+
 test "a search is still there after a look at one of its types" {
   expect screen_after(["/TEXT", down, enter, left]) == screen_after(["/TEXT", down])
 }
