@@ -121,7 +121,7 @@ test "a family's total is the model's, and that of one type in their place" (see
 }
 
 fn Analysis.chain_names(self, id: ObjectId) -> List<Text>? {
-  @shortest_chain(id)?.map(link => copy @heap.objects[link.source].references[link.index].name)
+  @shortest_chain(id)?.map(link => copy @heap.reference(link).name)
 }
 
 test "with any cuts, the analysis is that of the file without those lines" (seed: u64) {

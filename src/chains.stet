@@ -100,7 +100,7 @@ fn Chains.follow(
   for index, reference in heap.objects[source].references {
     target = reference.target
     link = Link { source, index, target }
-    if reference.is_weak or @distances[target] is not none or heap.is_cut(link) { continue }
+    if @distances[target] is not none or not heap.is_holding(link) { continue }
     @distances[target] = distance
     @links[target] = link
     found.push(target)

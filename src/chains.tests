@@ -47,7 +47,7 @@ test "chains are the model's, and follow its strong arrows" (seed: u64) {
       expect model.arrows.has(Arrow { from: link.source, to: link.target, is_weak: false })
     }
 
-    names = (links else []).map(link => heap.objects[link.source].references[link.index].name)
+    names = (links else []).map(link => heap.reference(link).name)
     expect names == model.chain_to(id).map(at => "r{at}")
   }
 }

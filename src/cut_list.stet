@@ -29,7 +29,7 @@ pub fn show(edit state: App, heap: Snapshot, widths: Widths, room: Room, rows: [
 fn cut_cell(heap: Snapshot, row: CutRow, column: Column) {
   link = row.link
   match column {
-    :reference => ui.label(heap.objects[link.source].references[link.index].name)
+    :reference => ui.label(heap.reference(link).name)
     :source if link.source == program => ui.label("root")
     :source => ui.label(heap.objects[link.source].name, style: id_style)
     :target => ui.label(heap.objects[link.target].name, style: id_style)

@@ -89,7 +89,7 @@ fn cut_names(heap: Snapshot, cut: Link) -> List<Name> {
 }
 
 fn reference_names(heap: Snapshot, link: Link) -> List<Name> {
-  name = heap.objects[link.source].references[link.index].name
+  name = heap.reference(link).name
   if name.is_empty() { [] } else { [Name { label: "Reference", text: name }] }
 }
 

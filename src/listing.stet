@@ -92,7 +92,7 @@ pub fn strength_of(analysis: Analysis, link: Link) -> Strength {
     :cut
   } else if link.source == program {
     :root
-  } else if analysis.heap.objects[link.source].references[link.index].is_weak {
+  } else if analysis.heap.reference(link).is_weak {
     :weak
   } else if not analysis.is_reachable(link.source) {
     :dead
@@ -287,8 +287,8 @@ fn links_to(analysis: Analysis, target: ObjectId) -> List<Link> {
 
       if reference.target != target { continue }
       link = Link { source, index, target }
-      is_strong = not reference.is_weak and not analysis.heap.is_cut(link)
-      edit links = if is_strong and analysis.is_reachable(source) { holding } else { others }
+      keeps_it = analysis.heap.is_holding(link) and analysis.is_reachable(source)
+      edit links = if keeps_it { holding } else { others }
       links.push(link)
     }
   }

@@ -126,7 +126,7 @@ fn push_references(edit stack: List<Pending>, heap: Snapshot, id: ObjectId, sour
 
   for index, reference in heap.objects[id].references {
     target = reference.target
-    if reference.is_weak or heap.is_cut(Link { source: id, index, target }) { continue }
+    if not heap.is_holding(Link { source: id, index, target }) { continue }
     stack.push(Pending { source, target })
   }
 }

@@ -103,7 +103,7 @@ fn link_table(
 
 // Shows a reference's name, after a word for one that's a root or keeps nothing alive.
 fn reference_cell(analysis: Analysis, link: Link) {
-  reference = analysis.heap.objects[link.source].references[link.index]
+  reference = analysis.heap.reference(link)
   kind = "{listing.strength_of(analysis, link).sign} "
   ui.styled_text(
     [Run { text: kind, style: Style { color: :magenta } }, Run { text: reference.name }],

@@ -51,10 +51,9 @@ fn leads_out(analysis: Analysis, cut: Link) -> Bool {
 fn revived_by(analysis: Analysis, source: ObjectId, index: Size) -> ObjectId? {
   require source < analysis.heap.objects.size, index < analysis.heap.objects[source].references.size
 
-  reference = analysis.heap.objects[source].references[index]
-  target = reference.target
-  if reference.is_weak or analysis.is_reachable(target) { return none }
-  if analysis.heap.is_cut(Link { source, index, target }) { none } else { target }
+  target = analysis.heap.objects[source].references[index].target
+  if analysis.is_reachable(target) { return none }
+  if analysis.heap.is_holding(Link { source, index, target }) { target } else { none }
 }
 
 // For each object, the cuts that are known to save it, and those that it has passed on.

@@ -163,10 +163,19 @@ pub fn Snapshot.add_reference(edit self, source: ObjectId, take reference: Refer
   @objects.edit_value(objects => objects[source].references.push(reference))
 }
 
+pub fn Snapshot.reference(self, link: Link) -> read Reference {
+  @objects[link.source].references[link.index]
+}
+
 pub fn Snapshot.is_cut(self, link: Link) -> Bool {
   claim result == @cuts.has(link)
 
   @cut_set.has(link)
+}
+
+// Whether this reference keeps its target alive, so long as its source is.
+pub fn Snapshot.is_holding(self, link: Link) -> Bool {
+  not @reference(link).is_weak and not @is_cut(link)
 }
 
 // Returns this snapshot with one more cut, unless it has that one already.
