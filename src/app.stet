@@ -1,6 +1,7 @@
 // Where the user is in the snapshot, and how she moves. This module knows nothing about the screen.
 import ./analysis { Analysis }
 import ./listing { Item, Listing, Subject, Tab }
+import ./marks
 import ./snapshot { Link, ObjectId, TypeId, program }
 import ./trial { Trial }
 
@@ -94,7 +95,7 @@ pub fn App.close_page(edit self) {
 // Cuts or restores the selected root or reference, unless it's weak.
 pub fn App.toggle_selected(edit self) {
   link = @selected_link() else return
-  if listing.strength_of(@trial.analysis, link) is not :weak { @toggle(link) }
+  if marks.strength_of(@trial.analysis, link) is not :weak { @toggle(link) }
 }
 
 pub fn App.restore_latest(edit self) { @toggle(@trial.analysis.heap.cuts.last() else return) }

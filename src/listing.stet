@@ -2,9 +2,9 @@
 import unicode
 import ./analysis { Analysis }
 import ./meaning {
-  Route, are_links_from, are_links_to, family_total, holds, instance_count, instance_size, is_alive,
-  is_chain, is_link, is_nearest_holder, is_ranked, is_strong_link, keeps_alive, leads_to,
-  retained_size, saved_size, size_of, type_ranks_before, type_total,
+  Route, are_links_from, are_links_to, family_total, instance_count, instance_size, is_alive,
+  is_chain, is_link, is_nearest_holder, is_ranked, keeps_alive, leads_to, retained_size, saved_size,
+  size_of, type_ranks_before, type_total,
 }
 import ./savings
 import ./snapshot { Link, ObjectId, Snapshot, TypeId, program }
@@ -49,15 +49,6 @@ pub table Tab | title: Str {
   outgoing    | "Refers to"
 }
 
-// A dead reference is a strong one from an unreachable object. Any that's cut is called just that.
-pub table Strength | sign: Str {
-  root             | "root"
-  strong           | "→"
-  weak             | "weak"
-  dead             | "dead"
-  cut              | "cut"
-}
-
 pub fn Tab.next(self) -> Tab { Tab.all[(Int(self) + 1) % Tab.all.size] }
 
 // Returns the object that a row of this tab stands for.
@@ -65,39 +56,6 @@ pub fn Tab.end_of(self, link: Link) -> ObjectId {
   match self {
     :chain | :outgoing => link.target
     :incoming => link.source
-  }
-}
-
-// Whether a row for `other` gets the mark that says that all paths to `id` cross it.
-pub fn is_marked(analysis: Analysis, id: ObjectId, other: ObjectId) -> Bool {
-  require id < analysis.heap.objects.size, other < analysis.heap.objects.size
-
-  spec heap = analysis.heap
-  claim result
-    == (other != id and other != program and is_alive(heap, id) and holds(heap, other, id))
-
-  other != id and other != program and analysis.is_held_by(id, other)
-}
-
-pub fn strength_of(analysis: Analysis, link: Link) -> Strength {
-  spec heap = analysis.heap
-  claim (result is :cut) == heap.cuts.has(link)
-  claim (result is :root) == (link.source == program and not heap.cuts.has(link))
-  claim if is_link(heap, link) and link.source != program and not heap.cuts.has(link) {
-    (result is :strong) == keeps_alive(heap, link)
-      and (result is :weak) == not is_strong_link(heap, link)
-  }
-
-  if analysis.heap.is_cut(link) {
-    :cut
-  } else if link.source == program {
-    :root
-  } else if analysis.heap.reference(link).is_weak {
-    :weak
-  } else if not analysis.is_reachable(link.source) {
-    :dead
-  } else {
-    :strong
   }
 }
 

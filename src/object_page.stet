@@ -5,6 +5,7 @@ import ./analysis { Analysis }
 import ./app { App }
 import ./cells { id_style, muted }
 import ./listing { Tab }
+import ./marks
 import ./panels { Room }
 import ./snapshot { Link, ObjectId, program }
 import ./tables { Layout, Widths }
@@ -90,7 +91,7 @@ fn link_table(
   tables.show("{tab} of {id}", layout, widths, rows.size, selected, (row, column) => {
     link = rows[row]
     other = tab.end_of(link)
-    is_holder = listing.is_marked(analysis, id, other)
+    is_holder = marks.is_marked(analysis, id, other)
     match column {
       :mark => ui.label(if is_holder { holder_mark } else { "" }, style: holder_style)
       :reference => reference_cell(analysis, link)
@@ -104,7 +105,7 @@ fn link_table(
 // Shows a reference's name, after a word for one that's a root or keeps nothing alive.
 fn reference_cell(analysis: Analysis, link: Link) {
   reference = analysis.heap.reference(link)
-  kind = "{listing.strength_of(analysis, link).sign} "
+  kind = "{marks.strength_of(analysis, link).sign} "
   ui.styled_text(
     [Run { text: kind, style: Style { color: :magenta } }, Run { text: reference.name }],
     wraps: false,
