@@ -11,12 +11,15 @@ pub data Page {
   selected: Size = 0,
   // Moving through the tree stays on one page, until the user steps back from this object.
   top: ObjectId = program,
-  // What the user has typed, on a page of types that's being searched.
-  search: Text? = none,
+}
+
+// What the user has typed, on a page of types that's being searched.
+pub fn Page.search(self) -> Str? {
+  if @listing is :types(search, _, _) { search } else { none }
 }
 
 // A page that the user has left. It keeps no rows, since they can be listed again.
-data Bookmark { subject: Subject, selected: Size, item: Item?, top: ObjectId, search: Text? }
+data Bookmark { subject: Subject, selected: Size, item: Item?, top: ObjectId }
 
 fn Page.bookmark(self) -> Bookmark {
   Bookmark {
@@ -24,23 +27,21 @@ fn Page.bookmark(self) -> Bookmark {
     selected: @selected,
     item: @listing.item_at(@selected),
     top: @top,
-    search: @search,
   }
 }
 
 spec fn Page.is_at(self, mark: Bookmark) -> Bool {
   @listing.subject() == mark.subject
     and @top == mark.top
-    and @search == mark.search
     and @listing.keeps_place(mark.item, mark.selected, @selected)
 }
 
 fn Bookmark.reopen(self, analysis: Analysis) -> Page {
   claim result.is_at(self)
 
-  shown = listing.of(analysis, @subject, @search else "")
+  shown = listing.of(analysis, @subject)
   selected = shown.find_place(@item, @selected)
-  Page { listing: Frozen.of(shown), selected, top: @top, search: @search }
+  Page { listing: Frozen.of(shown), selected, top: @top }
 }
 
 pub type Dialog = keys | names | go_to(typed: Text, is_unknown: Bool)
@@ -53,8 +54,15 @@ pub type App {
 }
   // Only a move to a different list leaves a page to go back through.
   claim every method {
-    if @earlier.size > (old @earlier).size { @page.listing != old @page.listing }
+    if @earlier.size > (old @earlier).size {
+      is_another_list(@page.listing.subject(), (old @page).listing.subject())
+    }
   }
+
+// A search only narrows the list of types.
+spec fn is_another_list(first: Subject, second: Subject) -> Bool {
+  first != second and not (first is :types(_) and second is :types(_))
+}
 
 pub fn App.new(take trial: Trial) -> App { App { page: top_page(trial.analysis), trial } }
 
@@ -73,7 +81,7 @@ pub fn App.selected_link(self) -> Link? {
 }
 
 fn App.visit(edit self, take page: Page) {
-  proved require page.listing != @page.listing
+  proved require is_another_list(page.listing.subject(), @page.listing.subject())
   claim @earlier == old @earlier + [(old @page).bookmark()]
 
   @earlier.push(@page.bookmark())
@@ -175,14 +183,14 @@ fn object_page(analysis: Analysis, id: ObjectId, tab: Tab) -> Page {
 }
 
 pub fn App.list_types(edit self) {
-  if @page.listing is :types(_, _) { return }
-  @visit(Page { listing: Frozen.of(listing.types(@trial.analysis, "")) })
+  if @page.listing is :types(_, _, _) { return }
+  @visit(Page { listing: Frozen.of(listing.types(@trial.analysis, none)) })
 }
 
 // Lists the types that match, in place of any list of types that's on the screen.
 pub fn App.search_types(edit self, search: Str) {
-  page = Page { listing: Frozen.of(listing.types(@trial.analysis, search)), search }
-  if @page.listing is :types(_, _) { @page = page } else { @visit(page) }
+  page = Page { listing: Frozen.of(listing.types(@trial.analysis, search)) }
+  if @page.listing is :types(_, _, _) { @page = page } else { @visit(page) }
 }
 
 pub fn App.filter_by(edit self, type_id: TypeId) {

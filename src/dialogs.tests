@@ -43,7 +43,7 @@ test "i shows a row of a chain whole, and Esc leaves everything as it was" {
 test "i shows a type whole and closes again, but is a letter in a search or an ID" {
   var explorer = Explorer.new(long_names)
   expect name_text(explorer.press("t{end}i")) == "Type{backing}WeakMember<blink::Document>>>"
-  expect name_text(explorer.press("i/i")) is none and explorer.state.page.search == "i"
+  expect name_text(explorer.press("i/i")) is none and explorer.state.page.search() == "i"
   _ = explorer.press(escape)
   expect name_text(explorer.press("gi")) is none and explorer.state.dialog == :go_to("i", false)
 }

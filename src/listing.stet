@@ -17,8 +17,9 @@ pub type Listing =
   // The reachable objects of one type.
   | instances(type_id: TypeId, rows: List<ObjectId>)
   | unreachable(rows: List<ObjectId>)
-  // Only a search that has some text and finds a type has a total.
-  | types(rows: List<TypeRow>, total: FamilyTotal?)
+  // There's a search from when the user presses /. It has a total once it has some text and finds a
+  // type.
+  | types(search: Text?, rows: List<TypeRow>, total: FamilyTotal?)
   // One object, and the references on one of its tabs.
   | object(id: ObjectId, tab: Tab, rows: List<Link>)
   | cuts(rows: List<CutRow>)
@@ -28,7 +29,7 @@ pub type Subject =
   | holdings(ObjectId)
   | instances(TypeId)
   | unreachable
-  | types
+  | types(search: Text?)
   | object(ObjectId, Tab)
   | cuts
 
@@ -59,15 +60,14 @@ pub fn Tab.end_of(self, link: Link) -> ObjectId {
   }
 }
 
-// Only the list of types goes by `search`.
-pub fn of(analysis: Analysis, subject: Subject, search: Str) -> Listing {
+pub fn of(analysis: Analysis, subject: Subject) -> Listing {
   claim result.subject() == subject
 
   match subject {
     :holdings(holder) => holdings(analysis, holder)
     :instances(type_id) => instances(analysis, type_id)
     :unreachable => unreachable(analysis)
-    :types => types(analysis, search)
+    :types(search) => types(analysis, search)
     :object(id, tab) => object(analysis, id, tab)
     :cuts => cuts(analysis)
   }
@@ -122,13 +122,14 @@ pub fn cuts(analysis: Analysis) -> Listing {
 
 // Lists the types that have a reachable object, and whose names contain `search` in any case. Those
 // that retain most come first.
-pub fn types(analysis: Analysis, search: Str) -> Listing {
-  claim result is :types(rows, _)
+pub fn types(analysis: Analysis, search: Text?) -> Listing {
+  claim result is :types(shown, rows, _)
+    and shown == search
     and (every row in rows { is_type_row(analysis.heap, row) })
     and (every type_id, name in analysis.heap.type_names {
       (any row in rows { row.type_id == type_id })
         == (instance_count(analysis.heap, type_id, analysis.heap.objects.size) > 0
-          and unicode.folded(name).contains(unicode.folded(search)))
+          and unicode.folded(name).contains(unicode.folded(search else "")))
     })
     and every later, row in rows {
       every at in 0..later {
@@ -136,13 +137,14 @@ pub fn types(analysis: Analysis, search: Str) -> Listing {
       }
     }
 
-  claim result is :types(rows, total)
-    and (total is none) == (search.is_empty() or rows.is_empty())
+  claim result is :types(_, rows, total)
+    and (total is none) == ((search else "").is_empty() or rows.is_empty())
     and if total is some(figures) { is_total_of(analysis.heap, rows, figures) }
 
   heap = analysis.heap
   var rows = count_types(analysis)
-  wanted = unicode.fold_simple(search)
+  text = search else ""
+  wanted = unicode.fold_simple(text)
   rows.retain(
     row => row.count > 0 and unicode.fold_simple(heap.type_names[row.type_id]).contains(wanted)
   )
@@ -154,7 +156,7 @@ pub fn types(analysis: Analysis, search: Str) -> Listing {
   prove every type_id, name in heap.type_names {
     (any row in rows { row.type_id == type_id })
       == (instance_count(heap, type_id, heap.objects.size) > 0
-        and unicode.folded(name).contains(unicode.folded(search)))
+        and unicode.folded(name).contains(unicode.folded(text)))
   }
 
   rows.sort_by_int(row => -analysis.retained_by_type(row.type_id))
@@ -162,9 +164,9 @@ pub fn types(analysis: Analysis, search: Str) -> Listing {
     analysis.retained_by_type(row.type_id) == type_total(heap, row.type_id)
   }
 
-  if search.is_empty() or rows.is_empty() { return :types(rows, none) }
+  if text.is_empty() or rows.is_empty() { return :types(search, rows, none) }
   total = total_of(analysis, rows)
-  :types(rows, total)
+  :types(search, rows, total)
 }
 
 fn total_of(analysis: Analysis, rows: [TypeRow]) -> FamilyTotal {
@@ -305,7 +307,7 @@ pub fn Listing.subject(self) -> Subject {
     :holdings(holder, _) => :holdings(holder)
     :instances(type_id, _) => :instances(type_id)
     :unreachable(_) => :unreachable
-    :types(_, _) => :types
+    :types(search, _, _) => :types(search)
     :object(id, tab, _) => :object(id, tab)
     :cuts(_) => :cuts
   }
@@ -314,7 +316,7 @@ pub fn Listing.subject(self) -> Subject {
 pub fn Listing.row_count(self) -> Size {
   match self {
     :holdings(_, rows) | :instances(_, rows) | :unreachable(rows) => rows.size
-    :types(rows, _) => rows.size
+    :types(_, rows, _) => rows.size
     :object(_, _, rows) => rows.size
     :cuts(rows) => rows.size
   }
@@ -324,7 +326,7 @@ pub fn Listing.row_count(self) -> Size {
 pub fn Listing.object_at(self, row: Size) -> ObjectId? {
   match self {
     :holdings(_, rows) | :instances(_, rows) | :unreachable(rows) => try rows.get(row)
-    :types(_, _) => none
+    :types(_, _, _) => none
     :object(_, tab, rows) => {
       id = tab.end_of(try rows.get(row))
       if id == program { none } else { id }
@@ -334,7 +336,7 @@ pub fn Listing.object_at(self, row: Size) -> ObjectId? {
 }
 
 pub fn Listing.type_at(self, row: Size) -> TypeId? {
-  if self is :types(rows, _) { rows.get(row)?.type_id } else { none }
+  if self is :types(_, rows, _) { rows.get(row)?.type_id } else { none }
 }
 
 pub fn Listing.row_of(self, id: ObjectId) -> Size? {
@@ -348,7 +350,7 @@ pub fn Listing.row_of(self, id: ObjectId) -> Size? {
 pub fn Listing.item_at(self, row: Size) -> Item? {
   match self {
     :holdings(_, rows) | :instances(_, rows) | :unreachable(rows) => :object(try rows.get(row))
-    :types(rows, _) => :type_id(try rows.get(row)?.type_id)
+    :types(_, rows, _) => :type_id(try rows.get(row)?.type_id)
     :object(_, _, rows) => :link(try rows.get(row))
     :cuts(rows) => :link(try rows.get(row)?.link)
   }

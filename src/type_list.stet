@@ -23,12 +23,12 @@ pub fn show(
 ) {
   note = "A total leaves out what its objects only share. Two totals may overlap."
   var wanted: List<Part> = [:note, :separator]
-  if state.page.search is not none { wanted.push(:search) }
+  if state.page.search() is not none { wanted.push(:search) }
   if total is not none { wanted.push(:search_total) }
   parts = room.fitting(wanted, rows.size)
   ui.panel("Types", height: :fill, padding: (1, 0), () => {
     if parts.has(:note) { ui.label(note, style: muted) }
-    var typed = copy state.page.search
+    var typed = state.page.search().map(text => Text(text))
     var is_entered = false
     if edit typed is some(text) {
       ui.row(() => {
@@ -46,7 +46,7 @@ pub fn show(
     state.select(
       type_table(analysis, widths, rows, state.page.selected, takes_focus: typed is none)
     )
-    if typed != state.page.search and typed is some(text) { state.search_types(text) }
+    if typed != state.page.search() and typed is some(text) { state.search_types(text) }
     if is_entered and state.selected_type() is some(type_id) { state.filter_by(type_id) }
   })
 }

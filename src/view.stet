@@ -25,7 +25,7 @@ pub fn show(edit state: App, widths: Widths) {
     not analysis.heap.cuts.is_empty(),
     room => page(edit state, analysis, widths, room),
   )
-  if state.page.search is none {
+  if state.page.search() is none {
     handle_keys(edit state, analysis)
   } else if ui.is_pressed(:escape, help: "back") {
     state.close_page()
@@ -43,7 +43,7 @@ fn page(edit state: App, analysis: Analysis, widths: Widths, room: Room) {
     :instances(type_id, rows) =>
       object_lists.instances(edit state, analysis, widths, room, type_id, rows)
     :unreachable(rows) => object_lists.unreachable(edit state, analysis, widths, room, rows)
-    :types(rows, total) => type_list.show(edit state, analysis, widths, room, rows, total)
+    :types(_, rows, total) => type_list.show(edit state, analysis, widths, room, rows, total)
     :object(id, tab, rows) => object_page.show(edit state, analysis, widths, room, id, tab, rows)
     :cuts(rows) => cut_list.show(edit state, analysis.heap, widths, room, rows)
   }
@@ -101,7 +101,7 @@ fn handle_keys(edit state: App, analysis: Analysis) {
   if ui.is_pressed(:left, help: "back") or is_backspace_pressed() { state.step_back() }
   if ui.is_pressed(:escape) { state.close_page() }
   if ui.is_pressed(:char('t'), help: "types") { state.list_types() }
-  search_help = if state.page.listing is :types(_, _) { "search" } else { "" }
+  search_help = if state.page.listing is :types(_, _, _) { "search" } else { "" }
   if ui.is_pressed(:char('/'), help: search_help) { state.search_types("") }
   if ui.is_pressed(:char('u')) { state.list_unreachable() }
   if ui.is_pressed(:char('c')) { state.list_cuts() }
