@@ -1,48 +1,10 @@
 // Where the user is in the snapshot, and how she moves. This module knows nothing about the screen.
 import ./analysis { Analysis }
-import ./listing { Item, Listing, Subject, Tab }
+import ./listing { Subject, Tab }
 import ./marks
+import ./page { Bookmark, Page }
 import ./snapshot { Link, ObjectId, TypeId, program }
 import ./trial { Trial }
-
-pub data Page {
-  // This is frozen because the state is copied at each key, and it may have millions of rows.
-  listing: Frozen<Listing>,
-  selected: Size = 0,
-  // Moving through the tree stays on one page, until the user steps back from this object.
-  top: ObjectId = program,
-}
-
-// What the user has typed, on a page of types that's being searched.
-pub fn Page.search(self) -> Str? {
-  if @listing is :types(search, _, _) { search } else { none }
-}
-
-// A page that the user has left. It keeps no rows, since they can be listed again.
-data Bookmark { subject: Subject, selected: Size, item: Item?, top: ObjectId }
-
-fn Page.bookmark(self) -> Bookmark {
-  Bookmark {
-    subject: @listing.subject(),
-    selected: @selected,
-    item: @listing.item_at(@selected),
-    top: @top,
-  }
-}
-
-spec fn Page.is_at(self, mark: Bookmark) -> Bool {
-  @listing.subject() == mark.subject
-    and @top == mark.top
-    and @listing.keeps_place(mark.item, mark.selected, @selected)
-}
-
-fn Bookmark.reopen(self, analysis: Analysis) -> Page {
-  claim result.is_at(self)
-
-  shown = listing.of(analysis, @subject)
-  selected = shown.find_place(@item, @selected)
-  Page { listing: Frozen.of(shown), selected, top: @top }
-}
 
 pub type Dialog = keys | names | go_to(typed: Text, is_unknown: Bool)
 
@@ -72,14 +34,6 @@ fn top_page(analysis: Analysis) -> Page {
 
 pub fn App.select(edit self, row: Size) { @page.selected = row }
 
-pub fn App.selected_object(self) -> ObjectId? { @page.listing.object_at(@page.selected) }
-
-pub fn App.selected_type(self) -> TypeId? { @page.listing.type_at(@page.selected) }
-
-pub fn App.selected_link(self) -> Link? {
-  if @page.listing.item_at(@page.selected) is some(:link(link)) { link } else { none }
-}
-
 fn App.visit(edit self, take page: Page) {
   proved require is_another_list(page.listing.subject(), @page.listing.subject())
   claim @earlier == old @earlier + [(old @page).bookmark()]
@@ -102,7 +56,7 @@ pub fn App.close_page(edit self) {
 
 // Cuts or restores the selected root or reference, unless it's weak.
 pub fn App.toggle_selected(edit self) {
-  link = @selected_link() else return
+  some(:link(link)) = @page.selected_item() else return
   if marks.strength_of(@trial.analysis, link) is not :weak { @toggle(link) }
 }
 
@@ -120,20 +74,20 @@ pub fn App.descend(edit self, id: ObjectId) {
   if @trial.analysis.retained_count(id) <= 1 { return }
   below = Frozen.of(listing.holdings(@trial.analysis, id))
   if @page.listing is :holdings(_, _) {
-    @page = Page { listing: below, top: @page.top }
+    @page = Page { listing: below, entry: @page.entry }
   } else {
-    @visit(Page { listing: below, top: id })
+    @visit(Page { listing: below, entry: id })
   }
 }
 
 // Goes up a level in the tree and selects the object that was left, or else closes the page.
 pub fn App.step_back(edit self) {
-  if @page.listing is :holdings(holder, _) and holder != @page.top {
-    // Cuts may have taken this object out of the tree, or out from under the top.
+  if @page.listing is :holdings(holder, _) and holder != @page.entry {
+    // Cuts may have taken this object out of the tree, or out from under the entry.
     analysis = @trial.analysis
     above = page_among_siblings(analysis, holder) else top_page(analysis)
-    top = if analysis.is_held_by(holder, @page.top) { @page.top } else { program }
-    @page = Page { ..above, top }
+    entry = if analysis.is_held_by(holder, @page.entry) { @page.entry } else { program }
+    @page = Page { ..above, entry }
   } else {
     @close_page()
   }
@@ -142,17 +96,17 @@ pub fn App.step_back(edit self) {
 // Shows the selected object in its level of the tree, from which the user can step up to the roots.
 pub fn App.show_in_tree(edit self) {
   if @page.listing is :holdings(_, _) {
-    @page.top = program
-  } else if @selected_object() is some(id) {
+    @page.entry = program
+  } else if @page.selected_object() is some(id) {
     @visit(page_among_siblings(@trial.analysis, id) else return)
   }
 }
 
 // Returns the level of the tree that has this object, or none if it isn't in the tree.
 fn page_among_siblings(analysis: Analysis, id: ObjectId) -> Page? {
-  siblings = listing.holdings(analysis, try analysis.holder(id))
-  selected = siblings.row_of(id) else panic("an object is among its holder's holdings")
-  Page { listing: Frozen.of(siblings), selected }
+  var siblings = Page { listing: Frozen.of(listing.holdings(analysis, try analysis.holder(id))) }
+  siblings.select_object(id)
+  siblings
 }
 
 // Shows this object's shortest chain, unless that's on the screen already.
@@ -203,7 +157,7 @@ pub fn App.filter_like(edit self, id: ObjectId) {
   require id < @trial.analysis.heap.objects.size, @trial.analysis.is_reachable(id)
 
   @filter_by(@trial.analysis.heap.objects[id].type_id)
-  @page.selected = @page.listing.row_of(id) else panic("a reachable object is listed with its type")
+  @page.select_object(id)
 }
 
 pub fn App.list_unreachable(edit self) {

@@ -61,15 +61,15 @@ pub fn open_names(edit state: App, heap: Snapshot) {
 }
 
 fn selected_names(state: App, heap: Snapshot) -> List<Name> {
-  if state.selected_type() is some(type_id) {
+  if state.page.selected_item() is some(:type_id(type_id)) {
     return [Name { label: "Type", text: heap.type_names[type_id] }]
   }
 
-  if state.page.listing is :cuts(_) and state.selected_link() is some(cut) {
+  if state.page.listing is :cuts(_) and state.page.selected_item() is some(:link(cut)) {
     return cut_names(heap, cut)
   }
 
-  var names = if state.selected_object() is some(id) { object_names(heap, id) } else { [] }
+  var names = if state.page.selected_object() is some(id) { object_names(heap, id) } else { [] }
   if state.page.listing is :object(open, _, links) {
     link = links.get(state.page.selected) else return object_names(heap, open)
     names.append(reference_names(heap, link))

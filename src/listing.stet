@@ -322,31 +322,6 @@ pub fn Listing.row_count(self) -> Size {
   }
 }
 
-// Returns the object that a row stands for. The program isn't one.
-pub fn Listing.object_at(self, row: Size) -> ObjectId? {
-  match self {
-    :holdings(_, rows) | :instances(_, rows) | :unreachable(rows) => try rows.get(row)
-    :types(_, _, _) => none
-    :object(_, tab, rows) => {
-      id = tab.end_of(try rows.get(row))
-      if id == program { none } else { id }
-    }
-    :cuts(rows) => rows.get(row)?.link.target
-  }
-}
-
-pub fn Listing.type_at(self, row: Size) -> TypeId? {
-  if self is :types(_, rows, _) { rows.get(row)?.type_id } else { none }
-}
-
-pub fn Listing.row_of(self, id: ObjectId) -> Size? {
-  for row in 0..@row_count() {
-    if @object_at(row) == id { return row }
-  }
-
-  none
-}
-
 pub fn Listing.item_at(self, row: Size) -> Item? {
   match self {
     :holdings(_, rows) | :instances(_, rows) | :unreachable(rows) => :object(try rows.get(row))
@@ -354,26 +329,4 @@ pub fn Listing.item_at(self, row: Size) -> Item? {
     :object(_, _, rows) => :link(try rows.get(row))
     :cuts(rows) => :link(try rows.get(row)?.link)
   }
-}
-
-// Whether `row` has the item that was at `position`. If that's gone, it has to be the row at that
-// position, or the last of a shorter list.
-pub spec fn Listing.keeps_place(self, item: Item?, position: Size, row: Size) -> Bool {
-  if any at in 0..@row_count() { @item_at(at) == item } {
-    @item_at(row) == item and if @item_at(position) == item { row == position }
-  } else {
-    row == min(position, max(@row_count() - 1, 0))
-  }
-}
-
-pub fn Listing.find_place(self, item: Item?, position: Size) -> Size {
-  claim @keeps_place(item, position, result)
-  claim result < max(@row_count(), 1)
-
-  if position < @row_count() and @item_at(position) == item { return position }
-  for row in 0..@row_count() {
-    if @item_at(row) == item { return row }
-  }
-
-  min(position, max(@row_count() - 1, 0))
 }

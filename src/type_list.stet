@@ -47,7 +47,9 @@ pub fn show(
       type_table(analysis, widths, rows, state.page.selected, takes_focus: typed is none)
     )
     if typed != state.page.search() and typed is some(text) { state.search_types(text) }
-    if is_entered and state.selected_type() is some(type_id) { state.filter_by(type_id) }
+    if is_entered and state.page.selected_item() is some(:type_id(type_id)) {
+      state.filter_by(type_id)
+    }
   })
 }
 

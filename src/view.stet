@@ -85,14 +85,14 @@ fn handle_keys(edit state: App, analysis: Analysis) {
     state.next_tab()
   }
 
-  if state.selected_object() is some(id) {
+  if state.page.selected_object() is some(id) {
     if ui.is_pressed(:enter, help: "open") { state.open(id) }
     if ui.is_pressed(:right, help: "descend") { state.descend(id) }
     if analysis.is_reachable(id) and ui.is_pressed(:char('f')) { state.filter_like(id) }
     if ui.is_pressed(:char('s')) { state.show_in_tree() }
   }
 
-  if state.selected_type() is some(type_id) {
+  if state.page.selected_item() is some(:type_id(type_id)) {
     if ui.is_pressed(:enter, help: "list its objects") or ui.is_pressed(:right) {
       state.filter_by(type_id)
     }
