@@ -73,7 +73,7 @@ pub fn of(analysis: Analysis, subject: Subject) -> Listing {
   }
 }
 
-pub fn holdings(analysis: Analysis, holder: ObjectId) -> Listing {
+fn holdings(analysis: Analysis, holder: ObjectId) -> Listing {
   require holder < analysis.heap.objects.size
 
   spec heap = analysis.heap
@@ -85,7 +85,7 @@ pub fn holdings(analysis: Analysis, holder: ObjectId) -> Listing {
   :holdings(holder, ranked(analysis, id => analysis.holder(id) == holder))
 }
 
-pub fn instances(analysis: Analysis, type_id: TypeId) -> Listing {
+fn instances(analysis: Analysis, type_id: TypeId) -> Listing {
   spec heap = analysis.heap
   claim result is :instances(shown, rows)
     and shown == type_id
@@ -101,7 +101,7 @@ pub fn instances(analysis: Analysis, type_id: TypeId) -> Listing {
   )
 }
 
-pub fn unreachable(analysis: Analysis) -> Listing {
+fn unreachable(analysis: Analysis) -> Listing {
   spec heap = analysis.heap
   claim result is :unreachable(rows)
     and is_ranked(heap, rows)
@@ -110,7 +110,7 @@ pub fn unreachable(analysis: Analysis) -> Listing {
   :unreachable(ranked(analysis, id => not analysis.is_reachable(id)))
 }
 
-pub fn cuts(analysis: Analysis) -> Listing {
+fn cuts(analysis: Analysis) -> Listing {
   spec heap = analysis.heap
   claim result is :cuts(rows) and rows.size == heap.cuts.size and every at, row in rows {
     row.link == heap.cuts[at] and row.saves == saved_size(heap, row.link)
@@ -122,7 +122,7 @@ pub fn cuts(analysis: Analysis) -> Listing {
 
 // Lists the types that have a reachable object, and whose names contain `search` in any case. Those
 // that retain most come first.
-pub fn types(analysis: Analysis, search: Text?) -> Listing {
+fn types(analysis: Analysis, search: Text?) -> Listing {
   claim result is :types(shown, rows, _)
     and shown == search
     and (every row in rows { is_type_row(analysis.heap, row) })
@@ -211,7 +211,7 @@ fn count_types(analysis: Analysis) -> List<TypeRow> {
   rows
 }
 
-pub fn object(analysis: Analysis, id: ObjectId, tab: Tab) -> Listing {
+fn object(analysis: Analysis, id: ObjectId, tab: Tab) -> Listing {
   require id < analysis.heap.objects.size
 
   spec heap = analysis.heap

@@ -6,11 +6,20 @@ import ./snapshot { ObjectId, program }
 pub data Page {
   // This is frozen because the state is copied at each key, and it may have millions of rows.
   listing: Frozen<Listing>,
-  selected: Size = 0,
+  selected: Size,
   // The object by which the user came into the tree. All levels of the tree are one page, which ←
   // leaves from this object's level.
-  entry: ObjectId = program,
+  entry: ObjectId,
 }
+
+// A chain starts with its last row selected, so that the keys act on the object that was opened.
+pub fn Page.of(analysis: Analysis, subject: Subject, entry: ObjectId = program) -> Page {
+  shown = listing.of(analysis, subject)
+  selected = if subject is :object(_, :chain) { last_row(shown) } else { 0 }
+  Page { listing: Frozen.of(shown), selected, entry }
+}
+
+fn last_row(shown: Listing) -> Size { max(shown.row_count() - 1, 0) }
 
 // What the user has typed, on a page of types that's being searched.
 pub fn Page.search(self) -> Str? {
@@ -31,6 +40,7 @@ pub fn Page.selected_object(self) -> ObjectId? {
 }
 
 pub fn Page.select_object(edit self, id: ObjectId) {
+  if @selected_object() == id { return }  // This saves a search of millions of rows.
   @selected = row_of(@listing, :object(id)) else panic("only a listed object can be selected")
 }
 
@@ -58,9 +68,9 @@ pub fn Page.bookmark(self) -> Bookmark {
 pub fn Bookmark.reopen(self, analysis: Analysis) -> Page {
   claim result.is_at(self)
 
-  shown = listing.of(analysis, @subject)
-  selected = find_place(shown, @item, @selected)
-  Page { listing: Frozen.of(shown), selected, entry: @entry }
+  var page = Page.of(analysis, @subject, @entry)
+  page.selected = find_place(page.listing, @item, @selected)
+  page
 }
 
 fn find_place(shown: Listing, item: Item?, position: Size) -> Size {
@@ -68,7 +78,7 @@ fn find_place(shown: Listing, item: Item?, position: Size) -> Size {
   claim result < max(shown.row_count(), 1)
 
   if position < shown.row_count() and shown.item_at(position) == item { return position }
-  row_of(shown, item) else min(position, max(shown.row_count() - 1, 0))
+  row_of(shown, item) else min(position, last_row(shown))
 }
 
 pub spec fn Page.is_at(self, mark: Bookmark) -> Bool {

@@ -46,9 +46,9 @@ pub fn show(
     state.select(
       type_table(analysis, widths, rows, state.page.selected, takes_focus: typed is none)
     )
-    if typed != state.page.search() and typed is some(text) { state.search_types(text) }
+    if typed != state.page.search() and typed is some(text) { state.open(:types(text)) }
     if is_entered and state.page.selected_item() is some(:type_id(type_id)) {
-      state.filter_by(type_id)
+      state.open(:instances(type_id))
     }
   })
 }

@@ -28,7 +28,7 @@ pub fn show(edit state: App, widths: Widths) {
   if state.page.search() is none {
     handle_keys(edit state, analysis)
   } else if ui.is_pressed(:escape, help: "back") {
-    state.close_page()
+    state.go_back()
   }
 
   key_help(state)
@@ -86,25 +86,25 @@ fn handle_keys(edit state: App, analysis: Analysis) {
   }
 
   if state.page.selected_object() is some(id) {
-    if ui.is_pressed(:enter, help: "open") { state.open(id) }
+    if ui.is_pressed(:enter, help: "open") { state.open(:object(id, :chain)) }
     if ui.is_pressed(:right, help: "descend") { state.descend(id) }
     if analysis.is_reachable(id) and ui.is_pressed(:char('f')) { state.filter_like(id) }
-    if ui.is_pressed(:char('s')) { state.show_in_tree() }
+    if ui.is_pressed(:char('s')) { state.show_in_tree(id) }
   }
 
   if state.page.selected_item() is some(:type_id(type_id)) {
     if ui.is_pressed(:enter, help: "list its objects") or ui.is_pressed(:right) {
-      state.filter_by(type_id)
+      state.open(:instances(type_id))
     }
   }
 
-  if ui.is_pressed(:left, help: "back") or is_backspace_pressed() { state.step_back() }
-  if ui.is_pressed(:escape) { state.close_page() }
-  if ui.is_pressed(:char('t'), help: "types") { state.list_types() }
+  if ui.is_pressed(:left, help: "back") or is_backspace_pressed() { state.go_up_or_back() }
+  if ui.is_pressed(:escape) { state.go_back() }
+  if ui.is_pressed(:char('t'), help: "types") { state.open(:types(none)) }
   search_help = if state.page.listing is :types(_, _, _) { "search" } else { "" }
-  if ui.is_pressed(:char('/'), help: search_help) { state.search_types("") }
-  if ui.is_pressed(:char('u')) { state.list_unreachable() }
-  if ui.is_pressed(:char('c')) { state.list_cuts() }
+  if ui.is_pressed(:char('/'), help: search_help) { state.open(:types("")) }
+  if ui.is_pressed(:char('u')) { state.open(:unreachable) }
+  if ui.is_pressed(:char('c')) { state.open(:cuts) }
   if ui.is_pressed(:char('i')) { dialogs.open_names(edit state, analysis.heap) }
   if ui.is_pressed(:char('g')) { state.dialog = :go_to("", false) }
   if ui.is_pressed(:char('?'), help: "all keys") { state.dialog = :keys }
