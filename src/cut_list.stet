@@ -5,10 +5,17 @@ import ./cells { id_style, muted }
 import ./listing { CutRow }
 import ./panels { Room }
 import ./snapshot { Snapshot, program }
-import ./tables { Column, Layout, Widths }
+import ./tables { Heading, Layout, Widths }
 
-const layout = Layout {
-  columns: [:reference, :source, :target, :saves],
+type Column = reference | source | target | saves
+
+const layout = Layout<Column> {
+  headings: [
+    Heading(:reference, "Reference", :name),
+    Heading(:source, "From", :id),
+    Heading(:target, "To", :id),
+    Heading(:saves, "Saves", :total),
+  ],
   optional: [:source, :target],
 }
 
@@ -33,6 +40,6 @@ fn cut_cell(heap: Snapshot, row: CutRow, column: Column) {
     :source if link.source == program => ui.label("root")
     :source => ui.label(heap.objects[link.source].name, style: id_style)
     :target => ui.label(heap.objects[link.target].name, style: id_style)
-    else => cells.number(row.saves)
+    :saves => cells.number(row.saves)
   }
 }

@@ -6,15 +6,31 @@ import ./app { App }
 import ./cells { id_style, muted }
 import ./panels { Room }
 import ./snapshot { ObjectId, TypeId, program }
-import ./tables { Column, Layout, Widths }
+import ./tables { Heading, Layout, Widths }
 
-const reachable_layout = Layout {
-  columns: [:retained, :share, :own, :holds, :type_name, :id],
+type ReachableColumn = retained | share | own | holds | type_name | id
+
+const reachable_layout = Layout<ReachableColumn> {
+  headings: [
+    Heading(:retained, "Retained", :total),
+    Heading(:share, "Share", :share),
+    Heading(:own, "Own", :own),
+    Heading(:holds, "Holds", :holds),
+    Heading(:type_name, "Type", :name),
+    Heading(:id, "ID", :id),
+  ],
   optional: [:own, :share, :holds, :id],
 }
 
-const unreachable_layout = Layout {
-  columns: [:own, :share, :type_name, :id],
+type UnreachableColumn = own | share | type_name | id
+
+const unreachable_layout = Layout<UnreachableColumn> {
+  headings: [
+    Heading(:own, "Own", :own),
+    Heading(:share, "Share", :share),
+    Heading(:type_name, "Type", :name),
+    Heading(:id, "ID", :id),
+  ],
   optional: [:share, :id],
 }
 
@@ -102,7 +118,7 @@ pub fn unreachable(
           :own => cells.number(heap.objects[id].size)
           :share => cells.share(heap.objects[id].size, total)
           :type_name => ui.label(heap.type_name_of(id))
-          else => ui.label(heap.objects[id].name, style: id_style)
+          :id => ui.label(heap.objects[id].name, style: id_style)
         }
       },
     )
@@ -140,7 +156,13 @@ fn object_table(
   }))
 }
 
-fn object_cell(analysis: Analysis, id: ObjectId, column: Column, whole: Int, marks_nested: Bool) {
+fn object_cell(
+  analysis: Analysis,
+  id: ObjectId,
+  column: ReachableColumn,
+  whole: Int,
+  marks_nested: Bool,
+) {
   heap = analysis.heap
   match column {
     :retained => cells.number(analysis.retained(id))
@@ -154,6 +176,6 @@ fn object_cell(analysis: Analysis, id: ObjectId, column: Column, whole: Int, mar
       ui.label("↳ {heap.type_name_of(id)}", style: muted)
     }
     :type_name => ui.label(heap.type_name_of(id))
-    else => ui.label(heap.objects[id].name, style: id_style)
+    :id => ui.label(heap.objects[id].name, style: id_style)
   }
 }

@@ -8,11 +8,19 @@ import ./listing { Tab }
 import ./marks
 import ./panels { Room }
 import ./snapshot { Link, ObjectId, program }
-import ./tables { Layout, Widths }
+import ./tables { Heading, Layout, Widths }
 import ./trial { Trial }
 
-const layout = Layout {
-  columns: [:mark, :reference, :type_name, :id, :retained],
+type Column = mark | reference | type_name | id | retained
+
+const layout = Layout<Column> {
+  headings: [
+    Heading(:mark, "", :mark),
+    Heading(:reference, "Reference", :name),
+    Heading(:type_name, "Type", :name),
+    Heading(:id, "ID", :id),
+    Heading(:retained, "Retained", :total),
+  ],
   optional: [:retained, :id],
 }
 
@@ -97,7 +105,7 @@ fn link_table(
       :reference => reference_cell(analysis, link)
       :type_name => ui.label(heap.type_name_of(other))
       :id => ui.label(heap.objects[other].name, style: id_style)
-      else => if other != program { cells.number(analysis.retained(other)) }
+      :retained => if other != program { cells.number(analysis.retained(other)) }
     }
   })
 }

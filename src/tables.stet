@@ -5,24 +5,27 @@ import ./analysis { Analysis }
 import ./cells
 import ./snapshot { program }
 
-pub table Column | title: Str  | align: ui.Align {
-  mark           | ""          | :left
-  reference      | "Reference" | :left
-  type_name      | "Type"      | :left
-  id             | "ID"        | :left
-  source         | "From"      | :left
-  target         | "To"        | :left
-  saves          | "Saves"     | :right
-  retained       | "Retained"  | :right
-  share          | "Share"     | :right
-  own            | "Own"       | :right
-  own_total      | "Own"       | :right
-  holds          | "Holds"     | :right
-  objects        | "Objects"   | :right
+// What a column holds, which decides how wide it is.
+pub table Content | align: ui.Align {
+  mark            | :left
+  name            | :left
+  id              | :left
+  total           | :right
+  share           | :right
+  own             | :right
+  holds           | :right
+  count           | :right
+}
+
+// C is a table's own type of column, so that the match that draws its cells can name them all.
+pub data Heading<C> { column: C, title: Text, content: Content }
+
+pub fn Heading.new(take column: C, title: Str, content: Content) -> Heading<C> {
+  Heading { column, title, content }
 }
 
 // The `optional` columns are left out in their order, until the rest fit.
-pub data Layout { columns: List<Column>, optional: List<Column> }
+pub data Layout<C> { headings: List<Heading<C>>, optional: List<C> }
 
 // The most cells that each kind of value can take. They're for the whole snapshot, so that columns
 // don't come and go as the user scrolls, descends or cuts.
@@ -47,71 +50,71 @@ pub fn Widths.of(analysis: Analysis) -> Widths {
 const least_name_width = 16
 const least_id_width = 18
 
-fn Widths.needed_by(self, column: Column) -> Int {
-  max(column.title.size, match column {
+fn Widths.needed_by<C>(self, heading: Heading<C>) -> Int {
+  max(heading.title.size, match heading.content {
     :mark => 1
-    :reference | :type_name => least_name_width
-    :id | :source | :target => min(@id, least_id_width)
-    :retained | :own_total | :saves => @total
+    :name => least_name_width
+    :id => min(@id, least_id_width)
+    :total => @total
     :share => cells.share_width
     :own => @own
     :holds => @count + tui.display_width(cells.holds_mark)
-    :objects => @count
+    :count => @count
   })
 }
 
 // Each column is followed by a gap, or the last by the scroll bar.
-fn Widths.needed_by_all(self, columns: [Column]) -> Int {
-  columns.sum(column => @needed_by(column) + 1)
+fn Widths.needed_by_all<C>(self, headings: [Heading<C>]) -> Int {
+  headings.sum(heading => @needed_by(heading) + 1)
 }
 
-fn fitting(layout: Layout, widths: Widths, room: Int) -> List<Column> {
-  var columns = copy layout.columns
+fn fitting<C: Equal + Copy>(layout: Layout<C>, widths: Widths, room: Int) -> List<Heading<C>> {
+  var headings = copy layout.headings
   for next in layout.optional {
-    if widths.needed_by_all(columns) > room { columns.retain(column => column != next) }
+    if widths.needed_by_all(headings) > room { headings.retain(heading => heading.column != next) }
   }
 
-  columns
+  headings
 }
 
 // The names share the room that's spare, but an ID takes no more of it than it uses.
-fn headings(columns: [Column], widths: Widths, room: Int) -> List<ui.TableColumn> {
-  spare = max(room - widths.needed_by_all(columns), 0)
-  names = columns.count(column => column is :reference | :type_name | :id | :source | :target)
-  columns.map(column => {
-    width: ui.Length = match column {
-      :reference | :type_name => :fill
-      :id | :source | :target => :at_most(widths.needed_by(column) + spare / names)
-      :mark | :share => :fixed(widths.needed_by(column))
-      :retained | :own | :own_total | :holds | :objects | :saves => :fit
+fn sized<C>(headings: [Heading<C>], widths: Widths, room: Int) -> List<ui.TableColumn> {
+  spare = max(room - widths.needed_by_all(headings), 0)
+  names = headings.count(heading => heading.content is :name | :id)
+  headings.map(heading => {
+    width: ui.Length = match heading.content {
+      :name => :fill
+      :id => :at_most(widths.needed_by(heading) + spare / names)
+      :mark | :share => :fixed(widths.needed_by(heading))
+      :total | :own | :holds | :count => :fit
     }
 
-    ui.TableColumn { title: column.title, width, align: column.align }
+    ui.TableColumn { title: heading.title, width, align: heading.content.align }
   })
 }
 
 // Returns the row that's selected now.
-pub fn show(
+pub fn show<C: Equal + Copy>(
   name: Str,
-  layout: Layout,
+  layout: Layout<C>,
   widths: Widths,
   count: Size,
   selected: Size,
   takes_focus: Bool = true,
-  cell: fn(Size, Column),
+  cell: fn(Size, C),
 ) -> Size {
   var chosen = selected
   ui.with_size((room, _) => {
-    columns = fitting(layout, widths, room)
+    headings = fitting(layout, widths, room)
 
     // A table remembers its columns' widths by position, so other columns need another name.
     chosen = ui.table_list(
-      "{name} in {columns.size} columns",
-      headings(columns, widths, room),
+      "{name} in {headings.size} columns",
+      sized(headings, widths, room),
       count,
       selected,
       takes_focus: takes_focus,
-      (row, at) => cell(row, columns[at]),
+      (row, at) => cell(row, headings[at].column),
     )
   })
 

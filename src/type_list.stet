@@ -6,11 +6,19 @@ import ./cells { bytes_text, muted, objects_text }
 import ./listing { FamilyTotal, TypeRow }
 import ./panels { Part, Room }
 import ./snapshot { program }
-import ./tables { Layout, Widths }
+import ./tables { Heading, Layout, Widths }
 
-const layout = Layout {
-  columns: [:retained, :share, :own_total, :objects, :type_name],
-  optional: [:own_total, :share, :objects],
+type Column = retained | share | own | objects | type_name
+
+const layout = Layout<Column> {
+  headings: [
+    Heading(:retained, "Retained", :total),
+    Heading(:share, "Share", :share),
+    Heading(:own, "Own", :total),
+    Heading(:objects, "Objects", :count),
+    Heading(:type_name, "Type", :name),
+  ],
+  optional: [:own, :share, :objects],
 }
 
 pub fn show(
@@ -71,9 +79,9 @@ fn type_table(
     match column {
       :retained => cells.number(total)
       :share => cells.share(total, analysis.retained(program))
-      :own_total => cells.number(found.own_size, muted)
+      :own => cells.number(found.own_size, muted)
       :objects => cells.number(found.count)
-      else => ui.label(analysis.heap.type_names[found.type_id])
+      :type_name => ui.label(analysis.heap.type_names[found.type_id])
     }
   })
 }
