@@ -1,11 +1,10 @@
 // The page that lists the cuts, and what each one saves.
 import extra/term_ui as ui
-import ./app { App }
-import ./cells { id_style, muted }
+import ./cells { id_style }
 import ./listing { CutRow }
-import ./panels { Room }
+import ./panels { Controls, Panel, Part }
 import ./snapshot { Snapshot, program }
-import ./tables { Heading, Layout, Widths }
+import ./tables { Heading, Layout }
 
 type Column = reference | source | target | saves
 
@@ -19,18 +18,16 @@ const layout = Layout<Column> {
   optional: [:source, :target],
 }
 
-pub fn show(edit state: App, heap: Snapshot, widths: Widths, room: Room, rows: [CutRow]) {
+pub fn show(panel: Panel, rows: [CutRow]) -> Controls {
   note = "A cut saves the bytes that would come back if it alone were restored."
-  parts = room.fitting([:note, :separator], rows.size)
-  ui.panel("Cuts", height: :fill, padding: (1, 0), () => {
-    if rows.is_empty() { return ui.text("There are no cuts.") }
-    if parts.has(:note) { ui.label(note, style: muted) }
-    if parts.has(:separator) { ui.separator() }
-    selected = state.page.selected
-    state.select(tables.show("cuts", layout, widths, rows.size, selected, (row, column) => {
-      cut_cell(heap, rows[row], column)
-    }))
-  })
+  parts: List<Part> = if rows.is_empty() {
+    [:instead_of_table("There are no cuts.")]
+  } else {
+    [:note(note), :separator, :table("cuts")]
+  }
+
+  heap = panel.trial.analysis.heap
+  panel.show("Cuts", parts, layout, (row, column) => cut_cell(heap, rows[row], column))
 }
 
 fn cut_cell(heap: Snapshot, row: CutRow, column: Column) {

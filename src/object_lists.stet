@@ -2,11 +2,10 @@
 import extra/term_ui as ui
 import extra/tui
 import ./analysis { Analysis }
-import ./app { App }
-import ./cells { id_style, muted }
-import ./panels { Room }
-import ./snapshot { ObjectId, TypeId, program }
-import ./tables { Heading, Layout, Widths }
+import ./cells { bytes_text, id_style, muted, objects_text }
+import ./panels { Controls, Panel, Part }
+import ./snapshot { ObjectId, Snapshot, TypeId, program }
+import ./tables { Heading, Layout }
 
 type ReachableColumn = retained | share | own | holds | type_name | id
 
@@ -34,95 +33,66 @@ const unreachable_layout = Layout<UnreachableColumn> {
   optional: [:share, :id],
 }
 
-pub fn holdings(
-  edit state: App,
-  analysis: Analysis,
-  widths: Widths,
-  room: Room,
-  holder: ObjectId,
-  rows: [ObjectId],
-) {
-  heap = analysis.heap
-  title = if holder == program {
-    "Held by the roots"
-  } else {
-    cells.object_text(heap, holder, room.width, before: "Held by ")
-  }
-
-  (note, totals) = if holder == program {
-    held = cells.retained_text(analysis, program)
-    (
-      Text("The roots, and what no single object retains"),
-      if rows.is_empty() { "Nothing is reachable." } else { "They keep {held} alive." },
-    )
-  } else {
-    (trail(analysis, holder, room.width), cells.sizes_text(analysis, holder))
-  }
-
-  parts = room.fitting([:note, :totals, :separator], rows.size, totals)
-  ui.panel(title, height: :fill, padding: (1, 0), () => {
-    if parts.has(:note) { ui.label(note, style: muted) }
-    if parts.has(:totals) { ui.text(totals) }
-    if parts.has(:separator) { ui.separator() }
-    if rows.is_empty() and holder != program { ui.label("It holds nothing.") }
-    object_table(edit state, "held by {holder}", analysis, widths, rows, analysis.retained(holder))
+pub fn holdings(panel: Panel, holder: ObjectId, rows: [ObjectId]) -> Controls {
+  if holder == program { return top_of_tree(panel, rows) }
+  analysis = panel.trial.analysis
+  parts: List<Part> = [
+    :note(trail(analysis, holder, panel.width)),
+    :sizes(cells.sizes_text(analysis, holder)),
+    :separator,
+    :if_empty("It holds nothing."),
+    :table("held by {holder}"),
+  ]
+  title = cells.object_text(analysis.heap, holder, panel.width, before: "Held by ")
+  panel.show(title, parts, reachable_layout, (row, column) => {
+    reachable_cell(analysis, rows[row], column, analysis.retained(holder))
   })
 }
 
-pub fn instances(
-  edit state: App,
-  analysis: Analysis,
-  widths: Widths,
-  room: Room,
-  type_id: TypeId,
-  rows: [ObjectId],
-) {
+fn top_of_tree(panel: Panel, rows: [ObjectId]) -> Controls {
+  analysis = panel.trial.analysis
+  held = cells.retained_text(analysis, program)
+  parts: List<Part> = [
+    :note("The roots, and what no single object retains"),
+    :sizes(if rows.is_empty() { "Nothing is reachable." } else { "They keep {held} alive." }),
+    :separator,
+    :table("top"),
+  ]
+  panel.show("Held by the roots", parts, reachable_layout, (row, column) => {
+    reachable_cell(analysis, rows[row], column, analysis.retained(program))
+  })
+}
+
+pub fn instances(panel: Panel, type_id: TypeId, rows: [ObjectId]) -> Controls {
+  analysis = panel.trial.analysis
   total = analysis.retained_by_type(type_id)
-  totals =
-    "It has {cells.objects_text(rows.size)}, and a total of {cells.bytes_text(total)} retained."
-  legend = "An object marked ↳ is held by another of this type, and is counted with it."
-  parts = room.fitting([:totals, :legend, :separator], rows.size, totals)
-  ui.panel("Type {analysis.heap.type_names[type_id]}", height: :fill, padding: (1, 0), () => {
-    if parts.has(:totals) { ui.text(totals) }
-    if parts.has(:legend) { ui.label(legend, style: muted) }
-    if parts.has(:separator) { ui.separator() }
-    if rows.is_empty() { ui.label("No object of this type is reachable.") }
-    object_table(edit state, "type {type_id}", analysis, widths, rows, total, marks_nested: true)
+  parts: List<Part> = [
+    :sizes("It has {objects_text(rows.size)}, and a total of {bytes_text(total)} retained."),
+    :legend("An object marked ↳ is held by another of this type, and is counted with it."),
+    :separator,
+    :if_empty("No object of this type is reachable."),
+    :table("type {type_id}"),
+  ]
+  type_name = analysis.heap.type_names[type_id]
+  panel.show("Type {type_name}", parts, reachable_layout, (row, column) => {
+    if column is :type_name and analysis.is_inside_own_type(rows[row]) {
+      ui.label("↳ {type_name}", style: muted)
+    } else {
+      reachable_cell(analysis, rows[row], column, total)
+    }
   })
 }
 
-pub fn unreachable(
-  edit state: App,
-  analysis: Analysis,
-  widths: Widths,
-  room: Room,
-  rows: [ObjectId],
-) {
-  heap = analysis.heap
+pub fn unreachable(panel: Panel, rows: [ObjectId]) -> Controls {
+  analysis = panel.trial.analysis
   total = analysis.unreachable_size()
-  totals =
-    "No root keeps these alive: {cells.bytes_text(total)} in {cells.objects_text(rows.size)}."
-  parts = room.fitting([:totals, :separator], rows.size, totals)
-  ui.panel("Unreachable", height: :fill, padding: (1, 0), () => {
-    if parts.has(:totals) { ui.text(totals) }
-    if parts.has(:separator) { ui.separator() }
-    selected = tables.show(
-      "unreachable",
-      unreachable_layout,
-      widths,
-      rows.size,
-      state.page.selected,
-      (row, column) => {
-        id = rows[row]
-        match column {
-          :own => cells.number(heap.objects[id].size)
-          :share => cells.share(heap.objects[id].size, total)
-          :type_name => ui.label(heap.type_name_of(id))
-          :id => ui.label(heap.objects[id].name, style: id_style)
-        }
-      },
-    )
-    state.select(selected)
+  parts: List<Part> = [
+    :sizes("No root keeps these alive: {bytes_text(total)} in {objects_text(rows.size)}."),
+    :separator,
+    :table("unreachable"),
+  ]
+  panel.show("Unreachable", parts, unreachable_layout, (row, column) => {
+    unreachable_cell(analysis.heap, rows[row], column, total)
   })
 }
 
@@ -140,29 +110,8 @@ fn trail(analysis: Analysis, id: ObjectId, width: Size) -> Text {
   text
 }
 
-// Each share is of `whole`.
-fn object_table(
-  edit state: App,
-  name: Str,
-  analysis: Analysis,
-  widths: Widths,
-  rows: [ObjectId],
-  whole: Int,
-  marks_nested: Bool = false,
-) {
-  selected = state.page.selected
-  state.select(tables.show(name, reachable_layout, widths, rows.size, selected, (row, column) => {
-    object_cell(analysis, rows[row], column, whole, marks_nested)
-  }))
-}
-
-fn object_cell(
-  analysis: Analysis,
-  id: ObjectId,
-  column: ReachableColumn,
-  whole: Int,
-  marks_nested: Bool,
-) {
+// Here and below, the share is of `whole`.
+fn reachable_cell(analysis: Analysis, id: ObjectId, column: ReachableColumn, whole: Int) {
   heap = analysis.heap
   match column {
     :retained => cells.number(analysis.retained(id))
@@ -172,9 +121,15 @@ fn object_cell(
       others = analysis.retained_count(id) - 1
       ui.label(if others > 0 { others.with_commas() + cells.holds_mark } else { "" }, align: :right)
     }
-    :type_name if marks_nested and analysis.is_inside_own_type(id) => {
-      ui.label("↳ {heap.type_name_of(id)}", style: muted)
-    }
+    :type_name => ui.label(heap.type_name_of(id))
+    :id => ui.label(heap.objects[id].name, style: id_style)
+  }
+}
+
+fn unreachable_cell(heap: Snapshot, id: ObjectId, column: UnreachableColumn, whole: Int) {
+  match column {
+    :own => cells.number(heap.objects[id].size)
+    :share => cells.share(heap.objects[id].size, whole)
     :type_name => ui.label(heap.type_name_of(id))
     :id => ui.label(heap.objects[id].name, style: id_style)
   }

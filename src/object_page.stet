@@ -2,13 +2,12 @@
 import extra/term_ui as ui
 import extra/tui { Run, Style }
 import ./analysis { Analysis }
-import ./app { App }
 import ./cells { id_style, muted }
 import ./listing { Tab }
 import ./marks
-import ./panels { Room }
+import ./panels { Controls, Panel, Part }
 import ./snapshot { Link, ObjectId, program }
-import ./tables { Heading, Layout, Widths }
+import ./tables { Heading, Layout }
 import ./trial { Trial }
 
 type Column = mark | reference | type_name | id | retained
@@ -27,31 +26,27 @@ const layout = Layout<Column> {
 const holder_mark = "◆"
 const holder_style = Style { color: :red }
 
-pub fn show(
-  edit state: App,
-  analysis: Analysis,
-  widths: Widths,
-  room: Room,
-  id: ObjectId,
-  tab: Tab,
-  rows: [Link],
-) {
-  totals = cells.sizes_text(analysis, id)
-  parts = room.fitting([:totals, :holder, :separator, :tabs, :legend], rows.size, totals)
-  ui.panel(cells.object_text(analysis.heap, id, room.width), height: :fill, padding: (1, 0), () => {
-    if parts.has(:totals) { ui.text(totals) }
-    ui.label(holder_text(state.trial, id, room.width))
-    if parts.has(:separator) { ui.separator() }
-    tab_titles(tab)
-    if rows.is_empty() { return ui.text(empty_text(tab)) }
-    state.select(link_table(analysis, widths, id, tab, rows, state.page.selected))
-    if parts.has(:legend) { legend() }
-  })
-}
+const legend: List<Run> = [
+  Run { text: holder_mark, style: holder_style },
+  Run { text: " Every path to this object crosses that one.", style: muted },
+]
 
-fn legend() {
-  meaning = Run { text: " Every path to this object crosses that one.", style: muted }
-  ui.styled_text([Run { text: holder_mark, style: holder_style }, meaning], wraps: false)
+pub fn show(panel: Panel, id: ObjectId, tab: Tab, rows: [Link]) -> Controls {
+  analysis = panel.trial.analysis
+  var parts: List<Part> = [
+    :sizes(cells.sizes_text(analysis, id)),
+    :line(holder_text(panel.trial, id, panel.width)),
+    :separator,
+    :tabs(tab),
+  ]
+  if rows.is_empty() {
+    parts.push(:instead_of_table(empty_text(tab)))
+  } else {
+    parts.append([:table("{tab} of {id}"), :styled_legend(legend)])
+  }
+
+  title = cells.object_text(analysis.heap, id, panel.width)
+  panel.show(title, parts, layout, (row, column) => link_cell(analysis, id, tab, rows[row], column))
 }
 
 fn holder_text(trial: Trial, id: ObjectId, width: Size) -> Text {
@@ -75,39 +70,18 @@ table empty_text(tab: Tab) -> Str {
   :outgoing => "It refers to nothing."
 }
 
-fn tab_titles(current: Tab) {
-  ui.row(
-    gap: 3,
-    () => for tab in Tab.all {
-      ui.label(
-        tab.title,
-        style: if tab == current { Style { bold: true, underline: true } } else { muted },
-      )
-    },
-  )
-}
-
-fn link_table(
-  analysis: Analysis,
-  widths: Widths,
-  id: ObjectId,
-  tab: Tab,
-  rows: [Link],
-  selected: Size,
-) -> Size {
-  heap = analysis.heap
-  tables.show("{tab} of {id}", layout, widths, rows.size, selected, (row, column) => {
-    link = rows[row]
-    other = tab.end_of(link)
-    is_holder = marks.is_marked(analysis, id, other)
-    match column {
-      :mark => ui.label(if is_holder { holder_mark } else { "" }, style: holder_style)
-      :reference => reference_cell(analysis, link)
-      :type_name => ui.label(heap.type_name_of(other))
-      :id => ui.label(heap.objects[other].name, style: id_style)
-      :retained => if other != program { cells.number(analysis.retained(other)) }
+fn link_cell(analysis: Analysis, id: ObjectId, tab: Tab, link: Link, column: Column) {
+  other = tab.end_of(link)
+  match column {
+    :mark => {
+      is_holder = marks.is_marked(analysis, id, other)
+      ui.label(if is_holder { holder_mark } else { "" }, style: holder_style)
     }
-  })
+    :reference => reference_cell(analysis, link)
+    :type_name => ui.label(analysis.heap.type_name_of(other))
+    :id => ui.label(analysis.heap.objects[other].name, style: id_style)
+    :retained => if other != program { cells.number(analysis.retained(other)) }
+  }
 }
 
 // Shows a reference's name, after a word for one that's a root or keeps nothing alive.

@@ -100,7 +100,7 @@ pub fn show<C: Equal + Copy>(
   widths: Widths,
   count: Size,
   selected: Size,
-  takes_focus: Bool = true,
+  takes_focus: Bool,
   cell: fn(Size, C),
 ) -> Size {
   var chosen = selected

@@ -1,12 +1,11 @@
-// The page that lists the types by their totals, and searches them by name.
+// The page that lists the types by their totals, or those that a search finds.
 import extra/term_ui as ui
 import ./analysis { Analysis }
-import ./app { App }
 import ./cells { bytes_text, muted, objects_text }
 import ./listing { FamilyTotal, TypeRow }
-import ./panels { Part, Room }
+import ./panels { Controls, Panel, Part }
 import ./snapshot { program }
-import ./tables { Heading, Layout, Widths }
+import ./tables { Heading, Layout }
 
 type Column = retained | share | own | objects | type_name
 
@@ -21,44 +20,20 @@ const layout = Layout<Column> {
   optional: [:own, :share, :objects],
 }
 
-pub fn show(
-  edit state: App,
-  analysis: Analysis,
-  widths: Widths,
-  room: Room,
-  rows: [TypeRow],
-  total: FamilyTotal?,
-) {
-  note = "A total leaves out what its objects only share. Two totals may overlap."
-  var wanted: List<Part> = [:note, :separator]
-  if state.page.search() is not none { wanted.push(:search) }
-  if total is not none { wanted.push(:search_total) }
-  parts = room.fitting(wanted, rows.size)
-  ui.panel("Types", height: :fill, padding: (1, 0), () => {
-    if parts.has(:note) { ui.label(note, style: muted) }
-    var typed = state.page.search().map(text => Text(text))
-    var is_entered = false
-    if edit typed is some(text) {
-      ui.row(() => {
-        ui.label("Search: ")
-        is_entered = ui.text_input("search", edit text, placeholder: "part of a type's name")
-      })
-    }
+pub fn show(panel: Panel, search: Text?, rows: [TypeRow], total: FamilyTotal?) -> Controls {
+  var parts: List<Part> = [
+    :note("A total leaves out what its objects only share. Two totals may overlap."),
+  ]
+  if search is some(text) { parts.push(:search(text)) }
+  if total is some(family) { parts.push(:line(total_text(family, rows.size))) }
+  parts.append([
+    :separator,
+    :if_empty("There's no such type among the reachable objects."),
+    :table("types"),
+  ])
 
-    if total is some(family) { ui.label(total_text(family, rows.size)) }
-    if parts.has(:separator) { ui.separator() }
-    if rows.is_empty() {
-      ui.label("There's no such type among the reachable objects.")
-    }
-
-    state.select(
-      type_table(analysis, widths, rows, state.page.selected, takes_focus: typed is none)
-    )
-    if typed != state.page.search() and typed is some(text) { state.open(:types(text)) }
-    if is_entered and state.page.selected_item() is some(:type_id(type_id)) {
-      state.open(:instances(type_id))
-    }
-  })
+  analysis = panel.trial.analysis
+  panel.show("Types", parts, layout, (row, column) => type_cell(analysis, rows[row], column))
 }
 
 fn total_text(total: FamilyTotal, type_count: Size) -> Text {
@@ -66,22 +41,13 @@ fn total_text(total: FamilyTotal, type_count: Size) -> Text {
   "Total: {bytes_text(total.retained)} retained by {objects_text(total.count)} of {types}"
 }
 
-fn type_table(
-  analysis: Analysis,
-  widths: Widths,
-  rows: [TypeRow],
-  selected: Size,
-  takes_focus: Bool,
-) -> Size {
-  tables.show("types", layout, widths, rows.size, selected, takes_focus, (row, column) => {
-    found = rows[row]
-    total = analysis.retained_by_type(found.type_id)
-    match column {
-      :retained => cells.number(total)
-      :share => cells.share(total, analysis.retained(program))
-      :own => cells.number(found.own_size, muted)
-      :objects => cells.number(found.count)
-      :type_name => ui.label(analysis.heap.type_names[found.type_id])
-    }
-  })
+fn type_cell(analysis: Analysis, row: TypeRow, column: Column) {
+  total = analysis.retained_by_type(row.type_id)
+  match column {
+    :retained => cells.number(total)
+    :share => cells.share(total, analysis.retained(program))
+    :own => cells.number(row.own_size, muted)
+    :objects => cells.number(row.count)
+    :type_name => ui.label(analysis.heap.type_names[row.type_id])
+  }
 }

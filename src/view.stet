@@ -10,7 +10,7 @@ import ./cut_list
 import ./dialogs
 import ./object_lists
 import ./object_page
-import ./panels { Room }
+import ./panels { Controls, Panel }
 import ./snapshot { program }
 import ./tables { Widths }
 import ./trial { Trial }
@@ -21,31 +21,27 @@ pub fn show(edit state: App, widths: Widths) {
   analysis = state.trial.analysis
   summary(analysis)
   cut_summary(state.trial)
-  panels.with_room(
-    not analysis.heap.cuts.is_empty(),
-    room => page(edit state, analysis, widths, room),
-  )
-  if state.page.search() is none {
+  var controls = Controls { selected: state.page.selected }
+  ui.with_size((columns, rows) => { controls = page(Panel(state, widths, columns, rows)) })
+  state.select(controls.selected)
+  if state.page.search() is not none {
+    handle_search_keys(edit state, controls)
+  } else {
     handle_keys(edit state, analysis)
-  } else if ui.is_pressed(:escape, help: "back") {
-    state.go_back()
   }
 
   key_help(state)
   dialogs.show(edit state, analysis)
 }
 
-fn page(edit state: App, analysis: Analysis, widths: Widths, room: Room) {
-  shown = state.page.listing
-  match shown {
-    :holdings(holder, rows) =>
-      object_lists.holdings(edit state, analysis, widths, room, holder, rows)
-    :instances(type_id, rows) =>
-      object_lists.instances(edit state, analysis, widths, room, type_id, rows)
-    :unreachable(rows) => object_lists.unreachable(edit state, analysis, widths, room, rows)
-    :types(_, rows, total) => type_list.show(edit state, analysis, widths, room, rows, total)
-    :object(id, tab, rows) => object_page.show(edit state, analysis, widths, room, id, tab, rows)
-    :cuts(rows) => cut_list.show(edit state, analysis.heap, widths, room, rows)
+fn page(panel: Panel) -> Controls {
+  match panel.page.listing {
+    :holdings(holder, rows) => object_lists.holdings(panel, holder, rows)
+    :instances(type_id, rows) => object_lists.instances(panel, type_id, rows)
+    :unreachable(rows) => object_lists.unreachable(panel, rows)
+    :types(search, rows, total) => type_list.show(panel, search, rows, total)
+    :object(id, tab, rows) => object_page.show(panel, id, tab, rows)
+    :cuts(rows) => cut_list.show(panel, rows)
   }
 }
 
@@ -78,6 +74,16 @@ fn cut_summary(trial: Trial) {
   if count == 0 { return }
   freed = "{bytes_text(trial.freed_size())} in {objects_text(trial.freed_count())}"
   ui.label(" {count.with_noun("cut frees", "cuts free")} {freed}", style: Style { color: :green })
+}
+
+// The search line takes the letters, and the table takes the keys that select a row.
+fn handle_search_keys(edit state: App, controls: Controls) {
+  if controls.new_search is some(text) { state.open(:types(text)) }
+  if controls.is_entered and state.page.selected_item() is some(:type_id(type_id)) {
+    state.open(:instances(type_id))
+  }
+
+  if ui.is_pressed(:escape, help: "back") { state.go_back() }
 }
 
 fn handle_keys(edit state: App, analysis: Analysis) {
