@@ -2,7 +2,6 @@
 import unicode
 import extra/term_ui as ui
 import extra/tui { Run, Style }
-import ./analysis { Analysis }
 import ./app { App }
 import ./cells { without_tabs }
 import ./snapshot { Link, ObjectId, Snapshot, program }
@@ -27,11 +26,11 @@ const keys: List<(Text, Text)> = [
   ("q", "Quit"),
 ]
 
-pub fn show(edit state: App, analysis: Analysis) {
+pub fn show(edit state: App) {
   shown = copy state.dialog else return
   match shown {
     :keys => key_list(edit state)
-    :names => name_box(edit state, analysis.heap)
+    :names => name_box(edit state)
     :go_to(typed, is_unknown) => go_to(edit state, typed, is_unknown)
   }
 }
@@ -56,11 +55,12 @@ fn key_list(edit state: App) {
 data Name { label: Text, text: Text }
 
 // Opens the box of full names, unless it would be empty.
-pub fn open_names(edit state: App, heap: Snapshot) {
-  if not selected_names(state, heap).is_empty() { state.dialog = :names }
+pub fn open_names(edit state: App) {
+  if not selected_names(state).is_empty() { state.dialog = :names }
 }
 
-fn selected_names(state: App, heap: Snapshot) -> List<Name> {
+fn selected_names(state: App) -> List<Name> {
+  heap = state.trial.analysis.heap
   if state.page.selected_item() is some(:type_id(type_id)) {
     return [Name { label: "Type", text: heap.type_names[type_id] }]
   }
@@ -100,8 +100,8 @@ fn object_names(heap: Snapshot, id: ObjectId, prefix: Str = "") -> List<Name> {
   ]
 }
 
-fn name_box(edit state: App, heap: Snapshot) {
-  names = selected_names(state, heap)
+fn name_box(edit state: App) {
+  names = selected_names(state)
   ui.dialog("names", "Full names", width: :fill, () => {
     ui.with_size(height: :fit, (width, _) => {
       var lines = List<Run>()

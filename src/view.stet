@@ -1,4 +1,4 @@
-// What the screen shows, and what each key does.
+// The whole screen: the summary, the page, the help line and any box.
 import bytes { encode_to, try_decode }
 import printf
 import extra/term_ui as ui
@@ -11,6 +11,7 @@ import ./dialogs
 import ./object_lists
 import ./object_page
 import ./panels { Controls, Panel }
+import ./shortcuts
 import ./snapshot { program }
 import ./tables { Widths }
 import ./trial { Trial }
@@ -18,20 +19,13 @@ import ./type_list
 
 // This runs again after every key, so the state changes only inside a handler.
 pub fn show(edit state: App, widths: Widths) {
-  analysis = state.trial.analysis
-  summary(analysis)
+  summary(state.trial.analysis)
   cut_summary(state.trial)
   var controls = Controls { selected: state.page.selected }
   ui.with_size((columns, rows) => { controls = page(Panel(state, widths, columns, rows)) })
-  state.select(controls.selected)
-  if state.page.search() is not none {
-    handle_search_keys(edit state, controls)
-  } else {
-    handle_keys(edit state, analysis)
-  }
-
+  shortcuts.handle(edit state, controls)
   key_help(state)
-  dialogs.show(edit state, analysis)
+  dialogs.show(edit state)
 }
 
 fn page(panel: Panel) -> Controls {
@@ -74,54 +68,4 @@ fn cut_summary(trial: Trial) {
   if count == 0 { return }
   freed = "{bytes_text(trial.freed_size())} in {objects_text(trial.freed_count())}"
   ui.label(" {count.with_noun("cut frees", "cuts free")} {freed}", style: Style { color: :green })
-}
-
-// The search line takes the letters, and the table takes the keys that select a row.
-fn handle_search_keys(edit state: App, controls: Controls) {
-  if controls.new_search is some(text) { state.open(:types(text)) }
-  if controls.is_entered and state.page.selected_item() is some(:type_id(type_id)) {
-    state.open(:instances(type_id))
-  }
-
-  if ui.is_pressed(:escape, help: "back") { state.go_back() }
-}
-
-fn handle_keys(edit state: App, analysis: Analysis) {
-  if state.page.listing is :object(_, _, _) and ui.is_pressed(:tab, help: "next") {
-    state.next_tab()
-  }
-
-  if state.page.selected_object() is some(id) {
-    if ui.is_pressed(:enter, help: "open") { state.open(:object(id, :chain)) }
-    if ui.is_pressed(:right, help: "descend") { state.descend(id) }
-    if analysis.is_reachable(id) and ui.is_pressed(:char('f')) { state.filter_like(id) }
-    if ui.is_pressed(:char('s')) { state.show_in_tree(id) }
-  }
-
-  if state.page.selected_item() is some(:type_id(type_id)) {
-    if ui.is_pressed(:enter, help: "list its objects") or ui.is_pressed(:right) {
-      state.open(:instances(type_id))
-    }
-  }
-
-  if ui.is_pressed(:left, help: "back") or is_backspace_pressed() { state.go_up_or_back() }
-  if ui.is_pressed(:escape) { state.go_back() }
-  if ui.is_pressed(:char('t'), help: "types") { state.open(:types(none)) }
-  search_help = if state.page.listing is :types(_, _, _) { "search" } else { "" }
-  if ui.is_pressed(:char('/'), help: search_help) { state.open(:types("")) }
-  if ui.is_pressed(:char('u')) { state.open(:unreachable) }
-  if ui.is_pressed(:char('c')) { state.open(:cuts) }
-  if ui.is_pressed(:char('i')) { dialogs.open_names(edit state, analysis.heap) }
-  if ui.is_pressed(:char('g')) { state.dialog = :go_to("", false) }
-  if ui.is_pressed(:char('?'), help: "all keys") { state.dialog = :keys }
-  if ui.is_pressed(:char('q'), help: "quit") { ui.quit() }
-
-  // These come last, since they leave `analysis` out of date.
-  if ui.is_pressed(:char('x')) { state.toggle_selected() }
-  if ui.is_pressed(:char('z')) { state.restore_latest() }
-}
-
-// Some terminals send Backspace as Ctrl-H.
-fn is_backspace_pressed() -> Bool {
-  ui.is_pressed(:backspace) or ui.is_pressed(:char('h'), mods: :ctrl)
 }
