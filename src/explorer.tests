@@ -27,7 +27,7 @@ pub fn Explorer.frame(edit self) -> Frame {
 }
 
 pub fn Explorer.press(edit self, keys: Str) -> Frame {
-  @session.send_keys(keys, uses_alt: false)
+  @session.send_keys(keys, uses_alt: false)  // as in type_ahead.run
   @frame()
 }
 

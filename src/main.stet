@@ -8,9 +8,9 @@ import terminal
 import extra/term_ui as ui
 import ./app { App }
 import ./format
-import ./keyboard { Keyboard }
 import ./tables { Widths }
 import ./trial { Trial }
+import ./type_ahead
 import ./view
 
 // Shows which objects in a memory snapshot keep others alive.
@@ -25,15 +25,10 @@ const time_to_stop = 5s
 fn explore(take trial: Trial) -> ui.Ending {
   widths = Widths.of(trial.analysis)
   var state = App.new(trial)
-
-  // Keys that are typed ahead arrive together, and Esc with a letter then looks just like Alt.
-  options = ui.Options { uses_alt: false }
   (ending, received) = terminal.full_screen(time_to_stop, screen => with ScreenIo = screen.io() {
-    with keyboard.Typing = keyboard.Stream.new(), ScreenIo = Keyboard {} {
-      ui.run(edit state, options, (edit draft, edit provider) => with ui.View = edit provider {
-        view.show(edit draft, widths)
-      })
-    }
+    type_ahead.run(edit state, (edit draft, edit provider) => with ui.View = edit provider {
+      view.show(edit draft, widths)
+    })
   })
 
   // If a signal stopped the program, it exits by that signal once main has returned.

@@ -24,7 +24,7 @@ pub fn show(edit state: App, widths: Widths) {
   var controls = Controls { selected: state.page.selected }
   ui.with_size((columns, rows) => { controls = page(Panel(state, widths, columns, rows)) })
   shortcuts.handle(edit state, controls)
-  key_help(state)
+  help_line(state)
   dialogs.show(edit state)
 }
 
@@ -39,8 +39,10 @@ fn page(panel: Panel) -> Controls {
   }
 }
 
-// The help is blank behind the box of names. It keeps its height, or the list would scroll.
-fn key_help(state: App) {
+// The help is blank behind every box, since the page's keys don't work then. If it had wrapped, it
+// shrinks to one line, and the list above it grows and may scroll. The box of names has to leave
+// the list exactly as it was, so behind that one the help keeps its height.
+fn help_line(state: App) {
   ui.with_state("help", "height", 1, try_decode<Int>, encode_to<Int>, (edit height) => {
     if state.dialog == :names {
       return ui.column(height: :fixed(height), () => {})
