@@ -44,7 +44,8 @@ pub fn Page.select_object(edit self, id: ObjectId) {
   @selected = row_of(@listing, :object(id)) else panic("only a listed object can be selected")
 }
 
-fn row_of(shown: Listing, item: Item?) -> Size? {
+// Inlining makes a loop for just the kind of item that the caller looks for.
+inline fn row_of(shown: Listing, item: Item?) -> Size? {
   for row in 0..shown.row_count() {
     if shown.item_at(row) == item { return row }
   }

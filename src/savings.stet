@@ -52,8 +52,8 @@ fn revived_by(analysis: Analysis, source: ObjectId, index: Size) -> ObjectId? {
   require source < analysis.heap.objects.size, index < analysis.heap.objects[source].references.size
 
   target = analysis.heap.objects[source].references[index].target
-  if analysis.is_reachable(target) { return none }
-  if analysis.heap.is_holding(Link { source, index, target }) { target } else { none }
+  if not analysis.heap.is_holding(Link { source, index, target }) { return none }
+  if analysis.is_reachable(target) { none } else { target }
 }
 
 // For each object, the cuts that are known to save it, and those that it has passed on.
